@@ -1,0 +1,18 @@
+// Things that the rules' tests share.
+import ./plane { Bounds, Vector, xy }
+import ./solid { Solid, block }
+
+pub const floor: Solid = block(Bounds { left: -5000.0, top: 0.0, right: 5000.0, bottom: 200.0 })
+
+// A block that stands on the floor.
+pub fn crate(left: F64, right: F64, height: F64) -> Solid {
+  block(Bounds { left, top: -height, right, bottom: 20.0 })
+}
+
+// A square of 64 drops, standing on the floor at x = 0.
+pub fn cube() -> List<Vector> {
+  List.filled_by(64, index => {
+    (row, column) = (index / 8, index % 8)
+    xy(F64(column * 12 + row % 2 * 6 - 45), -8.0 - F64(row) * 10.4)
+  })
+}
