@@ -1,5 +1,6 @@
 // Things that the rules' tests share.
-import ./plane { Bounds, Vector, xy }
+import math { tau }
+import ./plane { Bounds, Vector, heading, xy }
 import ./solid { Solid, block }
 
 pub const floor: Solid = block(Bounds { left: -5000.0, top: 0.0, right: 5000.0, bottom: 200.0 })
@@ -15,4 +16,16 @@ pub fn cube() -> List<Vector> {
     (row, column) = (index / 8, index % 8)
     xy(F64(column * 12 + row % 2 * 6 - 45), -8.0 - F64(row) * 10.4)
   })
+}
+
+// A disc of 61 drops, in rings.
+pub fn ball(center: Vector) -> List<Vector> {
+  var drops: List<Vector> = [center]
+  for ring in 1..=4 {
+    for step in 0..ring * 6 {
+      drops.push(center + heading(tau * F64(step) / F64(ring * 6)) * F64(ring * 10))
+    }
+  }
+
+  drops
 }
