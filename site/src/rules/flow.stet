@@ -1,5 +1,6 @@
 // How the pupil moves while he's soft. He's a thick liquid, simulated by the double density
 // relaxation of Clavet, Beaudoin and Poulin (2005).
+import ./anatomy { Part }
 import ./clock { tick }
 import ./lean { Lean }
 import ./plane { Vector, distance_squared, limited, mean, xy, zero }
@@ -26,7 +27,8 @@ const leaning_drag = 4.5
 const resting_drag = 30.0
 
 // Each drop is drawn gently toward his middle, so he plumps up again after a squeeze.
-const gathering = 4.5
+const gathering = 4.0
+const head_gathering = 35.0
 
 // At this speed a drop moves less than its radius in a tick, so it can't skip through a solid.
 const top_speed = 600.0
@@ -47,6 +49,7 @@ pub fn flowed(
 ) -> List<Vector> {
   nearby = solid.near(solids, drops, grip_range)
   var speeds = urged(drops, velocities, lean, nearby)
+  keep_head(edit speeds, drops)
   thicken(edit speeds, pairs_in(drops))
 
   var next =
@@ -83,6 +86,15 @@ fn grip(surface: Solid, drop: Vector, velocity: Vector, lean: Lean) -> Vector {
   steepness = gap.normal.x.abs()
   facing = max(-gap.normal.x * lean.sign, 0.0)
   drag + xy(0.0, -climb_force * facing * steepness) - gap.normal * (cling_force * steepness)
+}
+
+// His head holds together better than the rest of him, so that there's somewhere for his face.
+fn keep_head(edit velocities: [Vector], drops: [Vector]) {
+  head = Part.head.among(drops)
+  center = mean(head)
+  for index, drop in head {
+    velocities[index] += (center - drop) * (head_gathering * tick)
+  }
 }
 
 fn pairs_in(drops: [Vector]) -> List<Pair> {

@@ -1,0 +1,48 @@
+import ./plane { Bounds, distance, xy }
+import ./samples { crate, floor }
+
+fn run(edit pupil: Pupil, lean: Lean, ticks: Int) {
+  for _ in 0..ticks { pupil.advance(lean, [floor, crate(-300.0, -60.0, 300.0)]) }
+}
+
+fn melted(lean: Lean, ticks: Int) -> Pupil {
+  var pupil = Pupil.seated(xy(0.0, -64.0))
+  pupil.soften()
+  run(edit pupil, lean, ticks)
+  pupil
+}
+
+test "he melts to a puddle in the open, and to a wedge in a corner" {
+  expect melted(:upright, 480).form() == :puddle
+  expect melted(:left, 360).form() == :wedge
+}
+
+test "however he tumbles, his drops stay as far apart as when he stiffened" (
+  melting: u8,
+  first: Lean,
+  second: Lean,
+) {
+  var pupil = melted(first, melting / 4)
+  frozen = pupil.drops()
+  pupil.stiffen()
+  run(edit pupil, second, 90)
+  moved = pupil.drops()
+  for a in 0..moved.size {
+    for b in 0..a {
+      expect distance(moved[a], moved[b]).is_near(distance(frozen[a], frozen[b]), 1e-9)
+    }
+  }
+}
+
+test "a flow that would tear him is refused, and he carries on afterward" {
+  var pupil = melted(:right, 120)
+  whole = pupil.drops()
+  var torn = copy whole
+  torn[5].y -= 200.0
+  pupil.flow_to(torn)
+  expect pupil.drops() == whole
+
+  stopped_at = pupil.center().x
+  run(edit pupil, :right, 120)
+  expect pupil.center().x > stopped_at + 50.0
+}
