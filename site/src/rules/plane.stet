@@ -48,3 +48,7 @@ pub fn Bounds.center(self) -> Vector { xy(@left + @right, @top + @bottom) / 2.0 
 pub fn Bounds.has(self, point: Vector) -> Bool {
   @left <= point.x <= @right and @top <= point.y <= @bottom
 }
+
+pub fn Bounds.corners(self) -> List<Vector> {
+  [xy(@left, @top), xy(@right, @top), xy(@right, @bottom), xy(@left, @bottom)]
+}

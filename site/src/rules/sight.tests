@@ -1,0 +1,42 @@
+// The cupboard's top left corner casts a shadow that ends on the floor at x = -600.
+const leftward: View = View {
+  eye: xy(0.0, -300.0),
+  from: -90.0,
+  to: -10.0,
+  screens: [Bounds { left: -300.0, top: -150.0, right: -200.0, bottom: 0.0 }],
+}
+
+test "she sees in front of her, and not behind, above or at her feet" {
+  expect leftward.sees(xy(-100.0, -10.0))
+  expect not leftward.sees(xy(100.0, -10.0))
+  expect not leftward.sees(xy(-100.0, -310.0))
+  expect not leftward.sees(xy(-40.0, -10.0))
+}
+
+test "furniture hides just what's in its shadow" {
+  expect not leftward.sees(xy(-590.0, 0.0))
+  expect leftward.sees(xy(-610.0, 0.0))
+  expect leftward.sees(xy(-400.0, -110.0))
+  expect leftward.sees(xy(-400.0, -300.0))
+}
+
+fn encloses(corners: [Vector], point: Vector) -> Bool {
+  var is_inside = false
+  for index, a in corners {
+    b = corners[(index + 1) % corners.size]
+    if (a.y > point.y) == (b.y > point.y) { continue }
+    if point.x < a.x + (b.x - a.x) * (point.y - a.y) / (b.y - a.y) { is_inside = not is_inside }
+  }
+
+  is_inside
+}
+
+test "the outline that's drawn holds exactly the points that she sees" {
+  corners = leftward.outline()
+  for column in -80..20 {
+    for row in 0..40 {
+      point = xy(F64(column) * 10.0 + 1.3, F64(row) * -10.0 - 2.1)
+      expect encloses(corners, point) == leftward.sees(point)
+    }
+  }
+}
