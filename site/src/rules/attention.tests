@@ -1,0 +1,55 @@
+import ./lean { Lean }
+import ./plane { Bounds, xy }
+import ./samples { floor }
+
+const everywhere: View = View { eye: xy(0.0, -300.0), from: -180.0, to: 180.0, screens: [] }
+
+fn oozing(lean: Lean, ticks: Int) -> Pupil {
+  var boy = Pupil.seated(xy(0.0, -64.0))
+  boy.soften()
+  for _ in 0..ticks { boy.advance(lean, [floor]) }
+  boy
+}
+
+test "she sees him ooze, unless her back is turned or he's hidden" {
+  boy = oozing(:right, 240)
+  expect is_exposed(boy, everywhere)
+  expect not is_exposed(boy, none)
+  expect not is_exposed(boy, View { ..everywhere, to: 0.0 })
+  roof = Bounds { left: -900.0, top: -200.0, right: 900.0, bottom: -150.0 }
+  expect not is_exposed(boy, View { ..everywhere, screens: [roof] })
+}
+
+test "his tail alone gives him away" {
+  boy = oozing(:right, 240)
+  tail = Bounds.around(boy.drops()).left
+  expect is_exposed(boy, View { ..everywhere, eye: xy(tail + 1.0, -300.0), to: 0.0 })
+  expect not is_exposed(boy, View { ..everywhere, eye: xy(tail - 1.0, -300.0), to: 0.0 })
+}
+
+test "she overlooks a puddle that lies still, and a rigid boy who's falling" {
+  expect not is_exposed(oozing(:upright, 480), everywhere)
+  var falling = oozing(:right, 20)
+  expect is_exposed(falling, everywhere)
+  falling.stiffen()
+  expect not is_exposed(falling, everywhere)
+}
+
+fn notices_after(stretches: [(Bool, Int)]) -> Int {
+  var watch = Attention()
+  for (is_seen, ticks) in stretches {
+    for _ in 0..ticks { watch.observe(is_seen) }
+  }
+
+  watch.notices
+}
+
+test "a third of a second in view is a notice, and the next takes nearly two seconds more" {
+  expect notices_after([(true, 39)]) == 0 and notices_after([(true, 40)]) == 1
+  expect notices_after([(true, 259)]) == 1 and notices_after([(true, 260)]) == 2
+}
+
+test "her suspicion fades as slowly as it grew" {
+  expect notices_after([(true, 30), (false, 30), (true, 30)]) == 0
+  expect notices_after([(true, 30), (false, 10), (true, 30)]) == 1
+}
