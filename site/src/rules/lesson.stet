@@ -1,0 +1,109 @@
+// One try at one classroom, from the pupil's desk to the door.
+import ./attention { Attention, is_exposed, notice_limit }
+import ./form { Form }
+import ./lean { Lean }
+import ./plane { Vector }
+import ./pupil { Pupil }
+import ./room { Room, doorway, his_chair }
+import ./sight { View }
+
+// After the third notice, he's held in disgrace for this many ticks before the room is reset.
+pub const disgrace = 240
+
+pub data Controls { lean: Lean = :upright, is_softening: Bool = false }
+
+// The lesson waits for the player's first move.
+pub type Phase = waiting | playing | caught(ticks_left: Size) | escaped
+
+// A shape that he has used, as it was when he took it.
+pub data Exhibit { drops: List<Vector>, form: Form, ticks: Size }
+
+pub type Lesson {
+  pub readonly room: Room,
+  pub readonly pupil: Pupil,
+  pub readonly gallery: List<Exhibit>,
+  pub readonly attention: Attention = Attention(),
+  pub readonly phase: Phase = :waiting,
+  pub readonly ticks: Size = 0,
+}
+  claim (@phase is :caught(_)) == (@attention.notices == 3)
+
+pub fn Lesson.new(room: Room) -> Lesson {
+  claim result.attention.notices == 0 and result.ticks == 0 and result.phase == :waiting
+
+  seated = Pupil.seated(his_chair.seat_corner())
+  Lesson { room, pupil: seated, gallery: [exhibit_of(seated, 0)] }
+}
+
+pub fn Lesson.view(self) -> View? { @room.teacher.view(@ticks, @room.screens()) }
+
+pub fn Lesson.coming_view(self) -> View? { @room.teacher.coming_view(@ticks, @room.screens()) }
+
+// Moves the lesson on by one tick.
+pub fn Lesson.advance(edit self, controls: Controls) {
+  // A notice is only ever for being seen to ooze, so a player who has let go is safe.
+  claim if @attention.notices > old @attention.notices {
+    controls.is_softening and is_exposed(@pupil, @view())
+  }
+
+  // Whatever the player does, being caught counts down to a fresh room. Nothing else resets it.
+  claim if (old @phase) is :caught(left) {
+    if left == 0 {
+      identical(self, Lesson(old @room))
+    } else {
+      @phase is :caught(now) and now == left - 1
+    }
+  } else {
+    @ticks >= old @ticks and @attention.notices >= old @attention.notices
+  }
+
+  // From the tick that the key is let go, his shape doesn't change.
+  claim if not controls.is_softening and (old @phase) is not :caught(_) {
+    identical(@pupil.shape, old @pupil.shape)
+  }
+
+  match @phase {
+    :waiting => if controls != Controls {} { @play(controls) }
+    :playing => @play(controls)
+    :caught(0) => self = Lesson(@room)
+    :caught(left) => @phase = :caught(left - 1)
+    :escaped => {}
+  }
+}
+
+fn Lesson.play(edit self, controls: Controls) {
+  require @phase is not :caught(_)
+
+  if controls.is_softening { @pupil.soften() } else { @stiffen() }
+  @pupil.advance(controls.lean, @room.solids())
+  @ticks += 1
+
+  is_seen = is_exposed(@pupil, @view())
+  @attention.observe(is_seen)
+  @phase = if @attention.notices == notice_limit {
+    :caught(disgrace)
+  } else if doorway.has(@pupil.center()) {
+    :escaped
+  } else {
+    :playing
+  }
+}
+
+fn Lesson.stiffen(edit self) {
+  // The gallery gains the very shape that he froze in, and loses nothing.
+  claim if old @pupil.is_soft() {
+    @gallery.size == old @gallery.size + 1
+      and identical(@gallery[..old @gallery.size], old @gallery[..])
+      and identical(@gallery[old @gallery.size].drops, old @pupil.drops())
+  } else {
+    identical(@gallery, old @gallery)
+  }
+
+  if not @pupil.is_soft() { return }
+  @pupil.stiffen()
+  @gallery.push(exhibit_of(@pupil, @ticks))
+}
+
+fn exhibit_of(boy: Pupil, ticks: Size) -> Exhibit {
+  Exhibit { drops: boy.drops(), form: boy.form(), ticks }
+}
