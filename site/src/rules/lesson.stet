@@ -28,7 +28,7 @@ pub type Lesson {
 }
   claim (@phase is :caught(_)) == (@attention.notices == 3)
 
-pub fn Lesson.new(room: Room) -> Lesson {
+pub fn Lesson.new(take room: Room) -> Lesson {
   claim result.attention.notices == 0 and result.ticks == 0 and result.phase == :waiting
 
   seated = Pupil.seated(his_chair.seat_corner())
