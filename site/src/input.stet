@@ -1,0 +1,50 @@
+// What the player is holding down.
+import ./rules/lean { Lean }
+import ./rules/lesson { Controls }
+
+pub type Control = left | right | melt
+
+// Keys go by their place on the keyboard, so that Shift or another layout can't leave one stuck.
+table control_of(code: Str) -> Control? {
+  "ArrowLeft" or "KeyA"            => :left
+  "ArrowRight" or "KeyD"           => :right
+  "Space" or "ArrowDown" or "KeyS" => :melt
+  else                             => none
+}
+
+table lean_of(is_left: Bool, is_right: Bool) -> Lean {
+  true  | false => :left
+  false | true  => :right
+  _     | _     => :upright
+}
+
+var keys = Map<Text, Control>()
+
+pub live controls = Controls {
+  lean: lean_of(is_held(:left), is_held(:right)),
+  is_softening: is_held(:melt),
+}
+
+pub fn is_held(control: Control) -> Bool { @keys.any((_, held) => held == control) }
+
+pub fn press_key(event: KeyEvent) {
+  if event.ctrl or event.alt or event.meta { return }
+  control = control_of(event.code) else return
+  event.prevent_default()
+  @keys[event.code] = control
+}
+
+pub fn release_key(event: KeyEvent) {
+  // Otherwise letting go of Space would click whichever button has the focus.
+  if @keys.swap_remove(event.code) is not none { event.prevent_default() }
+}
+
+pub fn release_all() { @keys = Map() }
+
+// A key that's let go in another window is never reported.
+task release_on_blur {
+  loop {
+    await Window.wait_for(["blur"])
+    release_all()
+  }
+}
