@@ -1,19 +1,20 @@
 // Draws a whole lesson, from the back wall forward.
 import browser
+import ../rules/clock
 import ../rules/lean { Lean }
 import ../rules/lesson { Lesson }
 import ../rules/pupil { Pupil }
-import ../rules/room
+import ./backdrop
 import ./boy
-import ./brush { Pen, area, box, placed }
+import ./brush { Pen, placed }
 import ./camera
 import ./furnishings
 
 pub fn draw(pen: Pen, now: Lesson, leaning: Lean) {
   aim(pen, now)
-  box(pen, area(0.0, -room.height, room.width, room.height), "#f3e6c4")
+  backdrop.draw_wall(pen, now.room, clock.seconds(now.ticks))
   draw_pupil(pen, now.pupil, leaning)
-  box(pen, area(0.0, 0.0, room.width, camera.floor_depth), "#b9834f")
+  backdrop.draw_floor(pen)
   for piece in now.room.pieces() { furnishings.draw(pen, piece) }
 }
 
