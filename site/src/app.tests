@@ -22,3 +22,16 @@ test "he's drawn in his chair until he melts off it" {
   wait(2s)
   expect not is_in_his_chair(tab)
 }
+
+fn is_lit(tab: BrowserTab, x: F64, y: F64) -> Bool { color_at(tab, x, y).b < 150 }
+
+test "the teacher's view is lit on the side that she turns to, except behind the cart" {
+  tab = open_tab("/")
+  tab.set_frame_rate(10)
+  tab.key_down("left")
+  wait(3s)
+  expect not is_lit(tab, 820.0, -190.0)
+  wait(3s)
+  expect is_lit(tab, 820.0, -190.0)
+  expect not is_lit(tab, 1080.0, -190.0) and not is_lit(tab, 540.0, -60.0)
+}

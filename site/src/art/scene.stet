@@ -9,13 +9,17 @@ import ./boy
 import ./brush { Pen, placed }
 import ./camera
 import ./furnishings
+import ./schoolteacher
 
 pub fn draw(pen: Pen, now: Lesson, leaning: Lean) {
   aim(pen, now)
   backdrop.draw_wall(pen, now.room, clock.seconds(now.ticks))
+  schoolteacher.draw_view(pen, now)
+  schoolteacher.draw(pen, now)
+  for piece in now.room.pieces() { furnishings.draw(pen, piece) }
   draw_pupil(pen, now.pupil, leaning)
   backdrop.draw_floor(pen)
-  for piece in now.room.pieces() { furnishings.draw(pen, piece) }
+  schoolteacher.draw_speech(pen, now)
 }
 
 fn aim(pen: Pen, now: Lesson) {
