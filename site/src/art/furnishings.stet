@@ -3,7 +3,8 @@ import browser
 import ../rules/furniture { Piece, plank_thickness, post_radius }
 import ../rules/plane { Bounds, xy }
 import ./brush {
-  Pen, area, box, curve, disc, edge, ink, inked_box, inked_line, line, paper, placed, steel, wood,
+  Pen, area, box, curve, disc, edge, fill, follow, ink, inked_box, inked_line, line, paper, placed,
+  steel, wood,
 }
 
 const covers = ["#3f8f8a", "#e9b13c", "#8a62a8", "#5c9e4a", "#d97b8e"]
@@ -18,6 +19,7 @@ pub fn draw(pen: Pen, piece: Piece) {
     :books => draw_books(pen, piece.bounds)
     :cupboard => draw_cupboard(pen, piece.bounds)
     :cart => draw_cart(pen, piece.cart_body())
+    :ramp_up | :ramp_down => draw_ramp(pen, piece)
   }
 }
 
@@ -96,4 +98,23 @@ fn draw_cart(pen: Pen, body: Bounds) {
     curve(pen, "M28 131 h48", ink, 5.0)
     disc(pen, xy(98.0, 131.0), 3.5, "#4fae5c")
   })
+}
+
+// A ramp is the big set square from beside the blackboard.
+fn draw_ramp(pen: Pen, ramp: Piece) {
+  (toe, peak, heel) = ramp.ramp_corners()
+  follow(pen, [[toe, peak, heel]])
+  fill(pen, "rgb(255 210 63 / 0.35)")
+  edge(pen, ink, 2.0 * post_radius + 3.0)
+  edge(pen, "#ffd23f", 2.0 * post_radius - 3.0)
+  for mark in 1..20 {
+    point = toe.mix(peak, F64(mark) / 20.0)
+    line(
+      pen,
+      point - xy(0.0, post_radius),
+      point - xy(0.0, if mark % 5 == 0 { -2.0 } else { 3.0 }),
+      ink,
+      1.5,
+    )
+  }
 }

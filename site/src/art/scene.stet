@@ -9,6 +9,7 @@ import ./boy
 import ./brush { Pen, placed }
 import ./camera
 import ./furnishings
+import ./gadgets
 import ./schoolteacher
 
 pub fn draw(pen: Pen, now: Lesson, leaning: Lean) {
@@ -18,6 +19,7 @@ pub fn draw(pen: Pen, now: Lesson, leaning: Lean) {
   schoolteacher.draw(pen, now)
   for piece in now.room.pieces() { furnishings.draw(pen, piece) }
   draw_pupil(pen, now.pupil, leaning)
+  gadgets.draw_front(pen, now.props)
   backdrop.draw_floor(pen)
   schoolteacher.draw_speech(pen, now)
 }

@@ -38,22 +38,21 @@ fn is_round(drops: [Vector]) -> Bool {
 
 // A crook is an empty spot just under him, with some of him hanging down on both sides of it.
 fn is_crook(drops: [Vector], spot: Vector) -> Bool {
-  drops.all(drop => distance(drop, spot) > 12.0)
-    and drops.any(drop => -45.0 < drop.x - spot.x < -8.0 and 14.0 < drop.y - spot.y < 40.0)
+  drops.any(drop => -45.0 < drop.x - spot.x < -8.0 and 14.0 < drop.y - spot.y < 40.0)
     and drops.any(drop => 8.0 < drop.x - spot.x < 45.0 and 14.0 < drop.y - spot.y < 40.0)
-    and not drops.any(drop => (drop.x - spot.x).abs() < 8.0 and 0.0 < drop.y - spot.y < 40.0)
+    and not drops.any(drop => (drop.x - spot.x).abs() < 7.0 and -5.0 < drop.y - spot.y < 40.0)
 }
 
 // Whether the drops fill the triangle under their bounds' diagonal, so that it points to the right.
 fn is_wedge(drops: [Vector]) -> Bool {
   bounds = Bounds.around(drops)
-  if bounds.height() < 45.0 or bounds.width() < bounds.height() { return false }
+  if bounds.height() < 45.0 or not (1.0 <= bounds.width() / bounds.height() <= 2.7) { return false }
 
   // In these units, the heel is at (0, 0), the toe at (1, 0) and the top at (0, 1).
   scaled = drops.map(
     drop => xy((drop.x - bounds.left) / bounds.width(), (bounds.bottom - drop.y) / bounds.height())
   )
-  landmarks = [xy(0.0, 0.0), xy(0.5, 0.0), xy(1.0, 0.0), xy(0.05, 0.8), xy(0.4, 0.4)]
+  landmarks = [xy(0.0, 0.0), xy(0.5, 0.0), xy(1.0, 0.0), xy(0.05, 0.8), xy(0.4, 0.5)]
   scaled.all(point => point.x + point.y < 1.4)
     and landmarks.all(landmark => scaled.any(point => distance(point, landmark) < 0.15))
 }

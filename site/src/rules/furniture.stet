@@ -7,7 +7,7 @@ const cart_clearance = 34.0
 pub const post_radius = 8.0
 pub const plank_thickness = 14.0
 
-pub type Kind = chair | desk | books | cupboard | cart
+pub type Kind = chair | desk | books | cupboard | cart | ramp_up | ramp_down
 
 pub data Piece { kind: Kind, bounds: Bounds }
 
@@ -19,6 +19,14 @@ pub fn books(left: F64, height: F64) -> Piece { standing(:books, left, 96.0, hei
 
 pub fn cupboard(left: F64, width: F64, height: F64) -> Piece {
   standing(:cupboard, left, width, height)
+}
+
+pub fn ramp_up(left: F64, width: F64, height: F64) -> Piece {
+  standing(:ramp_up, left, width, height)
+}
+
+pub fn ramp_down(left: F64, width: F64, height: F64) -> Piece {
+  standing(:ramp_down, left, width, height)
 }
 
 fn standing(kind: Kind, left: F64, width: F64, height: F64) -> Piece {
@@ -37,13 +45,17 @@ pub fn Piece.solids(self) -> List<Solid> {
     :books => [block(sunk).roughened()]
     :cupboard => [block(sunk)]
     :cart => [block(@cart_body())]
+    :ramp_up | :ramp_down => {
+      (toe, peak, heel) = @ramp_corners()
+      [bar(toe, peak, post_radius).roughened(), bar(peak, heel, post_radius).roughened()]
+    }
   }
 }
 
 // The part of it that the teacher can't see through.
 pub fn Piece.screen(self) -> Bounds? {
   match @kind {
-    :chair | :desk => none
+    :chair | :desk | :ramp_up | :ramp_down => none
     :books | :cupboard => @bounds
     :cart => @cart_body()
   }
@@ -57,4 +69,16 @@ pub fn Piece.seat_corner(self) -> Vector {
 
 pub fn Piece.cart_body(self) -> Bounds {
   Bounds { ..@bounds, bottom: @bounds.bottom - cart_clearance }
+}
+
+// A ramp's toe, peak and heel. Its edges are `post_radius` outside these.
+pub fn Piece.ramp_corners(self) -> (Vector, Vector, Vector) {
+  (low, high) = if @kind == :ramp_up {
+    (@bounds.left, @bounds.right)
+  } else {
+    (@bounds.right, @bounds.left)
+  }
+
+  base = @bounds.bottom + post_radius
+  (xy(low, base), xy(high, @bounds.top + post_radius), xy(high, base))
 }

@@ -3,6 +3,7 @@ import ./attention { Attention, is_exposed, notice_limit }
 import ./form { Form }
 import ./lean { Lean }
 import ./plane { Vector }
+import ./props { Props }
 import ./pupil { Pupil }
 import ./room { Room, doorway, his_chair }
 import ./sight { View }
@@ -20,6 +21,7 @@ pub data Exhibit { drops: List<Vector>, form: Form, ticks: Size }
 
 pub type Lesson {
   pub readonly room: Room,
+  pub readonly props: Props,
   pub readonly pupil: Pupil,
   pub readonly gallery: List<Exhibit>,
   pub readonly attention: Attention = Attention(),
@@ -32,7 +34,7 @@ pub fn Lesson.new(take room: Room) -> Lesson {
   claim result.attention.notices == 0 and result.ticks == 0 and result.phase == :waiting
 
   seated = Pupil.seated(his_chair.seat_corner())
-  Lesson { room, pupil: seated, gallery: [exhibit_of(seated, 0)] }
+  Lesson { props: room.props, room, pupil: seated, gallery: [exhibit_of(seated, 0)] }
 }
 
 pub fn Lesson.view(self) -> View? { @room.teacher.view(@ticks, @room.screens()) }
@@ -75,7 +77,9 @@ fn Lesson.play(edit self, controls: Controls) {
   require @phase is not :caught(_)
 
   if controls.is_softening { @pupil.soften() } else { @stiffen() }
-  @pupil.advance(controls.lean, @room.solids())
+  @props.advance(@pupil, controls.lean)
+  (solids, bowl) = (@room.solids() + @props.solids(@pupil), @props.bowl(@pupil))
+  @pupil.advance(controls.lean, solids, bowl: bowl)
   @ticks += 1
 
   is_seen = is_exposed(@pupil, @view())

@@ -5,7 +5,7 @@ import ./clock { tick }
 import ./flow
 import ./form { Form }
 import ./lean { Lean }
-import ./plane { Vector, zero }
+import ./plane { Bounds, Vector, zero }
 import ./shape { Shape }
 import ./solid { Solid }
 import ./tumble { Motion, Pose }
@@ -58,13 +58,13 @@ pub fn Pupil.soften(edit self) {
 }
 
 // Moves him on by one tick.
-pub fn Pupil.advance(edit self, lean: Lean, solids: [Solid]) {
+pub fn Pupil.advance(edit self, lean: Lean, solids: [Solid], bowl: Bounds? = none) {
   claim @is_soft() == old @is_soft()
   claim @is_soft() or identical(@shape, old @shape)
 
   drops = @drops()
   match @state {
-    :soft(velocities) => @flow_to(flow.flowed(drops, velocities, @shape.holds, lean, solids))
+    :soft(velocities) => @flow_to(flow.flowed(drops, velocities, @shape.holds, lean, solids, bowl))
     :rigid(motion, frozen) => {
       next = motion.next(drops, frozen, lean, solids)
       @pose = @pose.after(next)

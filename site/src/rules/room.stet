@@ -1,6 +1,7 @@
 // A classroom, as it is when the lesson begins.
 import ./furniture { Piece, chair, desk }
 import ./plane { Bounds }
+import ./props { Props }
 import ./solid { Solid, block }
 import ./teacher { Teacher }
 
@@ -11,13 +12,14 @@ pub const doorway: Bounds = Bounds { left: 1470.0, top: -330.0, right: width, bo
 
 // The pupil always sits in the back row.
 pub const his_chair: Piece = chair(70.0)
-const his_desk: Piece = desk(176.0)
+const his_desk: Piece = desk(182.0)
 
 pub data Room {
   title: Text,
   // What's on the blackboard, a line at a time.
   sums: List<Text> = [],
   obstacles: List<Piece> = [],
+  props: Props = Props {},
   teacher: Teacher,
 }
 

@@ -1,9 +1,12 @@
 // The day's classrooms, in order.
-import ./furniture { books, cart }
+import ./basket { Basket }
+import ./furniture { books, cart, ramp_up }
+import ./plane { xy }
+import ./props { Props }
 import ./room { Room }
 import ./teacher { Look, Spell, Teacher }
 
-pub const rooms: List<Room> = [long_division]
+pub const rooms: List<Room> = [long_division, circles]
 
 const long_division: Room = Room {
   title: "Long Division",
@@ -13,6 +16,14 @@ const long_division: Room = Room {
     x: 950.0,
     routine: [writing(5), looking(2, -95.0, -8.0), writing(4), looking(2, -95.0, 95.0)],
   },
+}
+
+const circles: Room = Room {
+  title: "Circles",
+  sums: ["C = 2πr     A = πr²", "Copy out π", "until it ends."],
+  obstacles: [ramp_up(1010.0, 220.0, 72.0)],
+  props: Props { basket: Basket { foot: xy(470.0, 0.0) } },
+  teacher: Teacher { x: 940.0, routine: [looking(7, -48.0, 58.0), looking(2, -92.0, 58.0)] },
 }
 
 fn writing(seconds: Int) -> Spell { Spell { seconds } }

@@ -1,0 +1,21 @@
+// The things in a classroom that move.
+import ./basket { Basket }
+import ./lean { Lean }
+import ./plane { Bounds }
+import ./pupil { Pupil }
+import ./solid { Solid }
+
+pub data Props { basket: Basket? = none }
+
+pub fn Props.advance(edit self, boy: Pupil, lean: Lean) {
+  if edit @basket is some(bin) { bin.advance(boy, lean) }
+}
+
+pub fn Props.solids(self, boy: Pupil) -> List<Solid> {
+  var all = List<Solid>()
+  if @basket is some(bin) { all += bin.solids(boy) }
+  all
+}
+
+// The hollow that he's lying in, if there is one.
+pub fn Props.bowl(self, boy: Pupil) -> Bounds? { (try @basket).bowl(boy) }

@@ -1,0 +1,43 @@
+// Plays each room as a careful player would, using only what the page shows.
+import ./form { Form }
+import ./lean { Lean }
+import ./lesson { Controls, Lesson }
+
+// He melts and leans until `is_done`, but freezes whenever any of him is in her view.
+fn ooze(edit now: Lesson, lean: Lean, is_done: fn(Lesson) -> Bool) {
+  while not is_done(now) {
+    is_lit = now.view() is some(gaze) and now.pupil.drops().any(drop => gaze.sees(drop))
+    step(edit now, if is_lit { Controls {} } else { Controls { lean, is_softening: true } })
+  }
+}
+
+fn go_rigid(edit now: Lesson, lean: Lean, is_done: fn(Lesson) -> Bool) {
+  while not is_done(now) { step(edit now, Controls { lean }) }
+}
+
+fn step(edit now: Lesson, controls: Controls) {
+  before = now.ticks
+  now.advance(controls)
+  expect before < now.ticks < 90 * 120
+}
+
+fn is_out(now: Lesson) -> Bool { now.phase == :escaped }
+
+fn become(edit now: Lesson, wanted: Form, lean: Lean) {
+  ooze(edit now, lean, later => later.pupil.form() == wanted)
+}
+
+fn expect_full_marks(now: Lesson) { expect is_out(now) and now.attention.notices == 0 }
+
+test "Long Division can be left by oozing while her back is turned" {
+  var now = Lesson(long_division)
+  ooze(edit now, :right, is_out)
+  expect_full_marks(now)
+}
+
+test "Circles can be left as a roller" {
+  var now = Lesson(circles)
+  become(edit now, :roller, :right)
+  go_rigid(edit now, :right, is_out)
+  expect_full_marks(now)
+}
