@@ -2,15 +2,21 @@
 import browser
 import math { pi }
 import ../rules/basket { Basket }
+import ../rules/peg_line { PegLine, peg_radius }
 import ../rules/plane { xy }
 import ../rules/props { Props }
-import ./brush { Pen, area, box, inked_line, line, placed }
+import ./brush { Pen, area, box, disc, edge, inked_line, line, placed }
 
 const wire = "#3f8f8a"
+
+pub fn draw_back(pen: Pen, all: Props) {
+  if all.line is some(pegs) { draw_cord(pen, pegs) }
+}
 
 // These go over the pupil, who shows through them.
 pub fn draw_front(pen: Pen, all: Props) {
   if all.basket is some(bin) { draw_basket(pen, bin) }
+  if all.line is some(pegs) { draw_pegs(pen, pegs) }
 }
 
 fn draw_basket(pen: Pen, bin: Basket) {
@@ -34,4 +40,22 @@ fn draw_basket(pen: Pen, bin: Basket) {
       inked_line(pen, xy(x, -6.0), xy(x, -height), wire, 2.0 * basket.wall_radius - 3.0)
     }
   })
+}
+
+fn draw_cord(pen: Pen, pegs: PegLine) {
+  for index in 1..pegs.path.size {
+    line(pen, pegs.path[index - 1], pegs.path[index], "#8a6248", 3.0)
+  }
+
+  for pulley in pegs.path[1..] {
+    disc(pen, pulley, 9.0, "#c9ced1")
+    edge(pen, brush.steel)
+  }
+}
+
+fn draw_pegs(pen: Pen, pegs: PegLine) {
+  for peg in pegs.pegs() {
+    disc(pen, peg.center, peg_radius + 1.0, "#2fd0c0")
+    edge(pen)
+  }
 }

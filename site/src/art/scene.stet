@@ -17,6 +17,7 @@ pub fn draw(pen: Pen, now: Lesson, leaning: Lean) {
   backdrop.draw_wall(pen, now.room, clock.seconds(now.ticks))
   schoolteacher.draw_view(pen, now)
   schoolteacher.draw(pen, now)
+  gadgets.draw_back(pen, now.props)
   for piece in now.room.pieces() { furnishings.draw(pen, piece) }
   draw_pupil(pen, now.pupil, leaning)
   gadgets.draw_front(pen, now.props)

@@ -1,19 +1,22 @@
 // The things in a classroom that move.
 import ./basket { Basket }
 import ./lean { Lean }
+import ./peg_line { PegLine }
 import ./plane { Bounds }
 import ./pupil { Pupil }
 import ./solid { Solid }
 
-pub data Props { basket: Basket? = none }
+pub data Props { basket: Basket? = none, line: PegLine? = none }
 
 pub fn Props.advance(edit self, boy: Pupil, lean: Lean) {
   if edit @basket is some(bin) { bin.advance(boy, lean) }
+  if edit @line is some(line) { line.advance() }
 }
 
 pub fn Props.solids(self, boy: Pupil) -> List<Solid> {
   var all = List<Solid>()
   if @basket is some(bin) { all += bin.solids(boy) }
+  if @line is some(line) { all += line.solids(boy) }
   all
 }
 

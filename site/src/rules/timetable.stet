@@ -1,12 +1,13 @@
 // The day's classrooms, in order.
 import ./basket { Basket }
-import ./furniture { books, cart, ramp_up }
+import ./furniture { Piece, books, cart, chair, cupboard, ramp_up }
+import ./peg_line { PegLine }
 import ./plane { xy }
 import ./props { Props }
 import ./room { Room }
 import ./teacher { Look, Spell, Teacher }
 
-pub const rooms: List<Room> = [long_division, circles]
+pub const rooms: List<Room> = [long_division, circles, parabolas]
 
 const long_division: Room = Room {
   title: "Long Division",
@@ -24,6 +25,23 @@ const circles: Room = Room {
   obstacles: [ramp_up(1010.0, 220.0, 72.0)],
   props: Props { basket: Basket { foot: xy(470.0, 0.0) } },
   teacher: Teacher { x: 940.0, routine: [looking(7, -48.0, 58.0), looking(2, -92.0, 58.0)] },
+}
+
+const parabolas: Room = Room {
+  title: "Parabolas",
+  sums: ["y = −x²", "What goes up", "is on the test."],
+  obstacles: [chair(480.0), cupboard(960.0, 220.0, 230.0)],
+  props: Props { line: line_from(chair(480.0), 1240.0) },
+  teacher: Teacher {
+    x: 800.0,
+    routine: [writing(7), looking(3, -125.0, -8.0), looking(2, 8.0, 125.0)],
+  },
+}
+
+// A line that rises through the back of a chair, and then runs along under the ceiling.
+fn line_from(seat: Piece, end_x: F64) -> PegLine {
+  start = seat.back_top() + xy(0.0, 30.0)
+  PegLine { path: [start, xy(start.x, -490.0), xy(start.x + 40.0, -540.0), xy(end_x, -540.0)] }
 }
 
 fn writing(seconds: Int) -> Spell { Spell { seconds } }

@@ -41,3 +41,14 @@ test "Circles can be left as a roller" {
   go_rigid(edit now, :right, is_out)
   expect_full_marks(now)
 }
+
+test "Parabolas can be left as a hook, whenever he stiffens in the second that he's one" {
+  var now = Lesson(parabolas)
+  become(edit now, :hook, :right)
+  until = now.ticks + each(0..=12) * 10
+  ooze(edit now, :right, later => later.ticks >= until)
+  lean = each(Lean.upright, Lean.right)
+  go_rigid(edit now, lean, later => later.pupil.center().x > 1250.0)
+  ooze(edit now, :right, is_out)
+  expect_full_marks(now)
+}
