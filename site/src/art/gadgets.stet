@@ -2,15 +2,17 @@
 import browser
 import math { pi }
 import ../rules/basket { Basket }
+import ../rules/chart { Chart }
 import ../rules/peg_line { PegLine, peg_radius }
-import ../rules/plane { xy }
+import ../rules/plane { Bounds, xy }
 import ../rules/props { Props }
-import ./brush { Pen, area, box, disc, edge, inked_line, line, placed }
+import ./brush { Pen, area, box, disc, edge, inked_box, inked_line, line, paper, placed, write }
 
 const wire = "#3f8f8a"
 
 pub fn draw_back(pen: Pen, all: Props) {
   if all.line is some(pegs) { draw_cord(pen, pegs) }
+  if all.chart is some(sheet) { draw_chart(pen, sheet) }
 }
 
 // These go over the pupil, who shows through them.
@@ -57,5 +59,20 @@ fn draw_pegs(pen: Pen, pegs: PegLine) {
   for peg in pegs.pegs() {
     disc(pen, peg.center, peg_radius + 1.0, "#2fd0c0")
     edge(pen)
+  }
+}
+
+fn draw_chart(pen: Pen, sheet: Chart) {
+  bounds = sheet.bounds()
+  weight = xy(sheet.x, bounds.bottom - chart.half_width)
+  inked_box(pen, Bounds { ..bounds, bottom: weight.y }, paper)
+  for times in 1..=12 {
+    write(pen, "{7 * times}", weight - xy(0.0, F64(13 - times) * 44.0), 21.0, "#3b5ba5")
+  }
+
+  for roller in [xy(sheet.x, bounds.top + chart.half_width), weight] {
+    disc(pen, roller, chart.half_width, brush.wood)
+    edge(pen)
+    write(pen, "×7", roller, 18.0, brush.ink)
   }
 }

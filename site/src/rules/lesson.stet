@@ -2,7 +2,7 @@
 import ./attention { Attention, is_exposed, notice_limit }
 import ./form { Form }
 import ./lean { Lean }
-import ./plane { Vector }
+import ./plane { Bounds, Vector }
 import ./props { Props }
 import ./pupil { Pupil }
 import ./room { Room, doorway, his_chair }
@@ -37,9 +37,15 @@ pub fn Lesson.new(take room: Room) -> Lesson {
   Lesson { props: room.props, room, pupil: seated, gallery: [exhibit_of(seated, 0)] }
 }
 
-pub fn Lesson.view(self) -> View? { @room.teacher.view(@ticks, @room.screens()) }
+pub fn Lesson.view(self) -> View? { @room.teacher.view(@ticks, @screens()) }
 
-pub fn Lesson.coming_view(self) -> View? { @room.teacher.coming_view(@ticks, @room.screens()) }
+pub fn Lesson.coming_view(self) -> View? { @room.teacher.coming_view(@ticks, @screens()) }
+
+fn Lesson.screens(self) -> List<Bounds> {
+  var all = @room.screens()
+  if @props.chart is some(chart) { all.push(chart.bounds()) }
+  all
+}
 
 // Moves the lesson on by one tick.
 pub fn Lesson.advance(edit self, controls: Controls) {

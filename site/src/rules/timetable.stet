@@ -1,5 +1,6 @@
 // The day's classrooms, in order.
 import ./basket { Basket }
+import ./chart { Chart }
 import ./furniture { Piece, books, cart, chair, cupboard, ramp_up }
 import ./peg_line { PegLine }
 import ./plane { xy }
@@ -7,7 +8,7 @@ import ./props { Props }
 import ./room { Room }
 import ./teacher { Look, Spell, Teacher }
 
-pub const rooms: List<Room> = [long_division, circles, parabolas]
+pub const rooms: List<Room> = [long_division, circles, parabolas, triangles]
 
 const long_division: Room = Room {
   title: "Long Division",
@@ -35,6 +36,17 @@ const parabolas: Room = Room {
   teacher: Teacher {
     x: 800.0,
     routine: [writing(7), looking(3, -125.0, -8.0), looking(2, 8.0, 125.0)],
+  },
+}
+
+const triangles: Room = Room {
+  title: "Triangles",
+  sums: ["a² + b² = c²", "Find x.", "No, don't just circle it."],
+  obstacles: [books(390.0, 126.0), cupboard(486.0, 150.0, 126.0)],
+  props: Props { chart: Chart { x: 1230.0 } },
+  teacher: Teacher {
+    x: 930.0,
+    routine: [writing(4), looking(3, -10.0, 80.0), looking(3, -92.0, 10.0)],
   },
 }
 

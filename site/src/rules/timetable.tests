@@ -52,3 +52,24 @@ test "Parabolas can be left as a hook, whenever he stiffens in the second that h
   ooze(edit now, :right, is_out)
   expect_full_marks(now)
 }
+
+// He oozes past a smooth wall that ends at `wall_x`, and then backs into it.
+fn become_wedge(edit now: Lesson, wall_x: F64) {
+  ooze(
+    edit now,
+    :right,
+    later => later.pupil.drops().all(drop => drop.x > wall_x and drop.y > -60.0),
+  )
+  ooze(
+    edit now,
+    :left,
+    later => later.pupil.center().x < wall_x + 60.0 and later.pupil.form() == :wedge,
+  )
+}
+
+test "Triangles can be left as a wedge" {
+  var now = Lesson(triangles)
+  become_wedge(edit now, 636.0)
+  go_rigid(edit now, :right, is_out)
+  expect_full_marks(now)
+}

@@ -1,0 +1,42 @@
+// A times-table chart that's pulled down from the ceiling, too close to the floor to ooze under.
+// The thin end of a wedge prises it up, and then its spring takes over.
+import ./clock { tick }
+import ./plane { Bounds, xy }
+import ./pupil { Pupil }
+import ./shape { drop_radius }
+import ./solid { Solid, bar }
+
+pub const half_width = 20.0
+
+const top = -620.0
+const thinnest_end = 34.0
+const prising_speed = 110.0
+const catch_height = 40.0
+const spring_speed = 900.0
+const rolled_up = 470.0
+
+// `lift` is how far its bottom is off the floor.
+pub data Chart { x: F64, lift: F64 = 0.0 }
+
+pub fn Chart.bounds(self) -> Bounds {
+  Bounds { left: @x - half_width, top, right: @x + half_width, bottom: -@lift }
+}
+
+pub fn Chart.solid(self) -> Solid { bar(xy(@x, top), xy(@x, -@lift - half_width), half_width) }
+
+pub fn Chart.has_sprung(self) -> Bool { @lift > catch_height }
+
+// It never comes down again, so it can't trap him.
+pub fn Chart.advance(edit self, boy: Pupil) {
+  if @has_sprung() {
+    @lift = min(@lift + spring_speed * tick, rolled_up)
+  } else if @is_prised_by(boy) {
+    @lift += prising_speed * tick
+  }
+}
+
+fn Chart.is_prised_by(self, boy: Pupil) -> Bool {
+  if boy.state is not :rigid(_, :wedge) { return false }
+  touching = boy.drops().filter(drop => @solid().gap_to(drop).distance < drop_radius + 4.0)
+  not touching.is_empty() and touching.all(drop => -drop.y < @lift + thinnest_end)
+}
