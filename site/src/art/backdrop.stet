@@ -100,7 +100,7 @@ fn draw_bunting(pen: Pen) {
 }
 
 fn draw_door(pen: Pen) {
-  opening = area(doorway.left - 25.0, doorway.top, 140.0, doorway.height() + 10.0)
+  opening = area(doorway.left - 25.0, -330.0, 140.0, 330.0)
   box(pen, opening, "#9fdcf5")
   placed(pen, xy(opening.left, 0.0), () => {
     disc(pen, xy(92.0, -262.0), 30.0, "#ffe066")

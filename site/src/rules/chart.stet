@@ -9,7 +9,7 @@ import ./solid { Solid, bar }
 pub const half_width = 20.0
 
 const top = -620.0
-const thinnest_end = 34.0
+const thinnest_end = 45.0
 const prising_speed = 110.0
 const catch_height = 40.0
 const spring_speed = 900.0

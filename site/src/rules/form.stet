@@ -53,6 +53,6 @@ fn is_wedge(drops: [Vector]) -> Bool {
     drop => xy((drop.x - bounds.left) / bounds.width(), (bounds.bottom - drop.y) / bounds.height())
   )
   landmarks = [xy(0.0, 0.0), xy(0.5, 0.0), xy(1.0, 0.0), xy(0.05, 0.8), xy(0.4, 0.5)]
-  scaled.all(point => point.x + point.y < 1.4)
+  scaled.all(point => point.x + point.y < 1.5)
     and landmarks.all(landmark => scaled.any(point => distance(point, landmark) < 0.15))
 }

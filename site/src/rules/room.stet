@@ -8,7 +8,8 @@ import ./teacher { Teacher }
 pub const width = 1600.0
 pub const height = 620.0
 
-pub const doorway: Bounds = Bounds { left: 1470.0, top: -330.0, right: width, bottom: 0.0 }
+// He has left once his middle is in here.
+pub const doorway: Bounds = Bounds { left: 1470.0, top: -200.0, right: width, bottom: 0.0 }
 
 // The pupil always sits in the back row.
 pub const his_chair: Piece = chair(70.0)

@@ -1,14 +1,21 @@
 // The day's classrooms, in order.
 import ./basket { Basket }
 import ./chart { Chart }
-import ./furniture { Piece, books, cart, chair, cupboard, ramp_up }
+import ./furniture { Piece, books, cart, chair, cupboard, ramp_down, ramp_up }
 import ./peg_line { PegLine }
 import ./plane { xy }
 import ./props { Props }
 import ./room { Room }
 import ./teacher { Look, Spell, Teacher }
 
-pub const rooms: List<Room> = [long_division, circles, parabolas, triangles]
+pub const rooms: List<Room> = [
+  long_division,
+  circles,
+  parabolas,
+  triangles,
+  projectiles,
+  final_exam,
+]
 
 const long_division: Room = Room {
   title: "Long Division",
@@ -47,6 +54,44 @@ const triangles: Room = Room {
   teacher: Teacher {
     x: 930.0,
     routine: [writing(4), looking(3, -10.0, 80.0), looking(3, -92.0, 10.0)],
+  },
+}
+
+const projectiles: Room = Room {
+  title: "Projectiles",
+  sums: ["A boy leaves a ramp", "at 5 meters a second.", "Why?"],
+  obstacles: [
+    books(370.0, 168.0),
+    cupboard(466.0, 130.0, 168.0),
+    ramp_down(596.0, 290.0, 168.0),
+    ramp_up(970.0, 200.0, 84.0),
+    cupboard(1280.0, 70.0, 92.0),
+  ],
+  props: Props { basket: Basket { foot: xy(516.0, -168.0) } },
+  teacher: Teacher {
+    x: 930.0,
+    routine: [looking(5, 40.0, 80.0, sweep: -140.0), looking(5, -100.0, -60.0, sweep: 140.0)],
+  },
+}
+
+const final_exam: Room = Room {
+  title: "Final Exam",
+  sums: ["FINAL EXAM", "No talking. No melting.", "Show your work."],
+  obstacles: [
+    ramp_up(600.0, 220.0, 105.0), cupboard(820.0, 70.0, 105.0), chair(1210.0),
+    cupboard(1350.0, 70.0, 250.0),
+  ],
+  props: Props {
+    basket: Basket { foot: xy(440.0, 0.0) },
+    chart: Chart { x: 1110.0 },
+    line: line_from(chair(1210.0), 1440.0),
+  },
+  teacher: Teacher {
+    x: 740.0,
+    routine: [
+      looking(4, -36.0, 24.0), looking(2, -92.0, 24.0), looking(3, -36.0, 24.0),
+      looking(3, -36.0, 100.0),
+    ],
   },
 }
 

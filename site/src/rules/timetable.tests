@@ -58,7 +58,7 @@ fn become_wedge(edit now: Lesson, wall_x: F64) {
   ooze(
     edit now,
     :right,
-    later => later.pupil.drops().all(drop => drop.x > wall_x and drop.y > -60.0),
+    later => later.pupil.drops().all(drop => drop.x > wall_x) and later.pupil.center().y > -60.0,
   )
   ooze(
     edit now,
@@ -71,5 +71,25 @@ test "Triangles can be left as a wedge" {
   var now = Lesson(triangles)
   become_wedge(edit now, 636.0)
   go_rigid(edit now, :right, is_out)
+  expect_full_marks(now)
+}
+
+test "Projectiles can be left by jumping the lockers" {
+  var now = Lesson(projectiles)
+  become(edit now, :roller, :right)
+  until = now.ticks + each(0..8) * 15
+  ooze(edit now, :right, later => later.ticks >= until)
+  go_rigid(edit now, :right, is_out)
+  expect_full_marks(now)
+}
+
+test "the Final Exam can be left as a roller, then a wedge and then a hook" {
+  var now = Lesson(final_exam)
+  become(edit now, :roller, :right)
+  go_rigid(edit now, :right, later => later.pupil.center().x > 1000.0)
+  become_wedge(edit now, 890.0)
+  go_rigid(edit now, :right, later => later.pupil.center().x > 1090.0)
+  become(edit now, :hook, :right)
+  go_rigid(edit now, :upright, is_out)
   expect_full_marks(now)
 }
