@@ -1,4 +1,5 @@
 // Plays each room as a careful player would, using only what the page shows.
+import random
 import ./form { Form }
 import ./lean { Lean }
 import ./lesson { Controls, Lesson }
@@ -92,4 +93,41 @@ test "the Final Exam can be left as a roller, then a wedge and then a hook" {
   become(edit now, :hook, :right)
   go_rigid(edit now, :upright, is_out)
   expect_full_marks(now)
+}
+
+// Presses keys at random, more often toward the door, with the teacher out of the room.
+fn fidget(classroom: Room, seed: Int, presses: Int) -> Lesson {
+  var now = Lesson(Room { ..classroom, teacher: Teacher { x: 0.0, routine: [] } })
+  var dice = random.new(seed)
+  for _ in 0..presses {
+    lean = [Lean.left, Lean.upright, Lean.right, Lean.right, Lean.right][dice.below(5)]
+    controls = Controls { lean, is_softening: dice.chance(0.65) }
+    for _ in 0..=dice.below(if dice.chance(0.3) { 8 } else { 200 }) {
+      now.advance(controls)
+      expect_unharmed(now)
+    }
+  }
+
+  now
+}
+
+fn expect_unharmed(now: Lesson) {
+  // A flow that would have torn him is refused, which leaves every drop at a standstill.
+  if now.pupil.state is :soft(velocities) {
+    expect velocities.any(velocity => velocity != xy(0.0, 0.0))
+  }
+
+  drops = now.pupil.drops()
+  for obstacle in now.room.solids() {
+    expect drops.all(drop => obstacle.gap_to(drop).distance > 0.0)
+  }
+}
+
+test "random play never strains him to tearing, or pushes him into the furniture" {
+  set_time_limit(120s)
+  _ = fidget(rooms[each(0..rooms.size)], each(1, 2), 40)
+}
+
+test "a shape that's jammed under his desk doesn't lever itself into the floor" {
+  _ = fidget(triangles, 39, 25)
 }

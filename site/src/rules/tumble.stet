@@ -54,12 +54,17 @@ data Contact {
   traction: F64 = 0.0,
 }
 
+// In a tight spot he could lever himself into the furniture. So once a drop has sunk in, it loses
+// its grip and he stops turning, until he has been squeezed back out.
+fn Contact.is_jammed(self) -> Bool { @clearance < -1.0 }
+
 // His motion for the next tick, found by sequential impulses.
 pub fn Motion.next(self, drops: [Vector], form: Form, lean: Lean, solids: [Solid]) -> Motion {
   inertia = inertia_of(drops)
   var contacts = contacts_of(drops, solids)
   var motion = Motion { velocity: @velocity + xy(0.0, gravity * tick), spin: @spin }
-  if not contacts.is_empty() {
+  has_footing = not contacts.is_empty() and not contacts.any(contact => contact.is_jammed())
+  if has_footing {
     motion.spin += turning_effort(@spin, form, lean, inertia) * tick
   }
 
@@ -102,7 +107,7 @@ fn Motion.meet(edit self, edit contact: Contact, inertia: F64, scoot_speed: F64)
   is_ground = normal.y < -0.8 and contact.surface_velocity == zero
   slip =
     (if is_ground { scoot_speed } else { 0.0 }) - (@at(arm) - contact.surface_velocity).dot(tangent)
-  grip = support * friction
+  grip = if contact.is_jammed() { 0.0 } else { support * friction }
   traction = (contact.traction + slip * mass_along(tangent, arm, inertia)).clamp(-grip, grip)
   @push(tangent * (traction - contact.traction), arm, inertia)
   contact.traction = traction
