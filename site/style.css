@@ -1,9 +1,154 @@
 @import "stet/look";
 
-@palette { color: #ffd23f }
+@palette { color: #e8503a }
+
+:root {
+  --slate: #1f3a33;
+  --chalk: #eef5ec;
+  --faint-chalk: #eef5ec55;
+  --paper: #fffaf0;
+  --ink: #33262e;
+  --red-pen: #c7331f;
+  --yellow: #ffd23f;
+  --font-heading: "Chalkboard SE", "Comic Sans MS", "Comic Neue", casual, sans-serif;
+}
+
+body {
+  background: radial-gradient(at 50% 30%, #2d5046, var(--slate) 80%) fixed var(--slate);
+  color: var(--chalk);
+}
+
+/* The room is as wide as it can be while the whole game still fits in the window. */
+main {
+  display: grid;
+  grid-template-columns: minmax(0, 1fr);
+  align-content: center;
+  gap: 12px;
+  width: min(100%, max(760px, (100dvh - 250px) * 16 / 7));
+  min-height: 100dvh;
+  margin: auto;
+  padding: 10px 16px;
+}
+
+main > header {
+  display: flex;
+  flex-wrap: wrap;
+  align-items: center;
+  gap: 8px;
+}
+
+h1 {
+  margin: 0 auto 0 0;
+  font-size: clamp(1.25rem, 2.4vw, 2rem);
+}
+
+/* Three drips hang from the first word. */
+h1 em {
+  --drip: radial-gradient(closest-side, var(--yellow) 90%, transparent) no-repeat;
+  padding-bottom: 0.3em;
+  background: var(--drip), var(--drip), var(--drip);
+  background-position: 2.5% 92%, 43% 100%, 64% 86%;
+  background-size: 0.15em 0.55em, 0.15em 0.7em, 0.14em 0.45em;
+  color: var(--yellow);
+  font-style: normal;
+}
+
+.rooms {
+  display: flex;
+  gap: 6px;
+}
+
+.rooms button {
+  position: relative;
+  width: 40px;
+  height: 40px;
+  border: 2px solid var(--faint-chalk);
+  border-radius: 10px;
+  font: bold 1.1rem var(--font-heading);
+  text-align: center;
+}
+
+.rooms button:hover { border-color: var(--chalk) }
+
+.rooms button[aria-current="step"] {
+  border-color: var(--yellow);
+  background: var(--yellow);
+  color: var(--ink);
+}
+
+.frame {
+  position: relative;
+  overflow: hidden;
+  border-radius: 14px;
+  background: var(--paper);
+  box-shadow: 0 10px 30px #0006;
+  color: var(--ink);
+}
 
 .room {
   display: block;
   width: 100%;
   aspect-ratio: 16 / 7;
+}
+
+.figures {
+  display: flex;
+  align-items: center;
+  gap: 2px 28px;
+  padding: 7px 18px;
+  font-weight: 600;
+}
+
+.figures > * { margin: 0 }
+
+.figures h2 {
+  margin-right: auto;
+  font-size: 1.15rem;
+}
+
+.figures [role="timer"] {
+  min-width: 3.5em;
+  font-variant-numeric: tabular-nums;
+  text-align: right;
+}
+
+.notices {
+  display: flex;
+  align-items: center;
+  gap: 5px;
+}
+
+.notices span {
+  display: grid;
+  place-items: center;
+  width: 28px;
+  height: 28px;
+  border-radius: 50%;
+  background: #ece3d0;
+  color: #a3977f;
+}
+
+.notices .given {
+  background: var(--red-pen);
+  color: white;
+}
+
+.advice {
+  margin: 0;
+  padding: 10px 18px;
+  font-size: 1.1rem;
+  text-align: center;
+}
+
+/* A phone shows part of the room, and follows him across it. */
+@media (max-width: 640px) and (orientation: portrait) {
+  main { padding: 8px }
+  h1 { width: 100% }
+  main > header { gap: 8px 0 }
+  .rooms { margin-right: auto; gap: 4px }
+  .room { aspect-ratio: 1 }
+  .figures { display: grid; grid-template-columns: auto auto; justify-content: space-between }
+  .figures .state { text-align: right }
+  .figures [role="timer"] { text-align: left }
+  .advice { min-height: 5.8em; align-content: center; font-size: 1rem }
 }

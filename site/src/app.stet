@@ -1,10 +1,37 @@
 // A game in which a bored pupil melts, and freezes in whatever shape will get him to the door.
+import icons { Icon }
+import widgets/shortcuts { Command }
+import ./game
 import ./input
+import ./panels { Advice, Figures, Rooms }
 import ./stage { Stage }
 
+type Shortcut = restart
+
+const commands = [Command { id: Shortcut.restart, label: "Restart", keys: "r" }]
+
+var listener = shortcuts.Listener()
+
+fn press(event: KeyEvent) {
+  match @listener.press(event, commands) {
+    some(:restart) => game.restart()
+    none => input.press_key(event)
+  }
+}
+
 view Page() {
-  <main class="dark" on.keydown={input.press_key(event)} on.keyup={input.release_key(event)}>
-    <h1>"Melting Through Math Class"</h1>
-    <Stage/>
+  <main class="dark" on.keydown={press(event)} on.keyup={input.release_key(event)}>
+    <header>
+      <h1><em>"Melting"</em>" Through Math Class"</h1>
+      <Rooms/>
+      <button class="ghost" aria-label="Restart" aria-keyshortcuts="R" on.click={game.restart()}>
+        <Icon name={icons.rotate_ccw}/><span class="wide-only">"Restart (R)"</span>
+      </button>
+    </header>
+    <section class="frame">
+      <Figures/>
+      <Stage/>
+      <Advice/>
+    </section>
   </main>
 }

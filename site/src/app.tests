@@ -1,6 +1,21 @@
-import test_tabs { BrowserTab, TestColor, css, open_tab, wait }
+import test_tabs { BrowserTab, TestColor, becomes_true, css, open_tab, role, wait }
 
 with test_tabs
+
+fn open_game() -> BrowserTab {
+  tab = open_tab("/")
+  tab.set_frame_rate(10)
+  tab
+}
+
+fn ooze_right(tab: BrowserTab) {
+  tab.key_down("space")
+  tab.key_down("right")
+}
+
+fn state(tab: BrowserTab) -> Text { tab.texts(css(".state")).join("") }
+fn timer(tab: BrowserTab) -> Text { tab.texts(role(:timer)).join("") }
+fn notices(tab: BrowserTab) -> Int { tab.count(css(".notices .given")) }
 
 // The color at a point of the room.
 fn color_at(tab: BrowserTab, x: F64, y: F64) -> TestColor {
@@ -13,12 +28,10 @@ fn is_in_his_chair(tab: BrowserTab) -> Bool {
 }
 
 test "he's drawn in his chair until he melts off it" {
-  tab = open_tab("/")
-  tab.set_frame_rate(10)
+  tab = open_game()
   wait(1s)
   expect is_in_his_chair(tab)
-  tab.key_down("space")
-  tab.key_down("right")
+  ooze_right(tab)
   wait(2s)
   expect not is_in_his_chair(tab)
 }
@@ -26,12 +39,85 @@ test "he's drawn in his chair until he melts off it" {
 fn is_lit(tab: BrowserTab, x: F64, y: F64) -> Bool { color_at(tab, x, y).b < 150 }
 
 test "the teacher's view is lit on the side that she turns to, except behind the cart" {
-  tab = open_tab("/")
-  tab.set_frame_rate(10)
+  tab = open_game()
   tab.key_down("left")
   wait(3s)
   expect not is_lit(tab, 820.0, -190.0)
   wait(3s)
   expect is_lit(tab, 820.0, -190.0)
   expect not is_lit(tab, 1080.0, -190.0) and not is_lit(tab, 540.0, -60.0)
+}
+
+test "the clock waits for the first move, and R starts the room again" {
+  tab = open_game()
+  wait(1s)
+  expect timer(tab) == "0.0 s" and state(tab) == "Rigid model pupil"
+  ooze_right(tab)
+  wait(3s)
+  expect timer(tab) is "2.9 s" | "3.0 s" and state(tab) == "Runny puddle"
+  tab.key_up("space")
+  tab.key_up("right")
+  wait(200ms)
+  expect state(tab) == "Rigid puddle"
+  tab.press("r")
+  wait(200ms)
+  expect timer(tab) == "0.0 s" and is_in_his_chair(tab)
+}
+
+test "he stays soft until the last melting key is let go" {
+  tab = open_game()
+  tab.key_down("space")
+  tab.key_down("s")
+  tab.key_up("space")
+  wait(200ms)
+  expect state(tab).starts_with("Runny")
+  tab.key_up("s")
+  wait(200ms)
+  expect state(tab).starts_with("Rigid")
+}
+
+test "Space melts him, and doesn't press the button that was clicked last" {
+  tab = open_game()
+  tab.click("Circles")
+  expect tab.texts(css("h2")) == ["2. Circles"]
+  ooze_right(tab)
+  expect becomes_true(8s, () => tab.is_visible("Nice and round. Now let go."))
+  tab.key_up("right")
+  tab.key_up("space")
+  wait(200ms)
+  expect state(tab) == "Rigid roller" and tab.is_visible("Lean to tip the basket over, and roll.")
+}
+
+test "notices are counted, and the third puts him back in his chair" {
+  set_time_limit(120s)
+  tab = open_game()
+  tab.click("Circles")
+  ooze_right(tab)
+  wait(6500ms)
+
+  // He tips out of the basket, and melts again under her nose.
+  tab.key_up("space")
+  wait(700ms)
+  tab.key_down("space")
+  for count in 1..=3 {
+    expect becomes_true(15s, () => notices(tab) == count)
+    expect tab.name_of(css(".notices")) == "{count} of 3 notices"
+  }
+
+  expect tab.is_visible("That's three notices. Back to his desk he goes.")
+  tab.key_up("space")
+  tab.key_up("right")
+  wait(2500ms)
+  expect notices(tab) == 0 and timer(tab) == "0.0 s" and is_in_his_chair(tab)
+}
+
+test "leaving the tab stops the clock, and lets go of the keys" {
+  tab = open_game()
+  ooze_right(tab)
+  wait(500ms)
+  tab.hide()
+  wait(1m)
+  tab.show()
+  wait(200ms)
+  expect state(tab).starts_with("Rigid") and timer(tab).starts_with("0.")
 }

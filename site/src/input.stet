@@ -44,7 +44,7 @@ pub fn release_all() { @keys = Map() }
 // A key that's let go in another window is never reported.
 task release_on_blur {
   loop {
-    await Window.wait_for(["blur"])
+    await Window.wait_for(["blur", "visibilitychange"])
     release_all()
   }
 }

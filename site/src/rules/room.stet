@@ -15,6 +15,9 @@ pub const doorway: Bounds = Bounds { left: 1470.0, top: -200.0, right: width, bo
 pub const his_chair: Piece = chair(70.0)
 const his_desk: Piece = desk(182.0)
 
+// What the player is told once he has got as far as `from_x`.
+pub data Tip { from_x: F64, words: Text }
+
 pub data Room {
   title: Text,
   // What's on the blackboard, a line at a time.
@@ -22,6 +25,7 @@ pub data Room {
   obstacles: List<Piece> = [],
   props: Props = Props {},
   teacher: Teacher,
+  tips: List<Tip> = [],
 }
 
 pub fn Room.pieces(self) -> List<Piece> {

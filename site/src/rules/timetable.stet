@@ -5,7 +5,7 @@ import ./furniture { Piece, books, cart, chair, cupboard, ramp_down, ramp_up }
 import ./peg_line { PegLine }
 import ./plane { xy }
 import ./props { Props }
-import ./room { Room }
+import ./room { Room, Tip }
 import ./teacher { Look, Spell, Teacher }
 
 pub const rooms: List<Room> = [
@@ -25,6 +25,12 @@ const long_division: Room = Room {
     x: 950.0,
     routine: [writing(5), looking(2, -95.0, -8.0), writing(4), looking(2, -95.0, 95.0)],
   },
+  tips: [
+    tip(0.0, "Milton is so bored that he's going runny. Pour him out of the door."),
+    tip(330.0, "He can squeeze under things while he's soft. She can't see into the shadows."),
+    tip(620.0, "When she says “Hmm?”, she's about to look. Let go to freeze!"),
+    tip(1000.0, "Keep leaning, and he'll ooze up and over the books."),
+  ],
 }
 
 const circles: Room = Room {
@@ -33,6 +39,10 @@ const circles: Room = Room {
   obstacles: [ramp_up(1010.0, 220.0, 72.0)],
   props: Props { basket: Basket { foot: xy(470.0, 0.0) } },
   teacher: Teacher { x: 940.0, routine: [looking(7, -48.0, 58.0), looking(2, -92.0, 58.0)] },
+  tips: [
+    tip(0.0, "She never takes her eyes off that floor. Pour him into the wastebasket."),
+    tip(570.0, "He can move in plain sight if he's rigid, and round is fastest."),
+  ],
 }
 
 const parabolas: Room = Room {
@@ -44,6 +54,11 @@ const parabolas: Room = Room {
     x: 800.0,
     routine: [writing(7), looking(3, -125.0, -8.0), looking(2, 8.0, 125.0)],
   },
+  tips: [
+    tip(0.0, "Those lockers are too smooth to climb. Drape him over the spare chair."),
+    tip(620.0, "The only way over is up. Ooze back, and hang him on the chair."),
+    tip(1200.0, "Now for the door."),
+  ],
 }
 
 const triangles: Room = Room {
@@ -55,6 +70,14 @@ const triangles: Room = Room {
     x: 930.0,
     routine: [writing(4), looking(3, -10.0, 80.0), looking(3, -92.0, 10.0)],
   },
+  tips: [
+    tip(0.0, "The seven times table is in the way. Start by climbing the books."),
+    tip(
+      660.0,
+      "Melt him leftward into the lockers, freeze the wedge, and slide it under the chart.",
+    ),
+    tip(1180.0, "The thin end of the wedge! Now for the door."),
+  ],
 }
 
 const projectiles: Room = Room {
@@ -72,6 +95,12 @@ const projectiles: Room = Room {
     x: 930.0,
     routine: [looking(5, 40.0, 80.0, sweep: -140.0), looking(5, -100.0, -60.0, sweep: 140.0)],
   },
+  tips: [
+    tip(0.0, "What a fine place for a wastebasket. Mind her sweeping eye."),
+    tip(620.0, "Keep leaning right, all the way to the jump."),
+    tip(1190.0, "If he falls short, climb back to the basket or restart."),
+    tip(1350.0, "What a landing."),
+  ],
 }
 
 const final_exam: Room = Room {
@@ -93,6 +122,11 @@ const final_exam: Room = Room {
       looking(3, -36.0, 100.0),
     ],
   },
+  tips: [
+    tip(0.0, "This exam covers everything. Question one: cross the floor."),
+    tip(900.0, "Question two: lift the chart."),
+    tip(1100.0, "Question three: get over the lockers."),
+  ],
 }
 
 // A line that rises through the back of a chair, and then runs along under the ceiling.
@@ -106,3 +140,5 @@ fn writing(seconds: Int) -> Spell { Spell { seconds } }
 fn looking(seconds: Int, from: F64, to: F64, sweep: F64 = 0.0) -> Spell {
   Spell { seconds, look: Look { from, to, sweep } }
 }
+
+fn tip(from_x: F64, words: Str) -> Tip { Tip { from_x, words } }
