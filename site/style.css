@@ -76,6 +76,19 @@ h1 em {
   color: var(--ink);
 }
 
+.rooms small {
+  position: absolute;
+  top: -9px;
+  right: -6px;
+  min-width: 20px;
+  padding: 0 3px;
+  border-radius: 10px;
+  background: var(--red-pen);
+  color: white;
+  font-size: 0.7rem;
+  line-height: 18px;
+}
+
 .frame {
   position: relative;
   overflow: hidden;
@@ -139,6 +152,65 @@ h1 em {
   font-size: 1.1rem;
   text-align: center;
 }
+
+/* The gallery is a page of squared paper, with snapshots stuck to it. */
+.gallery {
+  width: min(860px, 100vw - 16px);
+  max-width: none;
+  background:
+    linear-gradient(#5f8fb422 1px, transparent 0) 0 0 / 22px 22px,
+    linear-gradient(90deg, #5f8fb422 1px, transparent 0) 0 0 / 22px 22px var(--paper);
+  color: var(--ink);
+}
+
+.gallery header {
+  display: flex;
+  align-items: center;
+  justify-content: space-between;
+  gap: 16px;
+}
+
+.gallery header div { outline: none }
+.gallery header p { margin: 0 }
+.gallery h2 { font-size: 1.7rem }
+
+.grade {
+  flex: none;
+  width: 84px;
+  border: 4px solid;
+  border-radius: 52% 46% 55% 48%;
+  color: var(--red-pen);
+  font: bold 2.4rem / 76px var(--font-heading);
+  text-align: center;
+  rotate: -10deg;
+}
+
+.gallery ol {
+  display: flex;
+  flex-wrap: wrap;
+  justify-content: center;
+  gap: 14px 10px;
+  max-height: 52dvh;
+  margin: 0;
+  padding: 14px 0;
+  overflow-y: auto;
+}
+
+.gallery li {
+  display: grid;
+  margin: 0;
+  padding: 7px;
+  background: white;
+  box-shadow: 0 2px 7px #33262e55;
+  font-size: 0.85rem;
+  text-align: center;
+  rotate: -2deg;
+}
+
+.gallery li:nth-child(even) { rotate: 1.5deg }
+.gallery canvas { width: 130px; background: #c3d6c0 }
+.gallery li:nth-child(3n) canvas { background: #c4e4f0 }
+.gallery li:nth-child(3n + 2) canvas { background: #f6e3a8 }
 
 /* A phone shows part of the room, and follows him across it. */
 @media (max-width: 640px) and (orientation: portrait) {

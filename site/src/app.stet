@@ -1,6 +1,7 @@
 // A game in which a bored pupil melts, and freezes in whatever shape will get him to the door.
 import icons { Icon }
 import widgets/shortcuts { Command }
+import ./gallery { Gallery }
 import ./game
 import ./input
 import ./panels { Advice, Figures, Rooms }
@@ -33,5 +34,6 @@ view Page() {
       <Stage/>
       <Advice/>
     </section>
+    if game.has_escaped { <Gallery/> }
   </main>
 }

@@ -121,3 +121,49 @@ test "leaving the tab stops the clock, and lets go of the keys" {
   wait(200ms)
   expect state(tab).starts_with("Rigid") and timer(tab).starts_with("0.")
 }
+
+// He sits for `dawdle`, and then leaves Circles as a roller.
+fn roll_out(tab: BrowserTab, dawdle: Duration = 0s) {
+  tab.click("Circles")
+  ooze_right(tab)
+  wait(6800ms)
+  tab.key_up("right")
+  tab.key_up("space")
+  wait(dawdle)
+  tab.key_down("right")
+  expect becomes_true(5s, () => tab.is_visible("Out of Circles!"))
+}
+
+test "the door opens a gallery of his shapes, which a stray Space doesn't close" {
+  set_time_limit(120s)
+  tab = open_game()
+  roll_out(tab)
+  tab.press("space")
+  expect tab.texts(css(".gallery strong")) == ["Fig. 1: Model pupil", "Fig. 2: Roller"]
+  expect tab.texts(css(".result"))
+    == ["{timer(tab)} and 0 notices. An A+ takes 12 s or less, unnoticed."]
+
+  // A roller fills the left of its picture, where a boy sitting upright leaves it empty.
+  expect tab.color_at(css("li:nth-child(1) canvas"), 28.0, 65.0).a == 0
+  expect tab.color_at(css("li:nth-child(2) canvas"), 28.0, 65.0).a == 255
+
+  // The key that took him through the door doesn't start the next lesson.
+  tab.press("enter")
+  wait(500ms)
+  expect tab.texts(css("h2")) == ["3. Parabolas"] and timer(tab) == "0.0 s"
+}
+
+test "a slow escape earns less, and the best mark outlasts it and a reload" {
+  set_time_limit(120s)
+  tab = open_game()
+  roll_out(tab)
+  tab.key_up("right")
+  best_time = timer(tab)
+  expect tab.texts(css(".grade")) == ["A+"]
+  tab.click("Try again")
+  roll_out(tab, dawdle: 4s)
+  expect tab.texts(css(".grade")) == ["A"] and tab.is_visible("Your best: A+ in {best_time}")
+  tab.reload()
+  expect tab.texts(css(".rooms small")) == ["A+"]
+  expect tab.count(css("[aria-label=Circles] small")) == 1
+}

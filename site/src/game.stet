@@ -1,7 +1,10 @@
 // The lesson that's being played, and the loop that moves it on.
+import storage
 import ./input
 import ./rules/clock
 import ./rules/lesson { Lesson }
+import ./rules/marks { Mark, Report }
+import ./rules/room { Room }
 import ./rules/timetable { rooms }
 
 // A hidden tab gets no frames, so a longer gap than this many seconds is cut short.
@@ -13,6 +16,12 @@ pub var current = Lesson(rooms[0])
 // The seconds that have passed, but don't yet make a whole tick.
 var unspent = 0.0
 
+live report = storage.slot("report", Report {})
+
+pub live has_escaped = @current.phase == :escaped
+
+pub fn best_in(room: Room) -> Mark? { @report.value.best.get(room.title) }
+
 pub fn enter(index: Int) {
   @room_index = index
   @current = Lesson(rooms[index])
@@ -20,10 +29,24 @@ pub fn enter(index: Int) {
 
 pub fn restart() { enter(@room_index) }
 
+pub fn move_on() { enter((@room_index + 1) % rooms.size) }
+
 pub fn pass_time(seconds: F64) {
   @unspent += min(seconds, longest_frame)
   while @unspent >= clock.tick {
     @unspent -= clock.tick
-    @current.advance(input.controls)
+    if not @has_escaped { step() }
   }
+}
+
+fn step() {
+  @current.advance(input.controls)
+  if @has_escaped { finish() }
+}
+
+fn finish() {
+  // The gallery takes over the keyboard, and may not say when a key is let go.
+  input.release_all()
+  (title, mark) = (@current.room.title, Mark.earned_by(@current))
+  @report.change(it => it.record(title, mark))
 }

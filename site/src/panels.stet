@@ -16,6 +16,7 @@ pub view Rooms() {
         on.click={game.enter(index)}
       >
         "{index + 1}"
+        if game.best_in(room) is some(best) { <small>{best.grade()}</small> }
       </button>
     }
   </nav>

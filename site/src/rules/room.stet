@@ -26,6 +26,8 @@ pub data Room {
   props: Props = Props {},
   teacher: Teacher,
   tips: List<Tip> = [],
+  // Full marks need him out within this time.
+  par_seconds: Int = 30,
 }
 
 pub fn Room.pieces(self) -> List<Piece> {

@@ -19,6 +19,7 @@ pub const rooms: List<Room> = [
 
 const long_division: Room = Room {
   title: "Long Division",
+  par_seconds: 24,
   sums: ["9,184 ÷ 7 = 1,312", "9,191 ÷ 7 = 1,313", "9,198 ÷ 7 = …"],
   obstacles: [cart(560.0), books(1130.0, 84.0)],
   teacher: Teacher {
@@ -35,6 +36,7 @@ const long_division: Room = Room {
 
 const circles: Room = Room {
   title: "Circles",
+  par_seconds: 12,
   sums: ["C = 2πr     A = πr²", "Copy out π", "until it ends."],
   obstacles: [ramp_up(1010.0, 220.0, 72.0)],
   props: Props { basket: Basket { foot: xy(470.0, 0.0) } },
@@ -47,6 +49,7 @@ const circles: Room = Room {
 
 const parabolas: Room = Room {
   title: "Parabolas",
+  par_seconds: 22,
   sums: ["y = −x²", "What goes up", "is on the test."],
   obstacles: [chair(480.0), cupboard(960.0, 220.0, 230.0)],
   props: Props { line: line_from(chair(480.0), 1240.0) },
@@ -63,6 +66,7 @@ const parabolas: Room = Room {
 
 const triangles: Room = Room {
   title: "Triangles",
+  par_seconds: 22,
   sums: ["a² + b² = c²", "Find x.", "No, don't just circle it."],
   obstacles: [books(390.0, 126.0), cupboard(486.0, 150.0, 126.0)],
   props: Props { chart: Chart { x: 1230.0 } },
@@ -82,6 +86,7 @@ const triangles: Room = Room {
 
 const projectiles: Room = Room {
   title: "Projectiles",
+  par_seconds: 18,
   sums: ["A boy leaves a ramp", "at 5 meters a second.", "Why?"],
   obstacles: [
     books(370.0, 168.0),
@@ -105,6 +110,7 @@ const projectiles: Room = Room {
 
 const final_exam: Room = Room {
   title: "Final Exam",
+  par_seconds: 36,
   sums: ["FINAL EXAM", "No talking. No melting.", "Show your work."],
   obstacles: [
     ramp_up(600.0, 220.0, 105.0), cupboard(820.0, 70.0, 105.0), chair(1210.0),

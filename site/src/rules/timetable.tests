@@ -3,6 +3,7 @@ import random
 import ./form { Form }
 import ./lean { Lean }
 import ./lesson { Controls, Lesson }
+import ./marks { Mark }
 
 // He melts and leans until `is_done`, but freezes whenever any of him is in her view.
 fn ooze(edit now: Lesson, lean: Lean, is_done: fn(Lesson) -> Bool) {
@@ -28,7 +29,10 @@ fn become(edit now: Lesson, wanted: Form, lean: Lean) {
   ooze(edit now, lean, later => later.pupil.form() == wanted)
 }
 
-fn expect_full_marks(now: Lesson) { expect is_out(now) and now.attention.notices == 0 }
+fn expect_full_marks(now: Lesson) {
+  expect is_out(now) and now.attention.notices == 0
+  expect now.ticks <= now.room.par_seconds * 120 and Mark.earned_by(now).grade() == "A+"
+}
 
 test "Long Division can be left by oozing while her back is turned" {
   var now = Lesson(long_division)

@@ -1,0 +1,75 @@
+// What ends a classroom: the shapes that he used, and his mark.
+import browser
+import widgets/dialog
+import ./art/boy
+import ./game
+import ./rules/clock
+import ./rules/lesson { Exhibit }
+import ./rules/marks { Mark }
+import ./rules/plane { Bounds }
+import ./rules/timetable { rooms }
+
+// A portrait has this many pixels each way, which is twice the size that it's shown at.
+const portrait_size = 260.0
+
+pub view Gallery() {
+  live mark = Mark.earned_by(game.current)
+  live is_last = game.room_index == rooms.size - 1
+
+  <dialog.AlertDialog class="gallery light" aria-label="Gallery" on.close={game.restart()}>
+    <header>
+      // The focus starts off the buttons, so that a last stab at Space doesn't close the gallery.
+      <div
+        tabindex="-1"
+        autofocus
+        on.keydown.enter.prevent={game.move_on()}
+        on.keydown.space.prevent={}
+      >
+        <h2>
+          if @is_last { "School's out!" } else { "Out of {game.current.room.title}!" }
+        </h2>
+        <p class="result">
+          "{clock.shown(@mark.ticks)} and {game.current.attention.notices.with_noun("notice", "notices")}."
+          " An A+ takes {game.current.room.par_seconds} s or less, unnoticed."
+        </p>
+        if game.best_in(game.current.room) is some(best) {
+          <p class="best">"Your best: {best.grade()} in {clock.shown(best.ticks)}"</p>
+        }
+      </div>
+      <p class="grade">{@mark.grade()}</p>
+    </header>
+    <ol aria-label="The shapes that he used" tabindex="0">
+      for index, exhibit in game.current.gallery key index {
+        <li>
+          <canvas
+            width="260"
+            height="260"
+            role="img"
+            aria-label="Milton's shape"
+            on.mount={paint(element, exhibit)}
+          ></canvas>
+          <strong>"Fig. {index + 1}: {exhibit.form.title}"</strong>
+          <small>"at {clock.shown(exhibit.ticks)}"</small>
+        </li>
+      }
+    </ol>
+    <footer>
+      <button on.click={game.restart()}>"Try again"</button>
+      <button class="primary" on.click={game.move_on()}>
+        if @is_last { "Start a new day" } else { "Next class" }
+      </button>
+    </footer>
+  </dialog.AlertDialog>
+}
+
+fn paint(canvas: HTMLCanvasElement, exhibit: Exhibit) {
+  pen = canvas.get_context("2d") else return
+  bounds = Bounds.around(exhibit.drops)
+  scale = portrait_size / (max(bounds.width(), bounds.height()) + 60.0)
+  pen.translate(portrait_size / 2.0, portrait_size / 2.0)
+  pen.scale(scale, scale)
+  pen.translate(-bounds.center().x, -bounds.center().y)
+  pen.line_cap = :round
+  pen.line_join = :round
+  boy.draw(pen, exhibit.drops, false, :upright)
+}
