@@ -153,6 +153,30 @@ h1 em {
   text-align: center;
 }
 
+.pads {
+  position: sticky;
+  bottom: 8px;
+  display: grid;
+  grid-template-columns: 1fr 1fr 2fr;
+  gap: 10px;
+  width: min(100%, 720px);
+  margin-inline: auto;
+}
+
+.pads button {
+  height: 56px;
+  border: 2px solid var(--chalk);
+  border-radius: 12px;
+  background: var(--slate);
+  font-weight: bold;
+  text-align: center;
+  white-space: normal;
+  touch-action: none;
+  user-select: none;
+}
+
+.pads button.held { background: var(--yellow); color: var(--ink) }
+
 /* The gallery is a page of squared paper, with snapshots stuck to it. */
 .gallery {
   width: min(860px, 100vw - 16px);

@@ -4,7 +4,7 @@ import widgets/shortcuts { Command }
 import ./gallery { Gallery }
 import ./game
 import ./input
-import ./panels { Advice, Figures, Rooms }
+import ./panels { Advice, Figures, Pads, Rooms }
 import ./stage { Stage }
 
 type Shortcut = restart
@@ -34,6 +34,7 @@ view Page() {
       <Stage/>
       <Advice/>
     </section>
+    <Pads/>
     if game.has_escaped { <Gallery/> }
   </main>
 }

@@ -167,3 +167,16 @@ test "a slow escape earns less, and the best mark outlasts it and a reload" {
   expect tab.texts(css(".rooms small")) == ["A+"]
   expect tab.count(css("[aria-label=Circles] small")) == 1
 }
+
+test "it fits a phone, where two thumbs play it and an interrupted touch lets go" {
+  tab = open_game()
+  tab.resize(390, 800)
+  expect not tab.overflows_horizontally(css("html"))
+  tab.finger_down(css(".pad-melt"), 20.0, 20.0)
+  tab.finger_down(css(".pad-right"), 20.0, 20.0, finger: 2)
+  wait(3s)
+  expect state(tab) == "Runny puddle" and tab.count(css(".held")) == 2
+  tab.cancel_touch()
+  wait(200ms)
+  expect state(tab) == "Rigid puddle" and tab.count(css(".held")) == 0
+}

@@ -19,13 +19,16 @@ table lean_of(is_left: Bool, is_right: Bool) -> Lean {
 }
 
 var keys = Map<Text, Control>()
+var pointers = Map<Int, Control>()
 
 pub live controls = Controls {
   lean: lean_of(is_held(:left), is_held(:right)),
   is_softening: is_held(:melt),
 }
 
-pub fn is_held(control: Control) -> Bool { @keys.any((_, held) => held == control) }
+pub fn is_held(control: Control) -> Bool {
+  @keys.any((_, held) => held == control) or @pointers.any((_, held) => held == control)
+}
 
 pub fn press_key(event: KeyEvent) {
   if event.ctrl or event.alt or event.meta { return }
@@ -39,7 +42,16 @@ pub fn release_key(event: KeyEvent) {
   if @keys.swap_remove(event.code) is not none { event.prevent_default() }
 }
 
-pub fn release_all() { @keys = Map() }
+pub fn press_pad(event: PointerEvent, control: Control) {
+  if event.button == 0 { @pointers[event.id] = control }
+}
+
+pub fn release_pad(event: PointerEvent) { _ = @pointers.swap_remove(event.id) }
+
+pub fn release_all() {
+  @keys = Map()
+  @pointers = Map()
+}
 
 // A key that's let go in another window is never reported.
 task release_on_blur {

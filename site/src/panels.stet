@@ -1,6 +1,7 @@
-// What's around the canvas: the choice of rooms, the figures and the advice.
+// What's around the canvas: the choice of rooms, the figures, the advice and the pads.
 import icons { Icon }
 import ./game
+import ./input { Control }
 import ./rules/advice { advice }
 import ./rules/attention { notice_limit }
 import ./rules/clock
@@ -42,4 +43,31 @@ pub view Figures() {
 
 pub view Advice() {
   <p class="advice" role="status">{advice(game.current)}</p>
+}
+
+// These name the keys, and stand in for them on a touch screen.
+pub view Pads() {
+  <div class="pads">
+    <Pad control={:left}>"← Lean"</Pad>
+    <Pad control={:right}>"Lean →"</Pad>
+    <Pad control={:melt}>
+      "Hold "<span class="wide-only">"Space "</span>"to melt, let go to freeze"
+    </Pad>
+  </div>
+}
+
+// With a handler for moves, a pad also hears a pointer that's lifted after sliding off it.
+view Pad(control: Control, children: view()) {
+  <button
+    class="plain pad-{control.name}"
+    class.held={input.is_held(control)}
+    tabindex="-1"
+    on.pointerdown={input.press_pad(event, control)}
+    on.pointermove={}
+    on.pointerup={input.release_pad(event)}
+    on.pointercancel={input.release_pad(event)}
+    on.contextmenu.prevent={}
+  >
+    children()
+  </button>
 }
