@@ -28,6 +28,7 @@ main {
   min-height: 100dvh;
   margin: auto;
   padding: 10px 16px;
+  background: none;
 }
 
 main > header {

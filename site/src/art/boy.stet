@@ -68,7 +68,7 @@ fn draw_sheen(pen: Pen, body: [List<Vector>], is_soft: Bool) {
     if is_soft {
       edge(pen, "rgb(255 255 255 / 0.6)", 3.0)
     } else {
-      edge(pen, "rgb(225 245 255 / 0.3)", 7.0)
+      edge(pen, "rgb(225 245 255 / 0.3)", 3.0)
     }
   })
 }

@@ -8,6 +8,7 @@ import ./backdrop
 import ./boy
 import ./brush { Pen, placed }
 import ./camera
+import ./cues
 import ./furnishings
 import ./gadgets
 import ./schoolteacher
@@ -19,8 +20,9 @@ pub fn draw(pen: Pen, now: Lesson, leaning: Lean) {
   schoolteacher.draw(pen, now)
   gadgets.draw_back(pen, now.props)
   for piece in now.room.pieces() { furnishings.draw(pen, piece) }
-  draw_pupil(pen, now.pupil, leaning)
+  draw_pupil(pen, now.pupil, now.pupil.is_soft() or now.phase == :waiting, leaning)
   gadgets.draw_front(pen, now.props)
+  cues.draw(pen, now)
   backdrop.draw_floor(pen)
   schoolteacher.draw_speech(pen, now)
 }
@@ -36,10 +38,10 @@ fn aim(pen: Pen, now: Lesson) {
 }
 
 // The pen is turned and his drops aren't, so that a frozen outline is the same in every frame.
-fn draw_pupil(pen: Pen, him: Pupil, leaning: Lean) {
+fn draw_pupil(pen: Pen, him: Pupil, is_drooping: Bool, leaning: Lean) {
   placed(pen, him.pose.position, () => {
     pen.rotate(him.pose.angle)
     pen.translate(-him.pose.pivot.x, -him.pose.pivot.y)
-    boy.draw(pen, him.shape.drops, him.is_soft(), leaning)
+    boy.draw(pen, him.shape.drops, is_drooping, leaning)
   })
 }
