@@ -104,7 +104,7 @@ fn draw_cart(pen: Pen, body: Bounds) {
 fn draw_ramp(pen: Pen, ramp: Piece) {
   (toe, peak, heel) = ramp.ramp_corners()
   follow(pen, [[toe, peak, heel]])
-  fill(pen, "rgb(255 210 63 / 0.35)")
+  fill(pen, "rgb(255 255 255 / 0.45)")
   edge(pen, ink, 2.0 * post_radius + 3.0)
   edge(pen, "#ffd23f", 2.0 * post_radius - 3.0)
   for mark in 1..20 {

@@ -135,3 +135,19 @@ test "random play never strains him to tearing, or pushes him into the furniture
 test "a shape that's jammed under his desk doesn't lever itself into the floor" {
   _ = fidget(triangles, 39, 25)
 }
+
+test "if he overshoots the chair in Parabolas, he can ooze back and hang on it" {
+  var now = Lesson(parabolas)
+  ooze(edit now, :right, later => later.pupil.center().x > 800.0)
+  become(edit now, :hook, :left)
+  go_rigid(edit now, :upright, later => later.pupil.center().x > 1250.0)
+}
+
+test "if he falls short in Projectiles, he can climb back to the basket" {
+  var now = Lesson(Room { ..projectiles, teacher: Teacher { x: 0.0, routine: [] } })
+  become(edit now, :roller, :right)
+  go_rigid(edit now, :right, later => later.pupil.center().x > 700.0)
+  ooze(edit now, :right, later => later.pupil.drops().all(drop => drop.x > 1180.0))
+  become(edit now, :roller, :left)
+  go_rigid(edit now, :right, is_out)
+}
