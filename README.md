@@ -5,7 +5,7 @@ freezing him in useful shapes. A wastebasket makes a roller, a chair back makes 
 makes a wedge. Each room ends with a gallery of his shapes, and your browser keeps your best marks.
 
 Lean with ← and → (or A and D). Hold Space (or ↓ or S) to melt, and let go to freeze. R restarts the
-room. On a touch screen, use the pads under the picture.
+room, and M mutes it. On a touch screen, use the pads under the picture.
 
 It's written in Stet, whose pages are experimental, and has only been tried in Chromium.
 
@@ -18,14 +18,14 @@ site/src/rules has the game, site/src/art draws it, and the files beside them ar
 
 | Rule | Proved | Only tested |
 |-|-|-|
-| Stiffening keeps his shape. | Stiffening moves none of the drops that he's made of, and his shape doesn't change while the key is up. | Moving and turning that shape keeps its distances. |
+| Stiffening keeps his shape. | Stiffening moves none of the drops that he's made of, and his shape doesn't change while the key is up, unless the room resets. | Moving and turning that shape keeps its distances. |
 | He's always one piece. | No shape can be split into two groups of drops that aren't joined. This holds because each tick's flow is checked, and refused if it would tear him. | Random play never needs that refusal, and joined drops are drawn joined. |
 | She notices only soft movement in her view. | A notice comes only while he's soft, she's looking, and the check for being seen says so. | That check: which drops are moving, and which she can see. The lit area matches it. |
 | Three notices send him back. | He's caught exactly when he has three, and that counts down to a fresh room whatever is pressed. | How long a notice takes. |
 | The gallery has his shapes. | Each stiffening adds the shape that he had, and removes none. | The pictures and their names. |
 
 It's also proved that recording a mark never loses or lowers a grade. Tests play every room to an
-A+. The physics, the controls and the drawing are only tested.
+A+. The physics, the controls and the drawing are only tested, and no test listens to the sounds.
 
 ## What the brief left open
 
@@ -33,6 +33,7 @@ A+. The physics, the controls and the drawing are only tested.
   telling him off. The slowest creeping counts as lying still.
 - Books, lockers, the television and the chart block her view. She warns a second before she turns.
 - Any rigid shape can inch along, and a wedge slides quickly. Only a wedge lifts the chart.
+- Every room is open from the start. Each notice costs a grade, and so does missing the room's time.
 - Space always melts him, so the page's buttons are pressed with Enter.
 
 ## Stet's parts

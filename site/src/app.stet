@@ -5,17 +5,22 @@ import ./gallery { Gallery }
 import ./game
 import ./input
 import ./panels { Advice, Figures, Pads, Rooms }
+import ./sound
 import ./stage { Stage }
 
-type Shortcut = restart
+type Shortcut = restart | mute
 
-const commands = [Command { id: Shortcut.restart, label: "Restart", keys: "r" }]
+const commands = [
+  Command { id: Shortcut.restart, label: "Restart", keys: "r" },
+  Command { id: Shortcut.mute, label: "Mute", keys: "m" },
+]
 
 var listener = shortcuts.Listener()
 
 fn press(event: KeyEvent) {
   match @listener.press(event, commands) {
     some(:restart) => game.restart()
+    some(:mute) => sound.toggle()
     none => input.press_key(event)
   }
 }
@@ -27,6 +32,15 @@ view Page() {
       <Rooms/>
       <button class="ghost" aria-label="Restart" aria-keyshortcuts="R" on.click={game.restart()}>
         <Icon name={icons.rotate_ccw}/><span class="wide-only">"Restart (R)"</span>
+      </button>
+      <button
+        class="ghost icon"
+        aria-label="Mute"
+        aria-keyshortcuts="M"
+        aria-pressed={sound.is_muted}
+        on.click={sound.toggle()}
+      >
+        <Icon name={if sound.is_muted { icons.volume_x } else { icons.volume_2 }}/>
       </button>
     </header>
     <section class="frame">

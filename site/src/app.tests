@@ -180,3 +180,11 @@ test "it fits a phone, where two thumbs play it and an interrupted touch lets go
   wait(200ms)
   expect state(tab) == "Rigid puddle" and tab.count(css(".held")) == 0
 }
+
+test "M mutes the game, which is remembered" {
+  tab = open_game()
+  expect tab.attribute("Mute", "aria-pressed") == "false"
+  tab.press("m")
+  tab.reload()
+  expect tab.attribute("Mute", "aria-pressed") == "true"
+}

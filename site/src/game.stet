@@ -6,6 +6,7 @@ import ./rules/lesson { Lesson }
 import ./rules/marks { Mark, Report }
 import ./rules/room { Room }
 import ./rules/timetable { rooms }
+import ./sound
 
 // A hidden tab gets no frames, so a longer gap than this many seconds is cut short.
 const longest_frame = 0.1
@@ -40,11 +41,19 @@ pub fn pass_time(seconds: F64) {
 }
 
 fn step() {
+  (was_soft, notices) = (@current.pupil.is_soft(), @current.attention.notices)
   @current.advance(input.controls)
+  if @current.attention.notices > notices { sound.play(:scolding) }
+  if @current.pupil.is_soft() != was_soft {
+    sound.play(if was_soft { :snap } else { :gloop })
+  }
+
   if @has_escaped { finish() }
 }
 
 fn finish() {
+  sound.play(:bell)
+
   // The gallery takes over the keyboard, and may not say when a key is let go.
   input.release_all()
   (title, mark) = (@current.room.title, Mark.earned_by(@current))
