@@ -76,8 +76,6 @@ pub proof fn cannot_be_parted(shape: Shape, groups: [Bool], stray: Size) {
 
   decreases shape.holds[stray].depth
 
-  prove is_held(shape.drops, shape.holds, stray)
-
   anchor = shape.holds[stray].anchor
   if groups[anchor] == groups[stray] { cannot_be_parted(shape, groups, anchor) }
 }
