@@ -8,6 +8,17 @@ pub data Mark { faults: Int where 0 <= it <= 4, ticks: Size }
 Mark is Json
 
 pub fn Mark.earned_by(escape: Lesson) -> Mark {
+  claim result.ticks == escape.ticks
+  claim if escape.ticks <= escape.room.par_seconds * 120 {
+    result.faults == escape.attention.notices
+  } else {
+    result.faults == escape.attention.notices + 1
+  }
+
+  // Nobody gets an A+ who was noticed or late, and nobody else is denied one.
+  claim (result.grade() == "A+")
+    == (escape.attention.notices == 0 and escape.ticks <= escape.room.par_seconds * 120)
+
   is_late = escape.ticks > escape.room.par_seconds * ticks_a_second
   Mark { faults: escape.attention.notices + (if is_late { 1 } else { 0 }), ticks: escape.ticks }
 }
@@ -26,6 +37,16 @@ pub fn Report.record(edit self, title: Str, mark: Mark) {
     @best.get(room) is some(kept) and kept.faults <= before.faults
   }
 
+  // The better grade is kept, and of two that are the same, the quicker.
+  claim if old @best.get(title) is some(before) and is_no_worse(before, mark) {
+    @best.get(title) == before
+  } else {
+    @best.get(title) == mark
+  }
+
+  // It gives no mark to any other room, and changes none.
+  claim every other: Text { other == title or @best.get(other) == old @best.get(other) }
+
   if @best.get(title) is some(best) and (best.faults, best.ticks) <= (mark.faults, mark.ticks) {
     return
   }
@@ -33,11 +54,6 @@ pub fn Report.record(edit self, title: Str, mark: Mark) {
   @best[title] = mark
 }
 
-test "a better grade beats a quicker time, which breaks a tie" {
-  var report = Report {}
-  for (faults, ticks) in [(2, 100), (1, 900), (1, 700), (1, 800), (3, 50)] {
-    report.record("Circles", Mark { faults, ticks })
-  }
-
-  expect report.best.get("Circles") == Mark { faults: 1, ticks: 700 }
+spec fn is_no_worse(a: Mark, b: Mark) -> Bool {
+  a.faults < b.faults or (a.faults == b.faults and a.ticks <= b.ticks)
 }
