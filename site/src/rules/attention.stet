@@ -37,6 +37,7 @@ pub type Attention {
 }
   claim 0 <= @notices <= notice_limit
   claim 0 <= @suspicion < patience and 0 <= @busy <= telling_off
+  claim @busy == 0 or @suspicion == 0
 
 pub fn Attention.new() -> Attention { Attention {} }
 
@@ -44,10 +45,7 @@ pub fn Attention.new() -> Attention { Attention {} }
 pub fn Attention.observe(edit self, sees_oozing: Bool) {
   require @notices < notice_limit
 
-  spec is_alert = sees_oozing and old @busy == 0
-  claim @notices == old @notices + (if is_alert and old @suspicion == patience - 1 { 1 } else { 0 })
-  claim if is_alert and @notices == old @notices { @suspicion == old @suspicion + 1 and @busy == 0 }
-  claim if old @busy > 0 { @busy == old @busy - 1 }
+  claim is_next(old self, sees_oozing, self)
 
   if @busy > 0 {
     @busy -= 1
@@ -60,4 +58,35 @@ pub fn Attention.observe(edit self, sees_oozing: Bool) {
     @suspicion = 0
     @busy = telling_off
   }
+}
+
+// The rule for notices, in ticks. The numbers are written out, so that a changed constant is
+// caught.
+pub spec fn is_next(before: Attention, sees_oozing: Bool, after: Attention) -> Bool {
+  (after.notices, after.suspicion, after.busy)
+    == if before.busy > 0 {
+      (before.notices, 0, before.busy - 1)
+    } else if not sees_oozing {
+      (before.notices, max(before.suspicion - 1, 0), 0)
+    } else if before.suspicion == 39 {
+      (before.notices + 1, 0, 180)
+    } else {
+      (before.notices, before.suspicion + 1, 0)
+    }
+}
+
+// Whatever the pattern of glimpses, each notice takes 40 ticks of them, and she gives no two within
+// 220 ticks.
+pub fn is_never_hasty(glimpses: [Bool]) -> Bool {
+  claim result
+
+  var watch = Attention()
+  for index, is_seen in glimpses {
+    invariant 40 * watch.notices + watch.suspicion <= glimpses[..index].count(seen => seen)
+    invariant 220 * watch.notices - watch.busy + watch.suspicion <= index
+
+    if watch.notices < notice_limit { watch.observe(is_seen) }
+  }
+
+  40 * watch.notices <= glimpses.count(seen => seen) and 220 * watch.notices - 180 <= glimpses.size
 }
