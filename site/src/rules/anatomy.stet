@@ -35,11 +35,19 @@ const sitting = """
 
 // His drops as he sits facing right, with the back of his seat at `corner`.
 pub fn seated_drops(corner: Vector) -> List<Vector> {
+  claim result.size == drop_count
+
+  offsets.map(offset => corner + offset)
+}
+
+const offsets: List<Vector> = read_sitting()
+
+fn read_sitting() -> List<Vector> {
   var drops = List<Vector>()
   for row, line in sitting.lines() {
     for column in 0..line.size {
       if line[column] == '.' { continue }
-      drops.push(corner + xy(8.0 + F64(column) * 6.0, -8.0 + F64(row - 12) * 10.4))
+      drops.push(xy(8.0 + F64(column) * 6.0, -8.0 + F64(row - 12) * 10.4))
     }
   }
 

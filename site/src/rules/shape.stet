@@ -8,7 +8,12 @@ pub const drop_radius = 8.0
 // furniture.
 pub const reach = 22.0
 
-pub fn are_joined(a: Vector, b: Vector) -> Bool { distance_squared(a, b) <= reach * reach }
+pub fn are_joined(a: Vector, b: Vector) -> Bool {
+  // "One piece" rests on this, so it's spelled out without the helpers.
+  claim result == ((a.x - b.x) * (a.x - b.x) + (a.y - b.y) * (a.y - b.y) <= 22.0 * 22.0)
+
+  distance_squared(a, b) <= reach * reach
+}
 
 // A drop holds on to its `anchor`, and is `depth` holds away from the first drop.
 pub data Hold { anchor: Size, depth: Size }
