@@ -20,6 +20,21 @@ test "furniture hides just what's in its shadow" {
   expect leftward.sees(xy(-400.0, -300.0))
 }
 
+test "a bearing is measured from straight down, and both of hers are in view" {
+  narrow = View { ..leftward, from: 0.0, to: 45.0, screens: [] }
+  expect narrow.sees(xy(0.0, 0.0)) and not narrow.sees(xy(-0.1, 0.0))
+  expect narrow.sees(xy(300.0, 0.0)) and not narrow.sees(xy(300.1, 0.0))
+}
+
+test "a screen hides what's straight below or level with her, if it's in the way" {
+  shelf = Bounds { left: -50.0, top: -200.0, right: 50.0, bottom: -190.0 }
+  post = Bounds { left: 100.0, top: -400.0, right: 110.0, bottom: 0.0 }
+  all_round = View { ..leftward, from: -180.0, to: 180.0, screens: [shelf, post] }
+  expect all_round.sees(xy(0.0, -210.0)) and not all_round.sees(xy(0.0, -180.0))
+  expect all_round.sees(xy(90.0, -300.0)) and not all_round.sees(xy(120.0, -300.0))
+  expect all_round.sees(xy(0.0, -500.0)) and all_round.sees(xy(-120.0, -300.0))
+}
+
 fn encloses(corners: [Vector], point: Vector) -> Bool {
   var is_inside = false
   for index, a in corners {
