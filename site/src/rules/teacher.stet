@@ -1,6 +1,7 @@
 // The teacher stands still and repeats a routine, so where she's looking depends only on the time.
 import ./clock { ticks_a_second }
 import ./plane { Bounds, Vector, xy }
+import ./shadow { bearing_from }
 import ./sight { View }
 
 pub const eye_height = 300.0
@@ -20,6 +21,14 @@ pub fn Teacher.eye(self) -> Vector { xy(@x, -eye_height) }
 
 // It's none while her back is turned.
 pub fn Teacher.view(self, ticks: Size, screens: [Bounds]) -> View? {
+  claim every point: Vector {
+    (result is some(gaze) and gaze.covers(point)) == @faces(ticks, point)
+  }
+
+  claim if result is some(gaze) {
+    identical(gaze.eye, @eye()) and identical(gaze.screens[..], screens)
+  }
+
   (index, elapsed) = try @place_at(ticks)
   @view_in(@routine[index], elapsed, screens)
 }
@@ -39,12 +48,49 @@ fn Teacher.view_in(self, spell: Spell, elapsed: Int, screens: [Bounds]) -> View?
 
 // Which spell she's in, and how many ticks of it have passed.
 fn Teacher.place_at(self, ticks: Int) -> (Size, Int)? {
+  require ticks >= 0
+
+  claim every index in 0..@routine.size {
+    @is_in_spell(index, ticks) == (result is some((found, _)) and found == index)
+  }
+
+  claim if result is some((index, elapsed)) {
+    index < @routine.size and elapsed == @ticks_into(index, ticks)
+  }
+
   period = @routine.sum(spell => spell.seconds * ticks_a_second)
   var elapsed = ticks % max(period, 1)
   for index, spell in @routine {
+    invariant elapsed == @ticks_into(index, ticks) and elapsed >= 0
+    invariant every earlier in 0..index { not @is_in_spell(earlier, ticks) }
+
     if elapsed < spell.seconds * ticks_a_second { return (index, elapsed) }
     elapsed -= spell.seconds * ticks_a_second
   }
 
   none
 }
+
+// Whether her routine has her looking toward the point at this time, whatever is in the way.
+pub spec fn Teacher.faces(self, ticks: Size, point: Vector) -> Bool {
+  any index, spell in @routine {
+    @is_in_spell(index, ticks) and spell.look is some(look) and {
+      swept = look.sweep * (F64(@ticks_into(index, ticks)) / 120.0) / F64(spell.seconds)
+      look.from + swept <= bearing_from(@eye(), point) <= look.to + swept
+    }
+  }
+}
+
+spec fn Teacher.is_in_spell(self, index: Int, ticks: Int) -> Bool {
+  0 <= index < @routine.size and 0 <= @ticks_into(index, ticks) < @routine[index].seconds * 120
+}
+
+// The time since a spell began, in this round of her routine. It's negative if that's still to
+// come.
+spec fn Teacher.ticks_into(self, index: Int, ticks: Int) -> Int {
+  require 0 <= index <= @routine.size
+
+  ticks % max(length_of(@routine), 1) - length_of(@routine[..index])
+}
+
+spec fn length_of(spells: [Spell]) -> Int { spells.sum(spell => spell.seconds * 120) }
