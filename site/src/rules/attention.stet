@@ -1,4 +1,5 @@
 // When the teacher notices the pupil.
+import ./evidence { is_oozing }
 import ./plane { Vector }
 import ./pupil { Pupil }
 import ./sight { View }
@@ -19,6 +20,9 @@ fn is_moving(velocity: Vector) -> Bool { velocity.length() > least_movement }
 // Whether he's soft, and some part of him that she can see is moving.
 pub fn is_exposed(boy: Pupil, gaze: View?) -> Bool {
   claim if result { boy.is_soft() and gaze is not none }
+  claim result
+    == (gaze is some(seen)
+      and any index, drop in boy.drops() { is_oozing(boy, index) and seen.sees(drop) })
 
   :soft(velocities) = boy.state else return false
   seen = gaze else return false

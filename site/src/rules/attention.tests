@@ -1,5 +1,5 @@
 import ./lean { Lean }
-import ./plane { Bounds, xy }
+import ./plane { Bounds, distance, xy }
 import ./samples { floor }
 
 const everywhere: View = View { eye: xy(0.0, -300.0), from: -180.0, to: 180.0, screens: [] }
@@ -33,6 +33,26 @@ test "she overlooks a puddle that lies still, and a rigid boy who's falling" {
   expect is_exposed(falling, everywhere)
   falling.stiffen()
   expect not is_exposed(falling, everywhere)
+}
+
+test "as he slumps, she sees him until no drop goes faster than 25 units a second" {
+  var boy = oozing(:upright, 0)
+  var just_under = 0, just_over = 0
+  for _ in 0..480 {
+    before = boy.drops()
+    boy.advance(:upright, [floor])
+    var fastest = 0.0
+    for index, drop in boy.drops() {
+      fastest = max(fastest, distance(drop, before[index]) * 120.0)
+    }
+
+    expect is_exposed(boy, everywhere) == (fastest > 25.0)
+    if 24.0 < fastest <= 25.0 { just_under += 1 }
+    if 25.0 < fastest < 26.0 { just_over += 1 }
+  }
+
+  // Otherwise another limit would pass too.
+  expect just_under > 0 and just_over > 0
 }
 
 fn notices_after(stretches: [(Bool, Int)]) -> Int {

@@ -1,5 +1,6 @@
 // One try at one classroom, from the pupil's desk to the door.
-import ./attention { Attention, is_exposed, notice_limit }
+import ./attention { Attention, is_exposed, is_next, notice_limit }
+import ./evidence { is_plainly_oozing, may_be_seen_oozing, may_see, plainly_sees }
 import ./form { Form }
 import ./lean { Lean }
 import ./plane { Bounds, Vector }
@@ -37,7 +38,17 @@ pub fn Lesson.new(take room: Room) -> Lesson {
   Lesson { props: room.props, room, pupil: seated, gallery: [exhibit_of(seated, 0)] }
 }
 
-pub fn Lesson.view(self) -> View? { @room.teacher.view(@ticks, @screens()) }
+pub fn Lesson.view(self) -> View? {
+  claim every point: Vector {
+    if result is some(gaze) and gaze.sees(point) {
+      may_see(self, point)
+    } else {
+      not plainly_sees(self, point)
+    }
+  }
+
+  @room.teacher.view(@ticks, @screens())
+}
 
 pub fn Lesson.coming_view(self) -> View? { @room.teacher.coming_view(@ticks, @screens()) }
 
@@ -49,9 +60,24 @@ fn Lesson.screens(self) -> List<Bounds> {
 
 // Moves the lesson on by one tick.
 pub fn Lesson.advance(edit self, controls: Controls) {
+  spec is_played = old @phase == :playing or (old @phase == :waiting and controls != Controls {})
+
   // A notice is only ever for being seen to ooze, so a player who has let go is safe.
   claim if @attention.notices > old @attention.notices {
     controls.is_softening and is_exposed(@pupil, @view())
+  }
+
+  // She holds nothing against him unless a part of him that's in her view has really moved.
+  claim if @attention.notices > old @attention.notices
+      or @attention.suspicion > old @attention.suspicion {
+    may_be_seen_oozing(self) and @pupil.has_flowed_from(old @pupil.drops())
+  }
+
+  // She takes in every tick that's played, and doesn't miss what's in plain sight.
+  claim if is_played {
+    @pupil.has_flowed_from(old @pupil.drops())
+      and ((may_be_seen_oozing(self) and is_next(old @attention, true, @attention))
+        or (not is_plainly_oozing(self) and is_next(old @attention, false, @attention)))
   }
 
   // Whatever the player does, being caught counts down to a fresh room. Nothing else resets it.

@@ -1,3 +1,6 @@
+import ./chart { Chart }
+import ./furniture { Piece, books, cart, chair, cupboard, desk, ramp_down, ramp_up }
+import ./plane { xy }
 import ./teacher { Look, Spell, Teacher }
 
 const oozing: Controls = Controls { lean: :right, is_softening: true }
@@ -27,6 +30,42 @@ test "three notices send him back to his desk, with the room reset" {
   expect lesson.attention.notices == 3 and lesson.phase is :caught(_)
   hold(edit lesson, Controls {}, 240)
   expect lesson == Lesson(watched)
+}
+
+fn sees(room: Room, point: Vector) -> Bool {
+  Lesson(room).view() is some(gaze) and gaze.sees(point)
+}
+
+fn watched_past(piece: Piece) -> Room { Room { ..watched, obstacles: [piece] } }
+
+test "books, lockers and the television block her view, and other furniture doesn't" {
+  behind = xy(390.0, -60.0)
+  for piece in [books(400.0, 120.0), cupboard(400.0, 96.0, 120.0), cart(400.0)] {
+    expect not sees(watched_past(piece), behind)
+  }
+
+  for piece in [
+    chair(400.0), desk(400.0), ramp_up(400.0, 96.0, 120.0), ramp_down(400.0, 96.0, 120.0),
+  ] {
+    expect sees(watched_past(piece), behind)
+  }
+
+  // She can see between the television's wheels.
+  expect sees(watched_past(cart(400.0)), xy(515.0, -8.0))
+}
+
+fn watched_past_chart(lift: F64) -> Room {
+  Room { ..watched, props: Props { chart: Chart { x: 600.0, lift } } }
+}
+
+test "he can ooze unnoticed behind the chart, but not once it's rolled up" {
+  var hidden = Lesson(watched_past_chart(0.0))
+  hold(edit hidden, oozing, 300)
+  expect hidden.attention == Attention()
+
+  var exposed = Lesson(watched_past_chart(470.0))
+  hold(edit exposed, oozing, 300)
+  expect exposed.attention.notices == 2
 }
 
 test "the door ends the lesson, and stops the clock" {
