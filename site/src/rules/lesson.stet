@@ -33,6 +33,7 @@ pub type Lesson {
 
 pub fn Lesson.new(take room: Room) -> Lesson {
   claim result.attention.notices == 0 and result.ticks == 0 and result.phase == :waiting
+  claim result.gallery.size == 1 and is_portrait(result.gallery[0], result.pupil, 0)
 
   seated = Pupil.seated(his_chair.seat_corner())
   Lesson { props: room.props, room, pupil: seated, gallery: [exhibit_of(seated, 0)] }
@@ -96,6 +97,18 @@ pub fn Lesson.advance(edit self, controls: Controls) {
     identical(@pupil.shape, old @pupil.shape)
   }
 
+  // He's soft just while the key is down. Letting go adds the shape that he had to the end of the
+  // gallery, which otherwise stays as it is until the room is reset.
+  claim if is_played { @pupil.is_soft() == controls.is_softening }
+  claim if is_played and old @pupil.is_soft() and not controls.is_softening {
+    @gallery.size == old @gallery.size + 1
+      and identical(@gallery[..old @gallery.size], old @gallery[..])
+      and is_portrait(@gallery[old @gallery.size], old @pupil, old @ticks)
+      and @pupil.form() == old @pupil.form()
+  } else {
+    old @phase == :caught(0) or identical(@gallery, old @gallery)
+  }
+
   match @phase {
     :waiting => if controls != Controls {} { @play(controls) }
     :playing => @play(controls)
@@ -130,7 +143,7 @@ fn Lesson.stiffen(edit self) {
   claim if old @pupil.is_soft() {
     @gallery.size == old @gallery.size + 1
       and identical(@gallery[..old @gallery.size], old @gallery[..])
-      and identical(@gallery[old @gallery.size].drops, old @pupil.drops())
+      and is_portrait(@gallery[old @gallery.size], old @pupil, @ticks)
   } else {
     identical(@gallery, old @gallery)
   }
@@ -142,4 +155,8 @@ fn Lesson.stiffen(edit self) {
 
 fn exhibit_of(boy: Pupil, ticks: Size) -> Exhibit {
   Exhibit { drops: boy.drops(), form: boy.form(), ticks }
+}
+
+spec fn is_portrait(exhibit: Exhibit, boy: Pupil, ticks: Size) -> Bool {
+  identical(exhibit.drops, boy.drops()) and exhibit.form == boy.form() and exhibit.ticks == ticks
 }
