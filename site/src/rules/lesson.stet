@@ -33,6 +33,9 @@ pub type Lesson {
 
 pub fn Lesson.new(take room: Room) -> Lesson {
   claim result.attention.notices == 0 and result.ticks == 0 and result.phase == :waiting
+  claim result.attention.suspicion == 0 and result.attention.busy == 0
+  claim identical(result.room, room) and identical(result.props, room.props)
+  claim identical(result.pupil, Pupil.seated(his_chair.seat_corner()))
   claim result.gallery.size == 1 and is_portrait(result.gallery[0], result.pupil, 0)
 
   seated = Pupil.seated(his_chair.seat_corner())
@@ -92,8 +95,26 @@ pub fn Lesson.advance(edit self, controls: Controls) {
     @ticks >= old @ticks and @attention.notices >= old @attention.notices
   }
 
+  // Play leaves no mark on the room that he's sent back to. While he's waiting, in disgrace or out
+  // of the door, nothing moves at all.
+  claim identical(@room, old @room)
+  claim is_played
+    or old @phase == :caught(0)
+    or identical(self, Lesson { ..old self, phase: @phase })
+  claim is_played or (old @phase) is :caught(_) or @phase == old @phase
+
+  // The door is the only way out, and it doesn't save him from a third notice.
+  claim if is_played {
+    @ticks == old @ticks + 1
+      and if @attention.notices == 3 {
+        @phase == :caught(240)
+      } else {
+        @phase == if doorway.has(@pupil.center()) { :escaped } else { :playing }
+      }
+  }
+
   // From the tick that the key is let go, his shape doesn't change.
-  claim if not controls.is_softening and (old @phase) is not :caught(_) {
+  claim if not controls.is_softening and old @phase != :caught(0) {
     identical(@pupil.shape, old @pupil.shape)
   }
 
