@@ -28,6 +28,10 @@ pub fn Chart.has_sprung(self) -> Bool { @lift > catch_height }
 
 // It never comes down again, so it can't trap him.
 pub fn Chart.advance(edit self, boy: Pupil) {
+  claim identical(@x, old @x)
+  claim old @lift > 40.0 or boy.state is :rigid(_, :wedge) or identical(@lift, old @lift)
+  claim if 0.0 <= old @lift <= 470.0 { old @lift <= @lift <= 470.0 }
+
   if @has_sprung() {
     @lift = min(@lift + spring_speed * tick, rolled_up)
   } else if @is_prised_by(boy) {

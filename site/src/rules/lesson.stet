@@ -130,6 +130,12 @@ pub fn Lesson.advance(edit self, controls: Controls) {
     old @phase == :caught(0) or identical(@gallery, old @gallery)
   }
 
+  // Only a rigid wedge gets the chart off the floor.
+  claim if is_played and old @props.chart is some(before) and before.lift == 0.0 {
+    @props.chart is some(chart)
+      and (chart.lift == 0.0 or (not @pupil.is_soft() and @pupil.form() == :wedge))
+  }
+
   match @phase {
     :waiting => if controls != Controls {} { @play(controls) }
     :playing => @play(controls)

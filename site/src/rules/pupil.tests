@@ -17,6 +17,23 @@ test "he melts to a puddle in the open, and to a wedge in a corner" {
   expect melted(:left, 360).form() == :wedge
 }
 
+test "frozen at any point of melting, he can still go the way that he leans" {
+  var pupil = melted(each(Lean.left, Lean.upright, Lean.right), each(0, 20, 60, 120, 480))
+  pupil.stiffen()
+  run(edit pupil, :upright, 240)
+  start = pupil.center().x
+  run(edit pupil, :right, 240)
+  expect pupil.center().x > start + 20.0
+}
+
+test "a wedge slides quickly, and stays the right way up" {
+  var pupil = melted(:left, 360)
+  pupil.stiffen()
+  start = pupil.center().x
+  run(edit pupil, :right, 240)
+  expect 320.0 < pupil.center().x - start < 380.0 and pupil.pose.angle.abs() < 0.1
+}
+
 test "however he tumbles, his drops stay as far apart as when he stiffened" (
   melting: u8,
   first: Lean,
@@ -32,6 +49,16 @@ test "however he tumbles, his drops stay as far apart as when he stiffened" (
       expect distance(moved[a], moved[b]).is_near(distance(frozen[a], frozen[b]), 1e-9)
     }
   }
+}
+
+test "a shape that has tumbled melts from where it lies" {
+  var pupil = Pupil.seated(xy(0.0, -64.0))
+  run(edit pupil, :right, 480)
+  expect pupil.pose.angle.abs() > 0.4
+  lying = pupil.drops()
+  pupil.soften()
+  run(edit pupil, :upright, 1)
+  for index, drop in pupil.drops() { expect distance(drop, lying[index]) < 5.0 }
 }
 
 test "a flow that would tear him is refused, and he carries on afterward" {

@@ -4,6 +4,7 @@ import ./form { Form }
 import ./lean { Lean }
 import ./lesson { Controls, Lesson }
 import ./marks { Mark }
+import ./plane { Bounds }
 
 // He melts and leans until `is_done`, but freezes whenever any of him is in her view.
 fn ooze(edit now: Lesson, lean: Lean, is_done: fn(Lesson) -> Bool) {
@@ -125,11 +126,21 @@ fn expect_unharmed(now: Lesson) {
   for obstacle in now.room.solids() {
     expect drops.all(drop => obstacle.gap_to(drop).distance > 0.0)
   }
+
+  if now.props.chart is some(sheet) and sheet.lift == 0.0 {
+    expect drops.all(drop => drop.x < sheet.x)
+  }
 }
 
 test "random play never strains him to tearing, or pushes him into the furniture" {
   set_time_limit(120s)
   _ = fidget(rooms[each(0..rooms.size)], each(1, 2), 40)
+}
+
+// `stet test --for` gives this new seeds.
+test "nor does a short spell of it, from any seed" (seed: u32) {
+  set_time_limit(120s)
+  _ = fidget(rooms[seed % 6], seed, 12)
 }
 
 test "a shape that's jammed under his desk doesn't lever itself into the floor" {
@@ -150,4 +161,38 @@ test "if he falls short in Projectiles, he can climb back to the basket" {
   ooze(edit now, :right, later => later.pupil.drops().all(drop => drop.x > 1180.0))
   become(edit now, :roller, :left)
   go_rigid(edit now, :right, is_out)
+}
+
+test "each room has its own title, which its best mark is saved under" {
+  expect rooms.map(classroom => classroom.title)
+    == ["Long Division", "Circles", "Parabolas", "Triangles", "Projectiles", "Final Exam"]
+}
+
+test "in every room, she shows where she'll look for the whole second before she turns" {
+  watcher = rooms[each(0..rooms.size)].teacher
+  var start = 0
+  for index, spell in watcher.routine + watcher.routine {
+    next = watcher.routine[(index + 1) % watcher.routine.size]
+    turn = start + spell.seconds * 120
+    expect (watcher.view(turn, []) is none) == (next.look is none)
+    for ticks in start..turn {
+      expect watcher.coming_view(ticks, [])
+        == if ticks < turn - 120 { none } else { watcher.view(turn, []) }
+    }
+
+    start = turn
+  }
+}
+
+test "every room is small enough for what's proved of shadows, and has her eye in the open" {
+  now = Lesson(rooms[each(0..rooms.size)])
+  building = Bounds { left: 0.0, top: -620.0, right: 1600.0, bottom: 0.0 }
+  eye = now.room.teacher.eye()
+  var outlines = now.room.obstacles.map(piece => piece.bounds)
+  if now.props.chart is some(sheet) { outlines.push(sheet.bounds()) }
+  expect building.has(eye)
+  for outline in outlines {
+    expect outline.corners().all(corner => building.has(corner)) and not outline.has(eye)
+    expect outline.width() > 0.0 and outline.height() > 0.0
+  }
 }
