@@ -1,3 +1,8 @@
+import ./chart { Chart }
+import ./lesson { Lesson }
+import ./room { Room }
+import ./timetable { rooms }
+
 // The cupboard's top left corner casts a shadow that ends on the floor at x = -600.
 const leftward: View = View {
   eye: xy(0.0, -300.0),
@@ -52,6 +57,25 @@ test "the outline that's drawn holds exactly the points that she sees" {
     for row in 0..40 {
       point = xy(F64(column) * 10.0 + 1.3, F64(row) * -10.0 - 2.1)
       expect encloses(corners, point) == leftward.sees(point)
+    }
+  }
+}
+
+test "and it does in every room, all through her routine, with the chart down or up" {
+  classroom = rooms[each(0..rooms.size)]
+  var screens = classroom.screens()
+  if classroom.props.chart is some(sheet) {
+    screens.push(Chart { ..sheet, lift: each(0.0, 200.0, 470.0) }.bounds())
+  }
+
+  for second in 0..classroom.teacher.routine.sum(spell => spell.seconds) {
+    gaze = classroom.teacher.view(second * 120 + 60, screens) else continue
+    corners = gaze.outline()
+    for column in 0..80 {
+      for row in 0..31 {
+        point = xy(F64(column) * 20.0 + 1.3, F64(row) * -20.0 - 2.1)
+        expect encloses(corners, point) == gaze.sees(point)
+      }
     }
   }
 }
