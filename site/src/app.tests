@@ -1,4 +1,7 @@
 import test_tabs { BrowserTab, TestColor, becomes_true, css, open_tab, role, wait }
+import ./rules/anatomy { Part }
+import ./rules/lesson { Controls, Lesson }
+import ./rules/timetable { rooms }
 
 with test_tabs
 
@@ -36,6 +39,29 @@ test "he's drawn in his chair until he melts off it" {
   expect not is_in_his_chair(tab)
 }
 
+test "a frozen shape is drawn where it has rolled to, and turned with it" {
+  set_time_limit(120s)
+  tab = open_game()
+  tab.click("Circles")
+  ooze_right(tab)
+  wait(7s)
+  tab.key_up("space")
+  wait(1200ms)
+  expect timer(tab) == "8.2 s"
+
+  var model = Lesson(rooms[1])
+  for ticks in 0..984 {
+    model.advance(Controls { lean: :right, is_softening: ticks < 840 })
+  }
+
+  expect 1.0 < model.pupil.pose.angle < 5.0
+
+  // His tie, shoes and outline cover some of the 19 drops of his trousers.
+  blue = TestColor { r: 59, g: 91, b: 165, a: 255 }
+  drops = model.pupil.drops()
+  expect Part.trousers.among(drops).count(drop => color_at(tab, drop.x, drop.y) == blue) >= 10
+}
+
 fn is_lit(tab: BrowserTab, x: F64, y: F64) -> Bool { color_at(tab, x, y).b < 150 }
 
 test "the teacher's view is lit on the side that she turns to, except behind the cart" {
@@ -62,6 +88,33 @@ test "the clock waits for the first move, and R starts the room again" {
   tab.press("r")
   wait(200ms)
   expect timer(tab) == "0.0 s" and is_in_his_chair(tab)
+}
+
+test "each key works its own control, until it's let go" {
+  tab = open_game()
+  for (key, pad) in [
+    ("left", "left"), ("a", "left"), ("right", "right"), ("d", "right"), ("space", "melt"),
+    ("down", "melt"), ("s", "melt"),
+  ] {
+    tab.key_down(key)
+    expect tab.count(css(".held")) == 1 and tab.count(css(".held.pad-{pad}")) == 1
+    tab.key_up(key)
+    expect tab.count(css(".held")) == 0
+  }
+}
+
+test "leaning both ways is sitting still, and leaning left pours him behind his chair" {
+  tab = open_game()
+  tab.key_down("left")
+  tab.key_down("right")
+  wait(500ms)
+  expect timer(tab) == "0.0 s"
+
+  wall = color_at(tab, 30.0, -40.0)
+  tab.key_up("right")
+  tab.key_down("space")
+  wait(3s)
+  expect color_at(tab, 30.0, -40.0) != wall
 }
 
 test "he stays soft until the last melting key is let go" {
@@ -109,6 +162,7 @@ test "notices are counted, and the third puts him back in his chair" {
   tab.key_up("right")
   wait(2500ms)
   expect notices(tab) == 0 and timer(tab) == "0.0 s" and is_in_his_chair(tab)
+  expect tab.texts(css("h2")) == ["2. Circles"] and tab.count(css(".rooms small")) == 0
 }
 
 test "leaving the tab stops the clock, and lets go of the keys" {
@@ -166,6 +220,45 @@ test "a slow escape earns less, and the best mark outlasts it and a reload" {
   tab.reload()
   expect tab.texts(css(".rooms small")) == ["A+"]
   expect tab.count(css("[aria-label=Circles] small")) == 1
+}
+
+test "oozing on regardless is noticed twice, which costs two grades" {
+  set_time_limit(120s)
+  tab = open_game()
+  ooze_right(tab)
+  expect becomes_true(16s, () => tab.is_visible("Out of Long Division!"))
+  expect tab.texts(css(".result")) == ["14.4 s and 2 notices. An A+ takes 24 s or less, unnoticed."]
+  expect tab.texts(css(".grade")) == ["B"] and tab.texts(css(".rooms small")) == ["B"]
+}
+
+test "a key that repeats behind the gallery isn't left stuck down" {
+  set_time_limit(120s)
+  tab = open_game()
+  roll_out(tab)
+  tab.key_repeat("right")
+  tab.key_up("right")
+  tab.press("enter")
+  wait(500ms)
+  expect tab.texts(css("h2")) == ["3. Parabolas"] and timer(tab) == "0.0 s"
+}
+
+test "a saved mark is shown, and one that can't be read doesn't stop the game" {
+  tab = open_game()
+  tab.store(:local, "report", `{"best":{"Triangles":{"faults":3,"ticks":900}}}`)
+  tab.reload()
+  expect tab.texts(css("[aria-label=Triangles] small")) == ["C"]
+  tab.store(:local, "report", `{"best":{"Triangles":{"faults":5,"ticks":900}}}`)
+  tab.reload()
+  expect tab.count(css(".rooms small")) == 0 and state(tab) == "Rigid model pupil"
+}
+
+test "every room is open from the start, and R stays in it" {
+  tab = open_game()
+  for index, room in reverse rooms {
+    tab.click(room.title)
+    tab.press("r")
+    expect tab.texts(css("h2")) == ["{index + 1}. {room.title}"]
+  }
 }
 
 test "it fits a phone, where two thumbs play it and an interrupted touch lets go" {

@@ -1,6 +1,4 @@
 import ./chart { Chart }
-import ./lesson { Lesson }
-import ./room { Room }
 import ./timetable { rooms }
 
 // The cupboard's top left corner casts a shadow that ends on the floor at x = -600.
