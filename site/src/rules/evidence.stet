@@ -1,5 +1,6 @@
 // What the teacher has to go on, worked out from the room itself. This is only for claims. It
 // doesn't use `is_exposed` or `Lesson.view`, so that it can catch a slip in them.
+import ./chart { Chart }
 import ./furniture { Piece }
 import ./lesson { Lesson }
 import ./plane { Bounds, Vector }
@@ -25,7 +26,7 @@ pub spec fn is_oozing(boy: Pupil, index: Int) -> Bool {
 pub spec fn may_see(now: Lesson, point: Vector) -> Bool {
   eye = now.room.teacher.eye()
   now.room.teacher.faces(now.ticks, point)
-    and not (now.props.chart is some(chart) and surely_hides(chart.bounds(), eye, point))
+    and not (now.props.chart is some(chart) and surely_hides(sheet_of(chart), eye, point))
     and every piece in now.room.obstacles {
       not (is_opaque(piece) and surely_hides(body_of(piece), eye, point))
     }
@@ -34,15 +35,24 @@ pub spec fn may_see(now: Lesson, point: Vector) -> Bool {
 pub spec fn plainly_sees(now: Lesson, point: Vector) -> Bool {
   eye = now.room.teacher.eye()
   now.room.teacher.faces(now.ticks, point)
-    and not (now.props.chart is some(chart) and may_hide(chart.bounds(), eye, point))
+    and not (now.props.chart is some(chart) and may_hide(sheet_of(chart), eye, point))
     and every piece in now.room.obstacles {
       not (is_opaque(piece) and may_hide(body_of(piece), eye, point))
     }
 }
 
-pub spec fn is_opaque(piece: Piece) -> Bool { piece.kind is :books | :cupboard | :cart }
+spec fn is_opaque(piece: Piece) -> Bool { piece.kind is :books | :cupboard | :cart }
 
 // She can see between the television's wheels.
-pub spec fn body_of(piece: Piece) -> Bounds {
-  if piece.kind == :cart { piece.cart_body() } else { piece.bounds }
+spec fn body_of(piece: Piece) -> Bounds {
+  if piece.kind == :cart {
+    Bounds { ..piece.bounds, bottom: piece.bounds.bottom - 34.0 }
+  } else {
+    piece.bounds
+  }
+}
+
+// The chart hangs from the ceiling.
+spec fn sheet_of(hanging: Chart) -> Bounds {
+  Bounds { left: hanging.x - 20.0, top: -620.0, right: hanging.x + 20.0, bottom: -hanging.lift }
 }

@@ -109,7 +109,7 @@ pub fn Lesson.advance(edit self, controls: Controls) {
       and if @attention.notices == 3 {
         @phase == :caught(240)
       } else {
-        @phase == if doorway.has(@pupil.center()) { :escaped } else { :playing }
+        @phase == if is_in_doorway(@pupil.center()) { :escaped } else { :playing }
       }
   }
 
@@ -186,4 +186,8 @@ fn exhibit_of(boy: Pupil, ticks: Size) -> Exhibit {
 
 spec fn is_portrait(exhibit: Exhibit, boy: Pupil, ticks: Size) -> Bool {
   identical(exhibit.drops, boy.drops()) and exhibit.form == boy.form() and exhibit.ticks == ticks
+}
+
+spec fn is_in_doorway(point: Vector) -> Bool {
+  1470.0 <= point.x <= 1600.0 and -200.0 <= point.y <= 0.0
 }

@@ -68,6 +68,22 @@ test "he can ooze unnoticed behind the chart, but not once it's rolled up" {
   expect exposed.attention.notices == 2
 }
 
+test "a second before she turns, the warning shows just the view that she'll have" {
+  routine: List<Spell> = [
+    Spell { seconds: 2 },
+    Spell { seconds: 2, look: Look { from: -90.0, to: 0.0 } },
+  ]
+  var lesson = Lesson(Room { ..watched_past(cart(400.0)), teacher: Teacher { x: 800.0, routine } })
+  hold(edit lesson, Controls { lean: :left }, 119)
+  expect lesson.coming_view() is none
+  hold(edit lesson, Controls {}, 1)
+  warning = lesson.coming_view()
+  hold(edit lesson, Controls {}, 119)
+  expect lesson.view() is none
+  hold(edit lesson, Controls {}, 1)
+  expect warning is not none and lesson.view() == warning
+}
+
 test "the door ends the lesson, and stops the clock" {
   var lesson = Lesson(unwatched)
   hold(edit lesson, oozing, 2400)

@@ -23,6 +23,8 @@ test "each notice costs a grade, and so does being late" {
   expect Mark.earned_by(escape_from(watched_seconds, 5)).grade() == late
 }
 
+expect [0, 1, 2, 3, 4].map(faults => Mark { faults, ticks: 0 }.grade()).join(" ") == "A+ A B C D"
+
 test "a better grade beats a quicker time, which breaks a tie" {
   var report = Report {}
   for (faults, ticks) in [(2, 100), (1, 900), (1, 700), (1, 800), (3, 50)] {

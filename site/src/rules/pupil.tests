@@ -61,6 +61,19 @@ test "a shape that has tumbled melts from where it lies" {
   for index, drop in pupil.drops() { expect distance(drop, lying[index]) < 5.0 }
 }
 
+test "freezing or melting in midair doesn't break his fall" {
+  var pupil = Pupil.seated(xy(0.0, -500.0))
+  for round in 1..=4 {
+    if pupil.is_soft() { pupil.stiffen() } else { pupil.soften() }
+    run(edit pupil, :upright, 14)
+    before = pupil.center().y
+    run(edit pupil, :upright, 1)
+
+    // Gravity adds 7.5 to his speed in each tick.
+    expect ((pupil.center().y - before) * 120.0).is_near(F64(round * 15) * 7.5, 0.5)
+  }
+}
+
 test "a flow that would tear him is refused, and he carries on afterward" {
   var pupil = melted(:right, 120)
   whole = pupil.drops()
