@@ -74,6 +74,26 @@ test "the teacher's view is lit on the side that she turns to, except behind the
   expect not is_lit(tab, 1080.0, -190.0) and not is_lit(tab, 540.0, -60.0)
 }
 
+test "a second before she turns, where she'll look is tinted" {
+  tab = open_game()
+  tab.key_down("left")
+  wait(3800ms)
+  (ahead, behind) = (color_at(tab, 820.0, -190.0), color_at(tab, 1080.0, -190.0))
+  wait(400ms)
+  expect color_at(tab, 820.0, -190.0).b < ahead.b and not is_lit(tab, 820.0, -190.0)
+  expect color_at(tab, 1080.0, -190.0) == behind
+}
+
+test "the clock keeps time on a screen that's quicker than its ticks" {
+  set_time_limit(120s)
+  tab = open_game()
+  tab.set_frame_rate(144)
+  wait(100ms)
+  tab.key_down("left")
+  wait(550ms)
+  expect timer(tab) == "0.5 s"
+}
+
 test "the clock waits for the first move, and R starts the room again" {
   tab = open_game()
   wait(1s)
@@ -100,6 +120,17 @@ test "each key works its own control, until it's let go" {
     expect tab.count(css(".held")) == 1 and tab.count(css(".held.pad-{pad}")) == 1
     tab.key_up(key)
     expect tab.count(css(".held")) == 0
+  }
+}
+
+test "the browser's own shortcuts don't move him" {
+  tab = open_game()
+  for modifier in ["ctrl", "alt", "meta"] {
+    tab.key_down(modifier)
+    tab.key_down("s")
+    expect tab.count(css(".held")) == 0
+    tab.key_up("s")
+    tab.key_up(modifier)
   }
 }
 
@@ -194,6 +225,7 @@ test "the door opens a gallery of his shapes, which a stray Space doesn't close"
   roll_out(tab)
   tab.press("space")
   expect tab.texts(css(".gallery strong")) == ["Fig. 1: Model pupil", "Fig. 2: Roller"]
+  expect tab.texts(css(".gallery li small")) == ["at 0.0 s", "at 6.8 s"]
   expect tab.texts(css(".result"))
     == ["{timer(tab)} and 0 notices. An A+ takes 12 s or less, unnoticed."]
 
