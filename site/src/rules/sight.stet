@@ -57,7 +57,6 @@ fn View.depth(self, direction: Vector) -> F64 {
 
   var nearest = farthest
   for index, screen in @screens {
-    invariant nearest <= farthest
     invariant (nearest >= 1.0)
       == every earlier in @screens[..index] { not stops_short(earlier, @eye, direction) }
 

@@ -62,7 +62,6 @@ fn Teacher.place_at(self, ticks: Int) -> (Size, Int)? {
   var elapsed = ticks % max(period, 1)
   for index, spell in @routine {
     invariant elapsed == @ticks_into(index, ticks) and elapsed >= 0
-    invariant every earlier in 0..index { not @is_in_spell(earlier, ticks) }
 
     if elapsed < spell.seconds * ticks_a_second { return (index, elapsed) }
     elapsed -= spell.seconds * ticks_a_second

@@ -20,6 +20,8 @@ proof fn shadow_is_right(screen: Bounds, eye: Vector, point: Vector) {
   if meeting(screen, eye, point - eye) is some(reach) and reach < 1.0 {
     crossed_is_inside(screen.left, screen.right, eye.x, point.x, reach)
     crossed_is_inside(screen.top, screen.bottom, eye.y, point.y, reach)
+
+    // The spot where the ray stops is the one that grazes the screen.
     prove is_within(screen, hair, eye, point, reach)
   } else {
     prove every part: F64 { not is_within(screen, -hair, eye, point, part) } by {
