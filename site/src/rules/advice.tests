@@ -8,6 +8,7 @@ fn told_in(room: Room, last: Str) -> List<Text> {
   while told.last() != last and now.phase is :waiting | :playing and now.ticks < 2400 {
     now.advance(Controls { lean: :right, is_softening: true })
     words = advice(now)
+    if words.starts_with("That's a hook!") { expect now.pupil.form() == :hook }
     if told.last() != words { told.push(words) }
   }
 
