@@ -16,21 +16,37 @@ site/src/rules has the game, site/src/art draws it, and the files beside them ar
 
 ## The rules that it keeps
 
+The page moves the game on in ticks, 120 to a second, and most of the claims are about any one tick
+(`Lesson.advance`).
+
 | Rule | Proved | Only tested |
 |-|-|-|
-| Stiffening keeps his shape. | Stiffening moves none of the drops that he's made of, and his shape doesn't change while the key is up, unless the room resets. | Moving and turning that shape keeps its distances. |
-| He's always one piece. | No shape can be split into two groups of drops that aren't joined. This holds because each tick's flow is checked, and refused if it would tear him. | Random play never needs that refusal, and joined drops are drawn joined. |
-| She notices only soft movement in her view. | A notice comes only while he's soft, she's looking, and the check for being seen says so. | That check: which drops are moving, and which she can see. The lit area matches it. |
-| Three notices send him back. | He's caught exactly when he has three, and that counts down to a fresh room whatever is pressed. | How long a notice takes. |
-| The gallery has his shapes. | Each stiffening adds the shape that he had, and removes none. | The pictures and their names. |
+| Stiffening keeps his shape. | In play, he's soft just while the key is down. Stiffening moves none of the drops that he's made of, and his shape doesn't change while the key is up, unless the room resets. | Moving and turning that shape keeps its distances, and it's drawn where it is. |
+| He's always one piece. | He keeps all 68 drops, and they can't be split into two groups that are over 22 units apart. This is checked on every tick: a flow that would tear him is refused. | Random play never needs that refusal, and joined drops are drawn joined. |
+| She notices only soft movement in her view. | Her suspicion and her notices grow only in a tick when he's soft and one drop is both moving and in view. That drop went at over 25 units a second, lies between the bearings that her routine gives, and isn't behind anything that blocks her view. She counts every such tick, unless she's telling him off. | Where her eye is, how his shape is placed in the room, and the formula for a bearing, all of which the claims share with the code. The lit area matches her view, and the warning comes a second early. |
+| Three notices send him back. | A notice takes 40 such ticks, and her suspicion fades as described below. He's caught exactly when he has three, even at the door. Whatever is pressed, that counts down to the room as it began, with him in his chair. | The count on the screen, and restarting with R. |
+| Each room is a course to the door. | He gets out only by having his middle in the doorway, and then nothing moves. Only a rigid wedge gets the chart off the floor. | Each room can be played to an A+. He doesn't pass through furniture or the chart. Which shapes count as wedges. |
+| The gallery has his shapes. | It starts with the shape that he sat in. Each tick in which he stiffens adds the shape that he had to its end, and no other tick changes it, until the room resets. | The pictures and their names. |
+| Each notice costs a grade. | A mark has a fault for each notice and one for being late, and it's an A+ just when there are none. Recording it keeps the better grade, or else the quicker time, and changes no other room's. | The other letters. The page records a mark at the door, and saves it. |
 
-It's also proved that recording a mark never loses or lowers a grade. Tests play every room to an
-A+. The physics, the controls and the drawing are only tested, and no test listens to the sounds.
+The proof about shadows lets a line of sight go either way if it's within a thousandth of a unit of
+an edge. It covers what's within 10,000 units of the room's corner. A room is 1,600 wide, and it's
+only tested that everything stays in it. The claims are about calls that return, so they don't rule
+out a panic.
+
+The physics, the controls, the advice and the drawing are only tested, and so is the way that the
+page feeds ticks to the rules. No test listens to the sounds.
+
+shadow.stet and evidence.stet, in site/src/rules, say what "in view" means for the claims. They
+repeat some of the game's numbers on purpose, so that a slip in the code can't change its claim too.
 
 ## What the brief left open
 
-- A notice takes a third of a second of being seen to ooze, and she can't give another while she's
-  telling him off. The slowest creeping counts as lying still.
+- A notice takes a third of a second of being seen to ooze. While she isn't seeing that, her
+  suspicion fades as fast as it grew, so glimpses add up only if they come close together.
+- She spends a second and a half telling him off, and holds nothing against him in that time.
+- The slowest creeping counts as lying still. That's 25 units a second or less, about a seventh of
+  the speed that he oozes at.
 - Books, lockers, the television and the chart block her view. She warns a second before she turns.
 - Any rigid shape can inch along, and a wedge slides quickly. Only a wedge lifts the chart.
 - Every room is open from the start. Each notice costs a grade, and so does missing the room's time.
