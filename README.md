@@ -25,7 +25,7 @@ The page moves the game on in ticks, 120 to a second, and most of the claims are
 | He's always one piece. | He keeps all 68 drops, and they can't be split into two groups that are over 22 units apart. This is checked on every tick: a flow that would tear him is refused. | Random play never needs that refusal, and joined drops are drawn joined. |
 | She notices only soft movement in her view. | Her suspicion and her notices grow only in a tick when he's soft and one drop is both moving and in view. That drop went at over 25 units a second, lies between the bearings that her routine gives, and isn't behind anything that blocks her view. She counts every such tick, unless she's telling him off. | Where her eye is, how his shape is placed in the room, and the formula for a bearing, all of which the claims share with the code. The lit area matches her view, and the warning comes a second early. |
 | Three notices send him back. | A notice takes 40 such ticks, and her suspicion fades as described below. He's caught exactly when he has three, even at the door. Whatever is pressed, that counts down to the room as it began, with him in his chair. | The count on the screen, and restarting with R. |
-| Each room is a course to the door. | He gets out only by having his middle in the doorway, and then nothing moves. Only a rigid wedge gets the chart off the floor. | Each room can be played to an A+. He doesn't pass through furniture or the chart. Which shapes count as wedges. |
+| Each room is a course to the door. | He gets out only by having his middle in the doorway, and then nothing moves. Only a rigid wedge gets the chart off the floor. | Each room can be played to an A+. He doesn't pass through furniture or the chart. Which shapes count as wedges, and that one does lift it. |
 | The gallery has his shapes. | It starts with the shape that he sat in. Each tick in which he stiffens adds the shape that he had to its end, and no other tick changes it, until the room resets. | The pictures and their names. |
 | Each notice costs a grade. | A mark has a fault for each notice and one for being late, and it's an A+ just when there are none. Recording it keeps the better grade, or else the quicker time, and changes no other room's. | The other letters. The page records a mark at the door, and saves it. |
 
