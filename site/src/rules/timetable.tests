@@ -24,6 +24,17 @@ fn step(edit now: Lesson, controls: Controls) {
   expect before < now.ticks < 90 * 120
 }
 
+fn hold(edit now: Lesson, controls: Controls, ticks: Int) {
+  for _ in 0..ticks { now.advance(controls) }
+}
+
+fn oozing(lean: Lean) -> Controls { Controls { lean, is_softening: true } }
+
+// A lesson with the teacher out of the room.
+fn unsupervised(classroom: Room) -> Lesson {
+  Lesson(Room { ..classroom, teacher: Teacher { x: 0.0, routine: [] } })
+}
+
 fn is_out(now: Lesson) -> Bool { now.phase == :escaped }
 
 fn become(edit now: Lesson, wanted: Form, lean: Lean) {
@@ -100,9 +111,9 @@ test "the Final Exam can be left as a roller, then a wedge and then a hook" {
   expect_full_marks(now)
 }
 
-// Presses keys at random, more often toward the door, with the teacher out of the room.
+// Presses keys at random, more often toward the door.
 fn fidget(classroom: Room, seed: Int, presses: Int) -> Lesson {
-  var now = Lesson(Room { ..classroom, teacher: Teacher { x: 0.0, routine: [] } })
+  var now = unsupervised(classroom)
   var dice = random.new(seed)
   for _ in 0..presses {
     lean = [Lean.left, Lean.upright, Lean.right, Lean.right, Lean.right][dice.below(5)]
@@ -155,12 +166,20 @@ test "if he overshoots the chair in Parabolas, he can ooze back and hang on it" 
 }
 
 test "if he falls short in Projectiles, he can climb back to the basket" {
-  var now = Lesson(Room { ..projectiles, teacher: Teacher { x: 0.0, routine: [] } })
+  var now = unsupervised(projectiles)
   become(edit now, :roller, :right)
   go_rigid(edit now, :right, later => later.pupil.center().x > 700.0)
   ooze(edit now, :right, later => later.pupil.drops().all(drop => drop.x > 1180.0))
   become(edit now, :roller, :left)
   go_rigid(edit now, :right, is_out)
+}
+
+test "he settles into a roller though he paused on the way to the basket" {
+  var now = unsupervised(projectiles)
+  hold(edit now, oozing(:right), 60)
+  hold(edit now, oozing(:upright), 60)
+  hold(edit now, oozing(:right), 1500)
+  expect now.pupil.form() == :roller
 }
 
 test "each room has its own title, which its best mark is saved under" {
