@@ -182,6 +182,29 @@ test "he settles into a roller though he paused on the way to the basket" {
   expect now.pupil.form() == :roller
 }
 
+// How he dithers on the way decides how his drops are packed, so no two of these balls are alike.
+test "however he gets into a wastebasket, he becomes a roller, stays one and clears the ramp" {
+  set_time_limit(120s)
+  (classroom, past_ramp) = each((circles, 1300.0), (projectiles, 1350.0), (final_exam, 890.0))
+  var now = unsupervised(classroom), dice = random.new(each(0..48))
+  for _ in 0..4 {
+    hold(edit now, oozing(Lean.all[dice.below(3)]), dice.below(150))
+  }
+
+  become(edit now, :roller, :right)
+
+  // This is about as soon as a player could let go.
+  hold(edit now, oozing(:right), 24)
+  var hasty = copy now
+  go_rigid(edit hasty, :right, later => later.pupil.center().x > past_ramp)
+  for _ in 0..240 {
+    expect now.pupil.form() == :roller
+    now.advance(oozing(:right))
+  }
+
+  go_rigid(edit now, :right, later => later.pupil.center().x > past_ramp)
+}
+
 test "each room has its own title, which its best mark is saved under" {
   expect rooms.map(classroom => classroom.title)
     == ["Long Division", "Circles", "Parabolas", "Triangles", "Projectiles", "Final Exam"]
