@@ -23,6 +23,9 @@ pub fn Form.of_drops(drops: [Vector]) -> Form {
   if bounds.width().hypot(bounds.height()) > 170.0 { :squiggle } else { :lump }
 }
 
+// Settled in a wastebasket, his farthest drop is 45 to 52 from his middle, by how he's packed.
+const widest_roller = 54.0
+
 // In a disc, the rim is half as far again from the middle as the average point is. Corners and
 // tails are farther.
 fn is_round(drops: [Vector]) -> Bool {
@@ -33,7 +36,7 @@ fn is_round(drops: [Vector]) -> Bool {
     farthest = max(farthest, distance(drop, center))
   }
 
-  farthest < 50.0 and farthest * F64(drops.size) < total * 1.6
+  farthest < widest_roller and farthest * F64(drops.size) < total * 1.6
 }
 
 // A crook is an empty spot just under him, with some of him hanging down on both sides of it.
