@@ -100,12 +100,16 @@ test "Projectiles can be left by jumping the lockers" {
   expect_full_marks(now)
 }
 
-test "the Final Exam can be left as a roller, then a wedge and then a hook" {
-  var now = Lesson(final_exam)
+fn answer_two_questions(edit now: Lesson) {
   become(edit now, :roller, :right)
   go_rigid(edit now, :right, later => later.pupil.center().x > 1000.0)
   become_wedge(edit now, 890.0)
   go_rigid(edit now, :right, later => later.pupil.center().x > 1090.0)
+}
+
+test "the Final Exam can be left as a roller, then a wedge and then a hook" {
+  var now = Lesson(final_exam)
+  answer_two_questions(edit now)
   become(edit now, :hook, :right)
   go_rigid(edit now, :upright, is_out)
   expect_full_marks(now)
@@ -156,6 +160,21 @@ test "nor does a short spell of it, from any seed" (seed: u32) {
 
 test "a shape that's jammed under his desk doesn't lever itself into the floor" {
   _ = fidget(triangles, 39, 25)
+}
+
+test "a peg that catches his tail doesn't lever him into the chair" {
+  var now = unsupervised(final_exam)
+  answer_two_questions(edit now)
+  hold(edit now, oozing(:right), 498)
+  wait_for_pegs(now)
+}
+
+// He stiffens, and comes to no harm while two pegs go by.
+fn wait_for_pegs(take now: Lesson) {
+  for _ in 0..400 {
+    now.advance(Controls {})
+    expect_unharmed(now)
+  }
 }
 
 test "if he overshoots the chair in Parabolas, he can ooze back and hang on it" {
