@@ -131,7 +131,8 @@ fn fidget(classroom: Room, seed: Int, presses: Int) -> Lesson {
   now
 }
 
-fn expect_unharmed(now: Lesson) {
+// The middle of each drop has to be farther than `clearance` from the furniture.
+fn expect_unharmed(now: Lesson, clearance: F64 = 0.0) {
   // A flow that would have torn him is refused, which leaves every drop at a standstill.
   if now.pupil.state is :soft(velocities) {
     expect velocities.any(velocity => velocity != xy(0.0, 0.0))
@@ -139,7 +140,7 @@ fn expect_unharmed(now: Lesson) {
 
   drops = now.pupil.drops()
   for obstacle in now.room.solids() {
-    expect drops.all(drop => obstacle.gap_to(drop).distance > 0.0)
+    expect drops.all(drop => obstacle.gap_to(drop).distance > clearance)
   }
 
   if now.props.chart is some(sheet) and sheet.lift == 0.0 {
@@ -169,11 +170,34 @@ test "a peg that catches his tail doesn't lever him into the chair" {
   wait_for_pegs(now)
 }
 
-// He stiffens, and comes to no harm while two pegs go by.
+// He's about to ooze over a chair that has a line of pegs, if he leans this way.
+fn near_chair() -> (Lesson, Lean) {
+  (classroom, beyond) = each((parabolas, 800.0), (final_exam, 1300.0))
+  var now = unsupervised(classroom)
+  if classroom == final_exam { answer_two_questions(edit now) }
+  lean = each(Lean.right, Lean.left)
+  if lean == :left {
+    ooze(edit now, :right, later => later.pupil.center().x > beyond)
+  }
+
+  (now, lean)
+}
+
+test "whenever he stiffens on his way over a chair, no peg pushes him into anything" {
+  set_time_limit(120s)
+  (start, lean) = near_chair()
+  var now = start
+  for _ in 0..160 {
+    hold(edit now, oozing(lean), 5)
+    wait_for_pegs(now)
+  }
+}
+
+// He stiffens, and no drop sinks in by even half its radius while two pegs go by.
 fn wait_for_pegs(take now: Lesson) {
   for _ in 0..400 {
     now.advance(Controls {})
-    expect_unharmed(now)
+    expect_unharmed(now, clearance: 4.0)
   }
 }
 
