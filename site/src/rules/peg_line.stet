@@ -34,8 +34,7 @@ pub fn PegLine.pegs(self) -> List<Solid> {
   pegs
 }
 
-// A peg that's already inside him slips too. So he can't be skewered by stiffening around one, or
-// be dragged through the furniture.
+// A peg that's already inside him slips too, so he can't be skewered by stiffening around one.
 pub fn PegLine.solids(self, boy: Pupil) -> List<Solid> {
   if boy.is_soft() { return [] }
   drops = boy.drops()

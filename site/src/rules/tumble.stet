@@ -58,10 +58,18 @@ data Contact {
 // its grip and he stops turning, until he has been squeezed back out.
 fn Contact.is_jammed(self) -> Bool { @clearance < -1.0 }
 
+fn Contact.is_standing_still(self) -> Bool { @surface_velocity == zero }
+
 // His motion for the next tick, found by sequential impulses.
 pub fn Motion.next(self, drops: [Vector], form: Form, lean: Lean, solids: [Solid]) -> Motion {
   inertia = inertia_of(drops)
   var contacts = contacts_of(drops, solids)
+
+  // A peg never stops, so it has to slip if it's pressing him into the furniture.
+  if contacts.any(contact => contact.is_standing_still() and contact.is_jammed()) {
+    contacts.retain(contact => contact.is_standing_still())
+  }
+
   var motion = Motion { velocity: @velocity + xy(0.0, gravity * tick), spin: @spin }
   has_footing = not contacts.is_empty() and not contacts.any(contact => contact.is_jammed())
   if has_footing {
@@ -104,7 +112,7 @@ fn Motion.meet(edit self, edit contact: Contact, inertia: F64, scoot_speed: F64)
 
   // He can only scoot on ground that's fairly level, and that's standing still.
   tangent = xy(-normal.y, normal.x)
-  is_ground = normal.y < -0.8 and contact.surface_velocity == zero
+  is_ground = normal.y < -0.8 and contact.is_standing_still()
   slip =
     (if is_ground { scoot_speed } else { 0.0 }) - (@at(arm) - contact.surface_velocity).dot(tangent)
   grip = if contact.is_jammed() { 0.0 } else { support * friction }
