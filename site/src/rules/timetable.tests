@@ -1,5 +1,6 @@
 // Plays each room as a careful player would, using only what the page shows.
 import random
+import ./advice { advice }
 import ./form { Form }
 import ./lean { Lean }
 import ./lesson { Controls, Lesson }
@@ -199,6 +200,23 @@ fn wait_for_pegs(take now: Lesson) {
     now.advance(Controls {})
     expect_unharmed(now, clearance: 4.0)
   }
+}
+
+test "he isn't told to wait for a peg once he has slid back off the chair" {
+  var now = unsupervised(parabolas)
+  hold(edit now, oozing(:right), 430)
+  hold(edit now, oozing(:left), 70)
+  expect now.pupil.form() == :hook and now.pupil.drops().all(drop => drop.x < 488.0)
+  expect advice(now) == parabolas.tips[0].words
+}
+
+test "he isn't told to go back once a peg has dropped him on top of the lockers" {
+  var now = Lesson(parabolas)
+  become(edit now, :hook, :right)
+  go_rigid(edit now, :upright, later => later.pupil.center().x > 940.0)
+  hold(edit now, oozing(:upright), 240)
+  expect 960.0 < now.pupil.center().x < 1180.0 and now.pupil.center().y < -230.0
+  expect advice(now) == "Now for the door."
 }
 
 test "if he overshoots the chair in Parabolas, he can ooze back and hang on it" {
