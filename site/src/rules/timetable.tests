@@ -219,6 +219,40 @@ test "he isn't told to go back once a peg has dropped him on top of the lockers"
   expect advice(now) == "Now for the door."
 }
 
+test "whenever he's told to wait for a peg, one carries him off" {
+  set_time_limit(120s)
+  (start, lean) = near_chair()
+  back = if lean == :right { Lean.left } else { Lean.right }
+  var now = start, promises = 0
+  for _ in 0..75 {
+    hold(edit now, oozing(lean), 10)
+    var wavering = copy now
+    for _ in 0..10 {
+      if advice(wavering).contains("peg") {
+        var hanging = copy wavering
+        go_rigid(edit hanging, :upright, later => later.pupil.center().y < -400.0)
+        promises += 1
+      }
+
+      hold(edit wavering, oozing(back), 10)
+    }
+  }
+
+  expect promises > 10
+}
+
+test "wherever a peg drops him, he's told to go back just if he can't go on" {
+  set_time_limit(120s)
+  var now = unsupervised(parabolas)
+  become(edit now, :hook, :right)
+  drop_x = F64(each(0..14)) * 40.0 + 700.0
+  go_rigid(edit now, :upright, later => later.pupil.center().x > drop_x)
+  hold(edit now, oozing(:upright), 360)
+  is_sent_back = advice(now).contains("Ooze back")
+  hold(edit now, oozing(:right), 1200)
+  expect is_sent_back == not is_out(now)
+}
+
 test "if he overshoots the chair in Parabolas, he can ooze back and hang on it" {
   var now = Lesson(parabolas)
   ooze(edit now, :right, later => later.pupil.center().x > 800.0)
