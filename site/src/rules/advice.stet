@@ -30,9 +30,12 @@ fn basket_advice(boy: Pupil) -> Text {
   }
 }
 
-// Whether he's a hook, and is either on the chair where the line starts or up in the air.
+// Whether he's a hook, and is either over the start of the line, where a peg will rise into him, or
+// up in the air.
 fn is_hook_on_line(now: Lesson) -> Bool {
   line = now.props.line else return false
-  center = now.pupil.center()
-  now.pupil.form() == :hook and ((center.x - line.path[0].x).abs() < 90.0 or center.y < -300.0)
+  start = line.path[0]
+  is_over_start =
+    now.pupil.drops().any(drop => (drop.x - start.x).abs() < 12.0 and drop.y < start.y)
+  now.pupil.form() == :hook and (is_over_start or now.pupil.center().y < -300.0)
 }

@@ -60,7 +60,7 @@ const parabolas: Room = Room {
   tips: [
     tip(0.0, "Those lockers are too smooth to climb. Drape him over the spare chair."),
     tip(620.0, "The only way over is up. Ooze back, and hang him on the chair."),
-    tip(1200.0, "Now for the door."),
+    tip(960.0, "Now for the door."),
   ],
 }
 
