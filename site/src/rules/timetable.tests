@@ -60,6 +60,15 @@ test "Circles can be left as a roller" {
   expect_full_marks(now)
 }
 
+test "Circles can't be left unnoticed by tapping the key all the way across her view" {
+  var now = Lesson(circles)
+  while now.attention.notices == 0 and not is_out(now) {
+    step(edit now, Controls { lean: :right, is_softening: now.ticks % 72 < 36 })
+  }
+
+  expect not is_out(now)
+}
+
 test "Parabolas can be left as a hook, whenever he stiffens in the second that he's one" {
   var now = Lesson(parabolas)
   become(edit now, :hook, :right)
