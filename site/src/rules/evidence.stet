@@ -17,6 +17,10 @@ pub spec fn is_plainly_oozing(now: Lesson) -> Bool {
   any index, drop in now.pupil.drops() { is_oozing(now.pupil, index) and plainly_sees(now, drop) }
 }
 
+pub spec fn is_plainly_in_view(now: Lesson) -> Bool {
+  any drop in now.pupil.drops() { plainly_sees(now, drop) }
+}
+
 pub spec fn is_oozing(boy: Pupil, index: Int) -> Bool {
   boy.state is :soft(velocities)
     and velocities.get(index) is some(velocity)

@@ -1,6 +1,8 @@
 // One try at one classroom, from the pupil's desk to the door.
 import ./attention { Attention, is_exposed, is_next, notice_limit }
-import ./evidence { is_plainly_oozing, may_be_seen_oozing, may_see, plainly_sees }
+import ./evidence {
+  is_plainly_in_view, is_plainly_oozing, may_be_seen_oozing, may_see, plainly_sees,
+}
 import ./form { Form }
 import ./lean { Lean }
 import ./plane { Bounds, Vector }
@@ -82,6 +84,12 @@ pub fn Lesson.advance(edit self, controls: Controls) {
     @pupil.has_flowed_from(old @pupil.drops())
       and ((may_be_seen_oozing(self) and is_next(old @attention, true, @attention))
         or (not is_plainly_oozing(self) and is_next(old @attention, false, @attention)))
+  }
+
+  // However the player times the key, oozing adds up for as long as she has him in sight.
+  claim if is_played and is_plainly_in_view(self) and old @attention.busy == 0 {
+    held_against(@attention)
+      >= held_against(old @attention) + (if is_plainly_oozing(self) { 1 } else { 0 })
   }
 
   // Whatever the player does, being caught counts down to a fresh room. Nothing else resets it.
@@ -187,6 +195,9 @@ fn exhibit_of(boy: Pupil, ticks: Size) -> Exhibit {
 spec fn is_portrait(exhibit: Exhibit, boy: Pupil, ticks: Size) -> Bool {
   identical(exhibit.drops, boy.drops()) and exhibit.form == boy.form() and exhibit.ticks == ticks
 }
+
+// In ticks of oozing.
+spec fn held_against(watch: Attention) -> Int { 40 * watch.notices + watch.suspicion }
 
 spec fn is_in_doorway(point: Vector) -> Bool {
   1470.0 <= point.x <= 1600.0 and -200.0 <= point.y <= 0.0
