@@ -23,7 +23,7 @@ The page moves the game on in ticks, 120 to a second, and most of the claims are
 |-|-|-|
 | Stiffening keeps his shape. | In play, he's soft just while the key is down. Stiffening moves none of the drops that he's made of, and his shape doesn't change while the key is up, unless the room resets. | Moving and turning that shape keeps its distances, and it's drawn where it is. |
 | He's always one piece. | He keeps all 68 drops, and they can't be split into two groups that are over 22 units apart. This is checked on every tick: a flow that would tear him is refused. | Random play never needs that refusal, and joined drops are drawn joined. |
-| She notices only soft movement in her view. | Her suspicion and her notices grow only in a tick when he's soft and one drop is both moving and in view. That drop went at over 25 units a second, lies between the bearings that her routine gives, and isn't behind anything that blocks her view. She counts every such tick, unless she's telling him off. | Where her eye is, how his shape is placed in the room, and the formula for a bearing, all of which the claims share with the code. The lit area matches her view, and the warning comes a second early. |
+| She notices only soft movement in her view. | Her suspicion and her notices grow only in a tick when he's soft and one drop is both moving and in view. That drop went at over 25 units a second, lies between the bearings that her routine gives, and isn't behind anything that blocks her view. She counts every such tick, unless she's telling him off, and forgets none while any of him is in view. | Where her eye is, how his shape is placed in the room, and the formula for a bearing, all of which the claims share with the code. The lit area matches her view, and the warning comes a second early. |
 | Three notices send him back. | A notice takes 40 such ticks, and her suspicion fades as described below. He's caught exactly when he has three, even at the door. Whatever is pressed, that counts down to the room as it began, with him in his chair. | The count on the screen, and restarting with R. |
 | Each room is a course to the door. | He gets out only by having his middle in the doorway, and then nothing moves. Only a rigid wedge gets the chart off the floor. | Each room can be played to an A+. He doesn't pass through furniture or the chart. Which shapes count as wedges, and that one does lift it. |
 | The gallery has his shapes. | It starts with the shape that he sat in. Each tick in which he stiffens adds the shape that he had to its end, and no other tick changes it, until the room resets. | The pictures and their names. |
@@ -42,8 +42,8 @@ repeat some of the game's numbers on purpose, so that a slip in the code can't c
 
 ## What the brief left open
 
-- A notice takes a third of a second of being seen to ooze. While she isn't seeing that, her
-  suspicion fades as fast as it grew, so glimpses add up only if they come close together.
+- A notice takes a third of a second of being seen to ooze. That adds up for as long as she can see
+  any of him, even if he freezes in between. Once she can't, her suspicion fades as fast as it grew.
 - She spends a second and a half telling him off, and holds nothing against him in that time.
 - The slowest creeping counts as lying still. That's 25 units a second or less, about a seventh of
   the speed that he oozes at.

@@ -33,6 +33,18 @@ pub fn is_exposed(boy: Pupil, gaze: View?) -> Bool {
   false
 }
 
+// What she sees of him in one tick. He's innocent while he's rigid or lying still.
+pub type Glimpse = unseen | innocent | oozing
+
+pub fn Glimpse.of_pupil(boy: Pupil, gaze: View?) -> Glimpse {
+  claim (result == :oozing) == is_exposed(boy, gaze)
+  claim (result != :unseen) == (gaze is some(seen) and any drop in boy.drops() { seen.sees(drop) })
+
+  if is_exposed(boy, gaze) { return :oozing }
+  seen = gaze else return :unseen
+  if boy.drops().any(drop => seen.sees(drop)) { :innocent } else { :unseen }
+}
+
 pub type Attention {
   pub readonly notices: Int = 0,
   pub readonly suspicion: Int = 0,
@@ -45,33 +57,39 @@ pub type Attention {
 
 pub fn Attention.new() -> Attention { Attention {} }
 
-// Takes in one tick.
-pub fn Attention.observe(edit self, sees_oozing: Bool) {
+// Takes in one tick. She forgets nothing while she can see him, or tapping the key would fool her.
+pub fn Attention.observe(edit self, glimpse: Glimpse) {
   require @notices < notice_limit
 
-  claim is_next(old self, sees_oozing, self)
+  claim is_next(old self, glimpse, self)
 
   if @busy > 0 {
     @busy -= 1
-  } else if not sees_oozing {
-    @suspicion = max(@suspicion - 1, 0)
-  } else if @suspicion + 1 < patience {
-    @suspicion += 1
-  } else {
-    @notices += 1
-    @suspicion = 0
-    @busy = telling_off
+    return
+  }
+
+  match glimpse {
+    :unseen => @suspicion = max(@suspicion - 1, 0)
+    :innocent => {}
+    :oozing if @suspicion + 1 < patience => @suspicion += 1
+    :oozing => {
+      @notices += 1
+      @suspicion = 0
+      @busy = telling_off
+    }
   }
 }
 
 // The rule for notices, in ticks. The numbers are written out, so that a changed constant is
 // caught.
-pub spec fn is_next(before: Attention, sees_oozing: Bool, after: Attention) -> Bool {
+pub spec fn is_next(before: Attention, glimpse: Glimpse, after: Attention) -> Bool {
   (after.notices, after.suspicion, after.busy)
     == if before.busy > 0 {
       (before.notices, 0, before.busy - 1)
-    } else if not sees_oozing {
+    } else if glimpse == :unseen {
       (before.notices, max(before.suspicion - 1, 0), 0)
+    } else if glimpse == :innocent {
+      (before.notices, before.suspicion, 0)
     } else if before.suspicion == 39 {
       (before.notices + 1, 0, 180)
     } else {
@@ -79,18 +97,20 @@ pub spec fn is_next(before: Attention, sees_oozing: Bool, after: Attention) -> B
     }
 }
 
-// Whatever the pattern of glimpses, each notice takes 40 ticks of them, and she gives no two within
-// 220 ticks.
-pub fn is_never_hasty(glimpses: [Bool]) -> Bool {
+// Whatever the pattern of glimpses, each notice takes 40 ticks of oozing, and she gives no two
+// within 220 ticks.
+pub fn is_never_hasty(glimpses: [Glimpse]) -> Bool {
   claim result
 
   var watch = Attention()
-  for index, is_seen in glimpses {
-    invariant 40 * watch.notices + watch.suspicion <= glimpses[..index].count(seen => seen)
+  for index, glimpse in glimpses {
+    invariant 40 * watch.notices + watch.suspicion
+      <= glimpses[..index].count(seen => seen == :oozing)
     invariant 220 * watch.notices - watch.busy + watch.suspicion <= index
 
-    if watch.notices < notice_limit { watch.observe(is_seen) }
+    if watch.notices < notice_limit { watch.observe(glimpse) }
   }
 
-  40 * watch.notices <= glimpses.count(seen => seen) and 220 * watch.notices - 180 <= glimpses.size
+  40 * watch.notices <= glimpses.count(seen => seen == :oozing)
+    and 220 * watch.notices - 180 <= glimpses.size
 }

@@ -55,21 +55,26 @@ test "as he slumps, she sees him until no drop goes faster than 25 units a secon
   expect just_under > 0 and just_over > 0
 }
 
-fn notices_after(stretches: [(Bool, Int)]) -> Int {
+fn notices_after(stretches: [(Glimpse, Int)]) -> Int {
   var watch = Attention()
-  for (is_seen, ticks) in stretches {
-    for _ in 0..ticks { watch.observe(is_seen) }
+  for (glimpse, ticks) in stretches {
+    for _ in 0..ticks { watch.observe(glimpse) }
   }
 
   watch.notices
 }
 
 test "a third of a second in view is a notice, and the next takes nearly two seconds more" {
-  expect notices_after([(true, 39)]) == 0 and notices_after([(true, 40)]) == 1
-  expect notices_after([(true, 259)]) == 1 and notices_after([(true, 260)]) == 2
+  expect notices_after([(:oozing, 39)]) == 0 and notices_after([(:oozing, 40)]) == 1
+  expect notices_after([(:oozing, 259)]) == 1 and notices_after([(:oozing, 260)]) == 2
 }
 
-test "her suspicion fades as slowly as it grew" {
-  expect notices_after([(true, 30), (false, 30), (true, 30)]) == 0
-  expect notices_after([(true, 30), (false, 10), (true, 30)]) == 1
+test "once he's out of her sight, her suspicion fades as slowly as it grew" {
+  expect notices_after([(:oozing, 30), (:unseen, 30), (:oozing, 30)]) == 0
+  expect notices_after([(:oozing, 30), (:unseen, 10), (:oozing, 30)]) == 1
+}
+
+test "while she can see him, it neither fades nor grows" {
+  expect notices_after([(:oozing, 39), (:innocent, 1000)]) == 0
+  expect notices_after([(:oozing, 39), (:innocent, 1000), (:oozing, 1)]) == 1
 }

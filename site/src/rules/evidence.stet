@@ -17,6 +17,11 @@ pub spec fn is_plainly_oozing(now: Lesson) -> Bool {
   any index, drop in now.pupil.drops() { is_oozing(now.pupil, index) and plainly_sees(now, drop) }
 }
 
+// These two ask the same of any drop at all, whatever it's doing.
+pub spec fn may_be_in_view(now: Lesson) -> Bool {
+  any drop in now.pupil.drops() { may_see(now, drop) }
+}
+
 pub spec fn is_plainly_in_view(now: Lesson) -> Bool {
   any drop in now.pupil.drops() { plainly_sees(now, drop) }
 }

@@ -1,7 +1,7 @@
 // One try at one classroom, from the pupil's desk to the door.
-import ./attention { Attention, is_exposed, is_next, notice_limit }
+import ./attention { Attention, Glimpse, is_exposed, is_next, notice_limit }
 import ./evidence {
-  is_plainly_in_view, is_plainly_oozing, may_be_seen_oozing, may_see, plainly_sees,
+  is_plainly_in_view, is_plainly_oozing, may_be_in_view, may_be_seen_oozing, may_see, plainly_sees,
 }
 import ./form { Form }
 import ./lean { Lean }
@@ -82,8 +82,11 @@ pub fn Lesson.advance(edit self, controls: Controls) {
   // She takes in every tick that's played, and doesn't miss what's in plain sight.
   claim if is_played {
     @pupil.has_flowed_from(old @pupil.drops())
-      and ((may_be_seen_oozing(self) and is_next(old @attention, true, @attention))
-        or (not is_plainly_oozing(self) and is_next(old @attention, false, @attention)))
+      and ((may_be_seen_oozing(self) and is_next(old @attention, :oozing, @attention))
+        or (may_be_in_view(self)
+          and not is_plainly_oozing(self)
+          and is_next(old @attention, :innocent, @attention))
+        or (not is_plainly_in_view(self) and is_next(old @attention, :unseen, @attention)))
   }
 
   // However the player times the key, oozing adds up for as long as she has him in sight.
@@ -162,8 +165,8 @@ fn Lesson.play(edit self, controls: Controls) {
   @pupil.advance(controls.lean, solids, bowl: bowl)
   @ticks += 1
 
-  is_seen = is_exposed(@pupil, @view())
-  @attention.observe(is_seen)
+  glimpse = Glimpse.of_pupil(@pupil, @view())
+  @attention.observe(glimpse)
   @phase = if @attention.notices == notice_limit {
     :caught(disgrace)
   } else if doorway.has(@pupil.center()) {
