@@ -254,6 +254,14 @@ test "a slow escape earns less, and the best mark outlasts it and a reload" {
   expect tab.count(css("[aria-label=Circles] small")) == 1
 }
 
+test "an escape that's only just late doesn't show a time that earns an A+" {
+  set_time_limit(120s)
+  tab = open_game()
+  roll_out(tab, dawdle: 2400ms)
+  expect tab.texts(css(".grade")) == ["A"]
+  expect tab.texts(css(".result")) == ["12.1 s and 0 notices. An A+ takes 12 s or less, unnoticed."]
+}
+
 test "oozing on regardless is noticed twice, which costs two grades" {
   set_time_limit(120s)
   tab = open_game()
