@@ -27,7 +27,7 @@ The page moves the game on in ticks, 120 to a second, and most of the claims are
 | Three notices send him back. | A notice takes 40 such ticks, and her suspicion fades as described below. He's caught exactly when he has three, even at the door. Whatever is pressed, that counts down to the room as it began, with him in his chair. | The count on the screen, and restarting with R. |
 | Each room is a course to the door. | He gets out only by having his middle in the doorway, and then nothing moves. Only a rigid wedge gets the chart off the floor. | Each room can be played to an A+. He doesn't pass through furniture or the chart. Which shapes count as wedges, and that one does lift it. |
 | The gallery has his shapes. | It starts with the shape that he sat in. Each tick in which he stiffens adds the shape that he had to its end, and no other tick changes it, until the room resets. | The pictures and their names. |
-| Each notice costs a grade. | A mark has a fault for each notice and one for being late, and it's an A+ just when there are none. Recording it keeps the better grade, or else the quicker time, and changes no other room's. | The other letters. The page records a mark at the door, and saves it. |
+| Each notice costs a grade. | A mark has a fault for each notice and one for being late, and it's an A+ just when there are none. The tenths of a second that are shown are over the limit just when he's late. Recording it keeps the better grade, or else the quicker time, and changes no other room's. | The other letters. The page records a mark at the door, and saves it. |
 
 The proof about shadows lets a line of sight go either way if it's within a thousandth of a unit of
 an edge. It covers what's within 10,000 units of the room's corner. A room is 1,600 wide, and it's
@@ -50,6 +50,7 @@ repeat some of the game's numbers on purpose, so that a slip in the code can't c
 - Books, lockers, the television and the chart block her view. She warns a second before she turns.
 - Any rigid shape can inch along, and a wedge slides quickly. Only a wedge lifts the chart.
 - Every room is open from the start. Each notice costs a grade, and so does missing the room's time.
+  Times are shown rounded up to a tenth of a second.
 - Space always melts him, so the page's buttons are pressed with Enter.
 
 ## Stet's parts

@@ -91,7 +91,7 @@ test "the clock keeps time on a screen that's quicker than its ticks" {
   wait(100ms)
   tab.key_down("left")
   wait(550ms)
-  expect timer(tab) == "0.5 s"
+  expect timer(tab) == "0.6 s"
 }
 
 test "the clock waits for the first move, and R starts the room again" {
@@ -267,7 +267,7 @@ test "oozing on regardless is noticed twice, which costs two grades" {
   tab = open_game()
   ooze_right(tab)
   expect becomes_true(16s, () => tab.is_visible("Out of Long Division!"))
-  expect tab.texts(css(".result")) == ["14.4 s and 2 notices. An A+ takes 24 s or less, unnoticed."]
+  expect tab.texts(css(".result")) == ["14.5 s and 2 notices. An A+ takes 24 s or less, unnoticed."]
   expect tab.texts(css(".grade")) == ["B"] and tab.texts(css(".rooms small")) == ["B"]
 }
 

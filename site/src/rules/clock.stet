@@ -14,7 +14,7 @@ fn tenths(ticks: Size) -> Int {
   claim every limit: Int { (result <= limit * 10) == (ticks <= limit * 120) }
   claim (result * 12 - ticks).abs() < 12
 
-  ticks * 10 / ticks_a_second
+  (ticks * 10).ceil_div(ticks_a_second)
 }
 
-expect [shown(0), shown(119), shown(1500)] == ["0.0 s", "0.9 s", "12.5 s"]
+expect [shown(0), shown(108), shown(109), shown(1500)] == ["0.0 s", "0.9 s", "1.0 s", "12.5 s"]
