@@ -301,6 +301,14 @@ test "every room is open from the start, and R stays in it" {
   }
 }
 
+test "a 5K screen shows the whole room, as far as the door" {
+  set_time_limit(120s)
+  tab = open_game()
+  tab.resize(2560, 1340, pixel_ratio: 2.0)
+  wait(200ms)
+  expect color_at(tab, 1537.0, -262.0) == TestColor { r: 255, g: 224, b: 102, a: 255 }
+}
+
 test "it fits a phone, where two thumbs play it and an interrupted touch lets go" {
   tab = open_game()
   tab.resize(390, 800)
