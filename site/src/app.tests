@@ -1,4 +1,4 @@
-import test_tabs { BrowserTab, TestColor, becomes_true, css, open_tab, role, wait }
+import test_tabs { BoundingBox, BrowserTab, TestColor, becomes_true, css, open_tab, role, wait }
 import ./rules/anatomy { Part }
 import ./rules/lesson { Controls, Lesson }
 import ./rules/timetable { rooms }
@@ -307,6 +307,44 @@ test "a 5K screen shows the whole room, as far as the door" {
   tab.resize(2560, 1340, pixel_ratio: 2.0)
   wait(200ms)
   expect color_at(tab, 1537.0, -262.0) == TestColor { r: 255, g: 224, b: 102, a: 255 }
+}
+
+// Phones both ways up, tablets, laptops and large monitors, less the browser's own bars.
+fn open_on_each_screen() -> (BrowserTab, BoundingBox) {
+  (width, height, pixel_ratio) = each(
+    (320, 480, 2.0),
+    (375, 560, 2.0),
+    (390, 700, 3.0),
+    (568, 280, 2.0),
+    (667, 330, 2.0),
+    (844, 340, 3.0),
+    (650, 590, 1.0),
+    (768, 950, 2.0),
+    (1024, 600, 1.0),
+    (1280, 560, 1.5),
+    (1920, 950, 1.0),
+    (2560, 1340, 2.0),
+    (5120, 2700, 1.0),
+  )
+  tab = open_game()
+  tab.resize(width, height, pixel_ratio: pixel_ratio)
+  wait(200ms)
+  (tab, BoundingBox { x: 0.0, y: 0.0, width: F64(width), height: F64(height) })
+}
+
+fn pixels(tab: BrowserTab, side: Str) -> F64 {
+  tab.attribute(css(".room"), side)?.to_float() else panic("the canvas has no {side}")
+}
+
+test "on every screen, the room is drawn in its true proportions" {
+  set_time_limit(120s)
+  (tab, _) = open_on_each_screen()
+  shown = tab.bounding_box(css(".room"))
+  aspect = shown.width / shown.height
+  expect (pixels(tab, "width") / pixels(tab, "height")).is_near(aspect, 0.02)
+
+  // The camera can't show more than the room's width, so a wider picture would be stretched.
+  expect aspect < 16.0 / 7.0 + 0.02
 }
 
 test "it fits a phone, where two thumbs play it and an interrupted touch lets go" {
