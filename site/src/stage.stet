@@ -4,6 +4,9 @@ import ./art/scene
 import ./game
 import ./input
 
+// The most pixels that the canvas has each way.
+const longest_side = 4096
+
 pub view Stage() {
   <canvas
     class="room"
@@ -27,9 +30,11 @@ fn animate(canvas: HTMLCanvasElement) {
 
 // Gives the canvas as many pixels as it covers on the screen, up to two for each CSS pixel.
 fn fit(canvas: HTMLCanvasElement) {
-  density = min(window.device_pixel_ratio, 2.0)
-  width = (F64(canvas.client_width) * density).to_int_clamped(1, 4096)
-  height = (F64(canvas.client_height) * density).to_int_clamped(1, 4096)
+  // On a very large screen, both sides give up pixels alike, which keeps the room's proportions.
+  most_density = F64(longest_side) / F64(max(canvas.client_width, canvas.client_height))
+  density = min(min(window.device_pixel_ratio, 2.0), most_density)
+  width = (F64(canvas.client_width) * density).to_int_clamped(1, longest_side)
+  height = (F64(canvas.client_height) * density).to_int_clamped(1, longest_side)
   if canvas.width != width { canvas.width = width }
   if canvas.height != height { canvas.height = height }
 }
