@@ -309,6 +309,13 @@ test "a 5K screen shows the whole room, as far as the door" {
   expect color_at(tab, 1537.0, -262.0) == TestColor { r: 255, g: 224, b: 102, a: 255 }
 }
 
+test "on a phone that's on its side, the pads don't cover him" {
+  tab = open_game()
+  tab.resize(844, 340)
+  picture = tab.bounding_box(css(".room"))
+  expect tab.bounding_boxes(css(".pads button")).all(pad => not pad.overlaps(picture))
+}
+
 // Phones both ways up, tablets, laptops and large monitors, less the browser's own bars.
 fn open_on_each_screen() -> (BrowserTab, BoundingBox) {
   (width, height, pixel_ratio) = each(
