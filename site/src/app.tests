@@ -354,6 +354,41 @@ test "on every screen, the room is drawn in its true proportions" {
   expect aspect < 16.0 / 7.0 + 0.02
 }
 
+fn is_inside(part: BoundingBox, whole: BoundingBox) -> Bool {
+  whole.x <= part.x
+    and part.x + part.width <= whole.x + whole.width
+    and whole.y <= part.y
+    and part.y + part.height <= whole.y + whole.height
+}
+
+test "on every screen, all that it takes to play is in the window and uncovered" {
+  set_time_limit(120s)
+  (tab, window) = open_on_each_screen()
+
+  // This room opens with one of the longest tips.
+  tab.click("Circles")
+  parts = tab.bounding_boxes(css("header button, .figures, .room, .advice, .pads button"))
+  expect parts.size == 14
+  for index, part in parts {
+    expect is_inside(part, window) and parts[..index].all(other => not other.overlaps(part))
+  }
+
+  expect tab.bounding_box(css(".room")).height >= window.height * 0.3
+  expect tab.bounding_boxes(css(".pads button")).all(pad => min(pad.width, pad.height) >= 44.0)
+}
+
+test "on a small screen, so are the gallery's mark and buttons" {
+  set_time_limit(120s)
+  (width, height) = each((320, 480), (568, 280))
+  tab = open_game()
+  tab.resize(width, height)
+  roll_out(tab)
+  wait(1s)
+  sheet = tab.bounding_box(css(".gallery"))
+  expect is_inside(sheet, BoundingBox { x: 0.0, y: 0.0, width: F64(width), height: F64(height) })
+  expect tab.bounding_boxes(css(".grade, .gallery button")).all(part => is_inside(part, sheet))
+}
+
 test "it fits a phone, where two thumbs play it and an interrupted touch lets go" {
   tab = open_game()
   tab.resize(390, 800)
