@@ -5,7 +5,7 @@ freezing him in useful shapes. A wastebasket makes a roller, a chair back makes 
 makes a wedge. Each room ends with a gallery of his shapes, and your browser keeps your best marks.
 
 Lean with ← and → (or A and D). Hold Space (or ↓ or S) to melt, and let go to freeze. R restarts the
-room, and M mutes it. On a touch screen, use the pads under the picture.
+room, and M mutes it. On a touch screen, use the pads next to the picture.
 
 It's written in Stet, whose pages are experimental, and has only been tried in Chromium.
 

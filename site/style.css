@@ -180,6 +180,8 @@ h1 em {
 
 /* The gallery is a page of squared paper, with snapshots stuck to it. */
 .gallery {
+  display: flex;
+  flex-direction: column;
   width: min(860px, 100vw - 16px);
   max-width: none;
   background:
@@ -190,6 +192,7 @@ h1 em {
 
 .gallery header {
   display: flex;
+  flex-wrap: nowrap;
   align-items: center;
   justify-content: space-between;
   gap: 16px;
@@ -239,13 +242,54 @@ h1 em {
 
 /* A phone shows part of the room, and follows him across it. */
 @media (max-width: 640px) and (orientation: portrait) {
-  main { padding: 8px }
+  main { gap: 8px; padding: 8px }
   h1 { width: 100% }
   main > header { gap: 8px 0 }
   .rooms { margin-right: auto; gap: 4px }
-  .room { aspect-ratio: 1 }
+  .rooms button { width: min(40px, (100vw - 116px) / 6) }
+
+  /* It's square, unless that would push the advice and the pads out of the window. */
+  .room { aspect-ratio: auto; height: clamp(44vw, 100dvh - 335px, 100vw - 16px) }
   .figures { display: grid; grid-template-columns: auto auto; justify-content: space-between }
   .figures .state { text-align: right }
   .figures [role="timer"] { text-align: left }
   .advice { min-height: 5.8em; align-content: center; font-size: 1rem }
+  .gallery { padding-inline: 12px }
+  .gallery h2 { font-size: 1.3rem }
+  .gallery li { font-size: 0.7rem }
+  .gallery canvas { width: min(130px, 34vw) }
+}
+
+/* A low window, such as a phone on its side, has the pads on either side of the room. */
+@media (max-height: 580px) and (orientation: landscape) {
+  main {
+    --lean: minmax(48px, 1fr);
+    --room: minmax(0, calc((100dvh - 140px) * 16 / 7));
+    grid-template-columns: var(--lean) var(--lean) var(--room) minmax(72px, 2fr);
+    gap: 6px;
+    width: 100%;
+    padding: 6px;
+  }
+
+  main > header { grid-column: 1 / -1; flex-wrap: nowrap }
+  h1 { font-size: min(2.6vw, 1.25rem) }
+  .rooms button { width: 34px; height: 34px }
+  .frame { grid-area: 2 / 3 }
+  .figures { gap: 10px; padding: 3px 10px; font-size: 0.75rem }
+  .figures > * { white-space: nowrap }
+  .figures h2 { overflow: hidden; font-size: inherit; text-overflow: ellipsis }
+  .notices { gap: 2px }
+  .notices span { width: 20px; height: 20px }
+  .advice { min-height: 48px; align-content: center; padding: 2px 10px; font-size: 0.8rem }
+  .pads { display: contents }
+  .pads button { grid-row: 2; align-self: end; height: 60%; padding: 4px }
+
+  .gallery { padding-block: 8px; gap: 4px }
+  .gallery h2 { font-size: 1.1rem }
+  .gallery ol { padding: 4px 0 }
+  .gallery canvas { width: 64px; margin: auto }
+  .grade { width: 56px; font-size: 1.5rem; line-height: 48px }
+
+  /* This keeps the buttons from opening under a thumb that's still tapping a pad. */
+  .gallery footer { justify-content: center }
 }
