@@ -409,3 +409,11 @@ test "M mutes the game, which is remembered" {
   tab.reload()
   expect tab.attribute("Mute", "aria-pressed") == "true"
 }
+
+test "M that's held a moment too long doesn't turn the sound back on" {
+  tab = open_game()
+  tab.key_down("m")
+  tab.key_repeat("m")
+  tab.key_up("m")
+  expect tab.attribute("Mute", "aria-pressed") == "true"
+}
