@@ -417,3 +417,14 @@ test "M that's held a moment too long doesn't turn the sound back on" {
   tab.key_up("m")
   expect tab.attribute("Mute", "aria-pressed") == "true"
 }
+
+test "every shortcut acts once for a press, however long it's held" {
+  tab = open_game()
+  key = commands[each(0..commands.size)].keys
+  tab.key_down(key)
+  ooze_right(tab)
+  wait(500ms)
+  before = (tab.screen(), tab.attribute("Mute", "aria-pressed"))
+  tab.key_repeat(key)
+  expect (tab.screen(), tab.attribute("Mute", "aria-pressed")) == before
+}
