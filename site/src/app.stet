@@ -19,6 +19,7 @@ var listener = shortcuts.Listener()
 
 fn press(event: KeyEvent) {
   match @listener.press(event, commands) {
+    some(_) if event.repeat => {}
     some(:restart) => game.restart()
     some(:mute) => sound.toggle()
     none => input.press_key(event)
