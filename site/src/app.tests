@@ -271,6 +271,33 @@ test "oozing on regardless is noticed twice, which costs two grades" {
   expect tab.texts(css(".grade")) == ["B"] and tab.texts(css(".rooms small")) == ["B"]
 }
 
+// Holds the keys until the page shows these words.
+fn hold_until(tab: BrowserTab, keys: [Str], words: Str) {
+  for key in keys { tab.key_down(key) }
+  expect becomes_true(15s, () => tab.has_text(css("main"), words))
+  for key in keys { tab.key_up(key) }
+}
+
+test "the last room ends the day, and leads back to the first" {
+  set_time_limit(120s)
+  tab = open_game()
+  tab.click("Final Exam")
+  hold_until(tab, ["space", "right"], "Nice and round")
+  hold_until(tab, ["right"], "Question two")
+
+  // He waits for her to look away before he backs into the corner.
+  hold_until(tab, [], "12.5 s")
+  hold_until(tab, ["space", "left"], "Runny wedge")
+  hold_until(tab, ["right"], "Question three")
+  hold_until(tab, [], "24.5 s")
+  hold_until(tab, ["space", "right"], "That's a hook!")
+  hold_until(tab, [], "School's out!")
+  expect tab.texts(css(".gallery strong"))
+    == ["Fig. 1: Model pupil", "Fig. 2: Roller", "Fig. 3: Wedge", "Fig. 4: Hook"]
+  tab.click("Start a new day")
+  expect tab.texts(css("h2")) == ["1. Long Division"] and timer(tab) == "0.0 s"
+}
+
 test "a key that repeats behind the gallery isn't left stuck down" {
   set_time_limit(120s)
   tab = open_game()
