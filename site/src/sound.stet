@@ -18,7 +18,12 @@ var audio: AudioContext? = none
 pub fn toggle() { @muted.set(not @is_muted) }
 
 pub fn play(note: Sound) {
-  if @is_muted { return }
+  claim if old @is_muted { ring never called } else { ring(note) called }
+
+  if not @is_muted { ring(note) }
+}
+
+fn ring(note: Sound) {
   if @audio is none and window.supports("AudioContext") { @audio = AudioContext() }
   context = @audio else return
   (start, end) = (context.current_time, context.current_time + note.seconds)
