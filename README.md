@@ -5,7 +5,7 @@ freezing him in useful shapes. A wastebasket makes a roller, a chair back makes 
 makes a wedge. Each room ends with a gallery of his shapes, and your browser keeps your best marks.
 
 Lean with ← and → (or A and D). Hold Space (or ↓ or S) to melt, and let go to freeze. R restarts the
-room, and M mutes it. On a touch screen, use the pads next to the picture.
+room and M mutes it, except in the gallery. On a touch screen, use the pads next to the picture.
 
 It's written in Stet, whose pages are experimental, and has only been tried in Chromium.
 
@@ -13,6 +13,14 @@ It's written in Stet, whose pages are experimental, and has only been tried in C
     stet prove && stet test
 
 site/src/rules has the game, site/src/art draws it, and the files beside them are the page.
+
+## Questions for the owner
+
+- Should she go on noticing him while she tells him off? For now that second and a half is free, so
+  holding Space and → all the way leaves the first room with a B. It doesn't work in the others.
+- Should there be a D? The worst mark that can be earned is a C, for two notices and being late.
+- Should the gallery leave out shapes that he didn't use? For now it has every one that he froze in,
+  so a player who taps the key gets a hundred or more that are nearly alike.
 
 ## The rules that it keeps
 
@@ -25,17 +33,18 @@ The page moves the game on in ticks, 120 to a second, and most of the claims are
 | He's always one piece. | He keeps all 68 drops, and they can't be split into two groups that are over 22 units apart. This is checked on every tick: a flow that would tear him is refused. | Random play never needs that refusal, and joined drops are drawn joined. |
 | She notices only soft movement in her view. | Her suspicion and her notices grow only in a tick when he's soft and one drop is both moving and in view. That drop went at over 25 units a second, lies between the bearings that her routine gives, and isn't behind anything that blocks her view. She counts every such tick, unless she's telling him off, and forgets none while any of him is in view. | Where her eye is, how his shape is placed in the room, and the formula for a bearing, all of which the claims share with the code. The lit area matches her view, and the warning comes a second early. |
 | Three notices send him back. | A notice takes 40 such ticks, and her suspicion fades as described below. He's caught exactly when he has three, even at the door. Whatever is pressed, that counts down to the room as it began, with him in his chair. | The count on the screen, and restarting with R. |
-| Each room is a course to the door. | He gets out only by having his middle in the doorway, and then nothing moves. Only a rigid wedge gets the chart off the floor. | Each room can be played to an A+. He doesn't pass through furniture or the chart. Which shapes count as wedges, and that one does lift it. |
+| Each room is a course to the door. | He gets out only by having his middle in the doorway, and then nothing moves. Only a rigid wedge gets the chart off the floor. | Each room can be played to an A+. A wastebasket makes a roller, and a peg carries a hook. He doesn't pass through furniture or the chart. Which shapes count as wedges, and that one does lift it. |
 | The gallery has his shapes. | It starts with the shape that he sat in. Each tick in which he stiffens adds the shape that he had to its end, and no other tick changes it, until the room resets. | The pictures and their names. |
-| Each notice costs a grade. | A mark has a fault for each notice and one for being late, and it's an A+ just when there are none. The tenths of a second that are shown are over the limit just when he's late. Recording it keeps the better grade, or else the quicker time, and changes no other room's. | The other letters. The page records a mark at the door, and saves it. |
+| Each notice costs a grade. | A mark has a fault for each notice and one for being late, and it's an A+ just when there are none. His time in tenths of a second is over the limit just when he's late. Recording it keeps the better grade, or else the quicker time, and changes no other room's. | The other letters, and writing out the time. The page records a mark at the door, and saves it. |
 
 The proof about shadows lets a line of sight go either way if it's within a thousandth of a unit of
 an edge. It covers what's within 10,000 units of the room's corner. A room is 1,600 wide, and it's
 only tested that everything stays in it. The claims are about calls that return, so they don't rule
 out a panic.
 
-The physics, the controls, the advice and the drawing are only tested, and so is the way that the
-page feeds ticks to the rules. No test listens to the sounds.
+The physics, the controls, the advice, the drawing and the layout are only tested, and so is the way
+that the page feeds ticks to the rules. It's proved that `sound.play` starts a note just when the
+game isn't muted, but no test listens to the sounds.
 
 shadow.stet and evidence.stet, in site/src/rules, say what "in view" means for the claims. They
 repeat some of the game's numbers on purpose, so that a slip in the code can't change its claim too.
