@@ -18,6 +18,8 @@ site/src/rules has the game, site/src/art draws it, and the files beside them ar
 
 - Should she go on noticing him while she tells him off? For now that second and a half is free, so
   holding Space and → all the way leaves the first room with a B. It doesn't work in the others.
+- Should she notice the slowest creeping? By flicking a lean key, he can stay soft in her view and
+  cover about 12 units a second. That's half as fast as inching along while he's rigid.
 - Should there be a D? The worst mark that can be earned is a C, for two notices and being late.
 - Should the gallery leave out shapes that he didn't use? For now it has every one that he froze in,
   so a player who taps the key gets a hundred or more that are nearly alike.
