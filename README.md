@@ -2,7 +2,8 @@
 
 Milton is so bored that he's going runny. Get him to the door of six classrooms, by melting him and
 freezing him in useful shapes. A wastebasket makes a roller, a chair back makes a hook, and a corner
-makes a wedge. Each room ends with a gallery of his shapes, and your browser keeps your best marks.
+makes a wedge. Each room ends with a gallery of the shapes that he used, and your browser keeps your
+best marks.
 
 Lean with ← and → (or A and D). Hold Space (or ↓ or S) to melt, and let go to freeze. R restarts the
 room and M mutes it, except in the gallery. On a touch screen, use the pads next to the picture.
@@ -14,15 +15,18 @@ It's written in Stet, whose pages are experimental, and has only been tried in C
 
 site/src/rules has the game, site/src/art draws it, and the files beside them are the page.
 
-## Questions for the owner
+## The gallery
 
-- Should she go on noticing him while she tells him off? For now that second and a half is free, so
-  holding Space and → all the way leaves the first room with a B. It doesn't work in the others.
-- Should she notice the slowest creeping? By flicking a lean key, he can stay soft in her view and
-  cover about 12 units a second. That's half as fast as inching along while he's rigid.
-- Should there be a D? The worst mark that can be earned is a C, for two notices and being late.
-- Should the gallery leave out shapes that he didn't use? For now it has every one that he froze in,
-  so a player who taps the key gets a hundred or more that are nearly alike.
+The shape that he sat in always comes first. After it, a shape that he froze in is there just when
+he used it, which is when at least one of these is so:
+
+- He stayed rigid in it for a full second (120 ticks) or more.
+- It prised the chart, by however little. Being rigid while the spring rolls it up doesn't count.
+- He went out of the door in it.
+
+Each freeze is judged alone, so short ones don't add up. A used shape appears once, in the order of
+freezing, with the picture, name and time of the moment that he froze. Every freeze has its snap and
+its sound, whether he uses it or not.
 
 ## The rules that it keeps
 
@@ -55,13 +59,16 @@ repeat some of the game's numbers on purpose, so that a slip in the code can't c
 
 - A notice takes a third of a second of being seen to ooze. That adds up for as long as she can see
   any of him, even if he freezes in between. Once she can't, her suspicion fades as fast as it grew.
-- She spends a second and a half telling him off, and holds nothing against him in that time.
+- She spends a second and a half telling him off, and holds nothing against him in that time, so
+  that one slip doesn't cost all three notices.
 - The slowest creeping counts as lying still. That's 25 units a second or less, about a seventh of
-  the speed that he oozes at.
+  the speed that he oozes at. So by flicking a lean key, he can creep through her view while soft.
 - Books, lockers, the television and the chart block her view. She warns a second before she turns.
 - Any rigid shape can inch along, and a wedge slides quickly. Only a wedge lifts the chart.
 - Every room is open from the start. Each notice costs a grade, and so does missing the room's time.
-  Times are shown rounded up to a tenth of a second.
+  C is the worst mark, and there's no D to earn. Times are shown rounded up to a tenth of a second.
+- A roller that's frozen hastily may now and then miss the jump in Projectiles. He can climb back to
+  the basket.
 - Space always melts him, so the page's buttons are pressed with Enter.
 
 ## Stet's parts
