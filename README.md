@@ -40,8 +40,8 @@ The page moves the game on in ticks, 120 to a second, and most of the claims are
 | She notices only soft movement in her view. | Her suspicion and her notices grow only in a tick when he's soft and one drop is both moving and in view. That drop went at over 25 units a second, lies between the bearings that her routine gives, and isn't behind anything that blocks her view. She counts every such tick, unless she's telling him off, and forgets none while any of him is in view. | Where her eye is, how his shape is placed in the room, and the formula for a bearing, all of which the claims share with the code. The lit area matches her view, and the warning comes a second early. |
 | Three notices send him back. | A notice takes 40 such ticks, and her suspicion fades as described below. He's caught exactly when he has three, even at the door. Whatever is pressed, that counts down to the room as it began, with him in his chair. | The count on the screen, and restarting with R. |
 | Each room is a course to the door. | He gets out only by having his middle in the doorway, and then nothing moves. Only a rigid wedge gets the chart off the floor. | Each room can be played to an A+. A wastebasket makes a roller, and a peg carries a hook. He doesn't pass through furniture or the chart. Which shapes count as wedges, and that one does lift it. |
-| The gallery has his shapes. | It starts with the shape that he sat in. Each tick in which he stiffens adds the shape that he had to its end, and no other tick changes it, until the room resets. | The pictures and their names. |
-| Each notice costs a grade. | A mark has a fault for each notice and one for being late, and it's an A+ just when there are none. His time in tenths of a second is over the limit just when he's late. Recording it keeps the better grade, or else the quicker time, and changes no other room's. | The other letters, and writing out the time. The page records a mark at the door, and saves it. |
+| The gallery has just the shapes that he used. | It starts with the shape that he sat in. A frozen shape goes on its end, as he froze in it, in the first tick in which he has held it for 120, prises the chart with it or goes out in it. No other tick changes it, until the room resets. No freeze is there twice, or out of order. | The pictures, their names and their numbers, and that every freeze has its snap. |
+| Each notice costs a grade. | A mark has a fault for each notice and one for being late. It's an A+ just when there are none, and no escape earns a D. His time in tenths of a second is over the limit just when he's late. Recording it keeps the better grade, or else the quicker time, and changes no other room's. | The other letters, and writing out the time. The page records a mark at the door, and saves it. |
 
 The proof about shadows lets a line of sight go either way if it's within a thousandth of a unit of
 an edge. It covers what's within 10,000 units of the room's corner. A room is 1,600 wide, and it's

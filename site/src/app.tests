@@ -1,9 +1,12 @@
 import test_tabs { BoundingBox, BrowserTab, TestColor, becomes_true, css, open_tab, role, wait }
 import ./rules/anatomy { Part }
 import ./rules/lesson { Controls, Lesson }
+import ./rules/plane { Bounds }
 import ./rules/timetable { rooms }
 
 with test_tabs
+
+const ink = TestColor { r: 51, g: 38, b: 46, a: 255 }
 
 fn open_game() -> BrowserTab {
   tab = open_tab("/")
@@ -237,6 +240,38 @@ test "the door opens a gallery of his shapes, which a stray Space doesn't close"
   tab.press("enter")
   wait(500ms)
   expect tab.texts(css("h2")) == ["3. Parabolas"] and timer(tab) == "0.0 s"
+}
+
+// Whether the leftmost line of his snap is drawn, 12 ticks after he froze.
+fn has_snap(tab: BrowserTab, model: Lesson) -> Bool {
+  bounds = Bounds.around(model.pupil.drops())
+  color_at(tab, bounds.left - 36.0, bounds.center().y) == ink
+}
+
+test "every freeze has its snap, but only a used one has a figure in the gallery" {
+  set_time_limit(120s)
+  tab = open_game()
+  tab.click("Circles")
+  tab.key_down("right")
+  var model = Lesson(rooms[1])
+  for tenths in [3, 3, 3, 3, 67] {
+    tab.key_down("space")
+    wait(100ms * tenths)
+    tab.key_up("space")
+    wait(100ms)
+    for tick in 0..(tenths + 1) * 12 {
+      model.advance(Controls { lean: :right, is_softening: tick < tenths * 12 })
+    }
+
+    expect has_snap(tab, model)
+    wait(200ms)
+    for _ in 0..24 { model.advance(Controls { lean: :right }) }
+    expect not has_snap(tab, model)
+  }
+
+  expect becomes_true(5s, () => tab.is_visible("Out of Circles!"))
+  expect tab.texts(css(".gallery strong")) == ["Fig. 1: Model pupil", "Fig. 2: Roller"]
+  expect tab.texts(css(".gallery li small")) == ["at 0.0 s", "at 9.1 s"]
 }
 
 test "a slow escape earns less, and the best mark outlasts it and a reload" {

@@ -21,9 +21,10 @@ pub fn draw(pen: Pen, now: Lesson) {
     draw_tag(pen, "{form.title}!", xy(bounds.center().x, bounds.top - 44.0))
   }
 
-  latest = now.gallery.last() else return
-  age = now.ticks - latest.ticks
-  if latest.form != :boy and age < snap_ticks { draw_snap(pen, bounds, F64(age) / F64(snap_ticks)) }
+  age = now.ticks - now.latest.ticks
+  if now.latest.form != :boy and age < snap_ticks {
+    draw_snap(pen, bounds, F64(age) / F64(snap_ticks))
+  }
 }
 
 fn draw_first_drip(pen: Pen) {

@@ -16,7 +16,7 @@ const spring_speed = 900.0
 const rolled_up = 470.0
 
 // `lift` is how far its bottom is off the floor.
-pub data Chart { x: F64, lift: F64 = 0.0 }
+pub data Chart { x: F64, lift: F64 where 0.0 <= it <= rolled_up = 0.0 }
 
 pub fn Chart.bounds(self) -> Bounds {
   Bounds { left: @x - half_width, top, right: @x + half_width, bottom: -@lift }
@@ -30,7 +30,8 @@ pub fn Chart.has_sprung(self) -> Bool { @lift > catch_height }
 pub fn Chart.advance(edit self, boy: Pupil) {
   claim identical(@x, old @x)
   claim old @lift > 40.0 or boy.state is :rigid(_, :wedge) or identical(@lift, old @lift)
-  claim if 0.0 <= old @lift <= 470.0 { old @lift <= @lift <= 470.0 }
+  claim old @lift <= @lift <= 470.0
+  claim old @is_prised_by(boy) == (old @lift <= 40.0 and @lift > old @lift)
 
   if @has_sprung() {
     @lift = min(@lift + spring_speed * tick, rolled_up)
@@ -39,8 +40,9 @@ pub fn Chart.advance(edit self, boy: Pupil) {
   }
 }
 
-fn Chart.is_prised_by(self, boy: Pupil) -> Bool {
-  if boy.state is not :rigid(_, :wedge) { return false }
+// Whether it's he that lifts it in the coming tick, and not its spring.
+pub fn Chart.is_prised_by(self, boy: Pupil) -> Bool {
+  if @has_sprung() or boy.state is not :rigid(_, :wedge) { return false }
   touching = boy.drops().filter(drop => @solid().gap_to(drop).distance < drop_radius + 4.0)
   not touching.is_empty() and touching.all(drop => -drop.y < @lift + thinnest_end)
 }

@@ -1,5 +1,6 @@
 // One try at one classroom, from the pupil's desk to the door.
 import ./attention { Attention, Glimpse, is_exposed, is_next, notice_limit }
+import ./clock { ticks_a_second }
 import ./evidence {
   is_plainly_in_view, is_plainly_oozing, may_be_in_view, may_be_seen_oozing, may_see, plainly_sees,
 }
@@ -19,19 +20,32 @@ pub data Controls { lean: Lean = :upright, is_softening: Bool = false }
 // The lesson waits for the player's first move.
 pub type Phase = waiting | playing | caught(ticks_left: Size) | escaped
 
-// A shape that he has used, as it was when he took it.
+// A shape of his, as it was when he took it.
 pub data Exhibit { drops: List<Vector>, form: Form, ticks: Size }
 
 pub type Lesson {
   pub readonly room: Room,
   pub readonly props: Props,
   pub readonly pupil: Pupil,
+  // The shapes that he has used.
   pub readonly gallery: List<Exhibit>,
+  // The shape that he took last, whether he has used it or not.
+  pub readonly latest: Exhibit,
   pub readonly attention: Attention = Attention(),
   pub readonly phase: Phase = :waiting,
   pub readonly ticks: Size = 0,
 }
   claim (@phase is :caught(_)) == (@attention.notices == 3)
+  // The gallery starts with the seated shape, and has no freeze twice or out of order.
+  claim @gallery.size >= 1 and @gallery[0].form == :boy and @gallery[0].ticks == 0
+  claim every index in 1..@gallery.size { @gallery[index - 1].ticks < @gallery[index].ticks }
+  // No two freezes share a tick, so a shape can be told by its time.
+  claim every shown in @gallery { shown.ticks < @latest.ticks or identical(shown, @latest) }
+  claim if @pupil.is_soft() {
+    @latest.ticks < @ticks
+  } else {
+    @latest.ticks <= @ticks and @latest.form == @pupil.form()
+  }
 
 pub fn Lesson.new(take room: Room) -> Lesson {
   claim result.attention.notices == 0 and result.ticks == 0 and result.phase == :waiting
@@ -39,9 +53,11 @@ pub fn Lesson.new(take room: Room) -> Lesson {
   claim identical(result.room, room) and identical(result.props, room.props)
   claim identical(result.pupil, Pupil.seated(his_chair.seat_corner()))
   claim result.gallery.size == 1 and is_portrait(result.gallery[0], result.pupil, 0)
+  claim identical(result.latest, result.gallery[0])
 
   seated = Pupil.seated(his_chair.seat_corner())
-  Lesson { props: room.props, room, pupil: seated, gallery: [exhibit_of(seated, 0)] }
+  latest = exhibit_of(seated, 0)
+  Lesson { props: room.props, room, pupil: seated, gallery: [latest], latest }
 }
 
 pub fn Lesson.view(self) -> View? {
@@ -129,16 +145,36 @@ pub fn Lesson.advance(edit self, controls: Controls) {
     identical(@pupil.shape, old @pupil.shape)
   }
 
-  // He's soft just while the key is down. Letting go adds the shape that he had to the end of the
-  // gallery, which otherwise stays as it is until the room is reset.
+  // He's soft just while the key is down. Letting go records the shape that he had, which is
+  // then the latest until he freezes again or the room is reset.
   claim if is_played { @pupil.is_soft() == controls.is_softening }
   claim if is_played and old @pupil.is_soft() and not controls.is_softening {
+    is_portrait(@latest, old @pupil, old @ticks) and @pupil.form() == old @pupil.form()
+  } else {
+    old @phase == :caught(0) or identical(@latest, old @latest)
+  }
+
+  // That shape goes on the end of the gallery when he first uses it. Nothing else changes the
+  // gallery, until the room is reset.
+  claim if is_played
+      and not controls.is_softening
+      and (@ticks - @latest.ticks >= 120 or was_prised(old @props, @props) or @phase == :escaped)
+      and (every shown in old @gallery { shown.ticks != @latest.ticks }) {
     @gallery.size == old @gallery.size + 1
       and identical(@gallery[..old @gallery.size], old @gallery[..])
-      and is_portrait(@gallery[old @gallery.size], old @pupil, old @ticks)
-      and @pupil.form() == old @pupil.form()
+      and identical(@gallery[old @gallery.size], @latest)
   } else {
     old @phase == :caught(0) or identical(@gallery, old @gallery)
+  }
+
+  // The wedge that got the chart off the floor is never missing from the gallery, and nor is a
+  // rigid shape that has left the room.
+  claim if is_played and old @props.chart is some(before) and before.lift == 0.0 {
+    @props.chart is some(chart) and (chart.lift == 0.0 or @gallery.last()?.form == Form.wedge)
+  }
+
+  claim if is_played and @phase == :escaped and not @pupil.is_soft() {
+    @gallery.last()?.form == @pupil.form()
   }
 
   // Only a rigid wedge gets the chart off the floor.
@@ -160,6 +196,7 @@ fn Lesson.play(edit self, controls: Controls) {
   require @phase is not :caught(_)
 
   if controls.is_softening { @pupil.soften() } else { @stiffen() }
+  is_prising = @props.chart is some(chart) and chart.is_prised_by(@pupil)
   @props.advance(@pupil, controls.lean)
   (solids, bowl) = (@room.solids() + @props.solids(@pupil), @props.bowl(@pupil))
   @pupil.advance(controls.lean, solids, bowl: bowl)
@@ -174,21 +211,19 @@ fn Lesson.play(edit self, controls: Controls) {
   } else {
     :playing
   }
+
+  is_held = @ticks - @latest.ticks >= ticks_a_second
+  if not @pupil.is_soft() and (is_held or is_prising or @phase == :escaped) { @show_latest() }
 }
 
 fn Lesson.stiffen(edit self) {
-  // The gallery gains the very shape that he froze in, and loses nothing.
-  claim if old @pupil.is_soft() {
-    @gallery.size == old @gallery.size + 1
-      and identical(@gallery[..old @gallery.size], old @gallery[..])
-      and is_portrait(@gallery[old @gallery.size], old @pupil, @ticks)
-  } else {
-    identical(@gallery, old @gallery)
-  }
-
   if not @pupil.is_soft() { return }
   @pupil.stiffen()
-  @gallery.push(exhibit_of(@pupil, @ticks))
+  @latest = exhibit_of(@pupil, @ticks)
+}
+
+fn Lesson.show_latest(edit self) {
+  if @gallery.last()?.ticks != @latest.ticks { @gallery.push(@latest) }
 }
 
 fn exhibit_of(boy: Pupil, ticks: Size) -> Exhibit {
@@ -197,6 +232,14 @@ fn exhibit_of(boy: Pupil, ticks: Size) -> Exhibit {
 
 spec fn is_portrait(exhibit: Exhibit, boy: Pupil, ticks: Size) -> Bool {
   identical(exhibit.drops, boy.drops()) and exhibit.form == boy.form() and exhibit.ticks == ticks
+}
+
+// Whether the chart rose, from no higher than the 40 at which its spring takes over.
+spec fn was_prised(before: Props, after: Props) -> Bool {
+  before.chart is some(low)
+    and after.chart is some(high)
+    and low.lift <= 40.0
+    and high.lift > low.lift
 }
 
 // In ticks of oozing.

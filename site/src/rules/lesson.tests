@@ -91,15 +91,15 @@ test "the door ends the lesson, and stops the clock" {
   expect 1470.0 <= lesson.pupil.center().x < 1475.0 and lesson.ticks < 2400
 }
 
-test "the gallery has the shape that he sat in, and then each one that he froze in" {
+test "the gallery has the shape that he sat in, and then each one that he held for a second" {
   var lesson = Lesson(unwatched)
   var expected: List<List<Vector>> = [lesson.pupil.drops()]
   for _ in 0..3 {
     hold(edit lesson, oozing, 30)
     expected.push(lesson.pupil.drops())
-    hold(edit lesson, Controls { lean: :right }, 20)
+    hold(edit lesson, Controls { lean: :right }, 130)
   }
 
   expect lesson.gallery.map(exhibit => exhibit.drops) == expected
-  expect lesson.gallery.map(exhibit => exhibit.ticks) == [0, 30, 80, 130]
+  expect lesson.gallery.map(exhibit => exhibit.ticks) == [0, 30, 190, 350]
 }

@@ -19,6 +19,9 @@ pub fn Mark.earned_by(escape: Lesson) -> Mark {
   claim (result.grade() == "A+")
     == (escape.attention.notices == 0 and escape.ticks <= escape.room.par_seconds * 120)
 
+  // C is the worst mark, since a third notice keeps him from the door.
+  claim if escape.phase == :escaped { result.grade() != "D" }
+
   is_late = escape.ticks > escape.room.par_seconds * ticks_a_second
   Mark { faults: escape.attention.notices + (if is_late { 1 } else { 0 }), ticks: escape.ticks }
 }
