@@ -451,6 +451,50 @@ test "on a small screen, so are the gallery's mark and buttons" {
   expect tab.bounding_boxes(css(".grade, .gallery button")).all(part => is_inside(part, sheet))
 }
 
+// He holds a new shape for a second until he has enough, and then leaves Circles as a roller.
+fn roll_out_with(tab: BrowserTab, pictures: Int) {
+  tab.click("Circles")
+  for _ in 2..pictures {
+    tab.key_down("space")
+    wait(100ms)
+    tab.key_up("space")
+    wait(1100ms)
+  }
+
+  hold_until(tab, ["space", "right"], "Nice and round")
+  hold_until(tab, ["right"], "Out of Circles!")
+  expect tab.count(css(".gallery li")) == pictures
+}
+
+// Taps a point of the window, whatever is there.
+fn tap_at(tab: BrowserTab, x: F64, y: F64) {
+  sheet = tab.bounding_box(css(".gallery"))
+  tab.finger_down(css(".gallery"), x - sheet.x, y - sheet.y)
+  tab.finger_up()
+}
+
+test "a last tap on a pad doesn't throw the gallery away" {
+  set_time_limit(120s)
+  (width, height) = each((320, 568), (375, 560))
+  tab = open_game()
+  tab.resize(width, height)
+  pads = tab.bounding_boxes(css(".pads button"))
+  roll_out_with(tab, 3)
+  wait(300ms)
+  for pad in pads {
+    for across in [0.1, 0.5, 0.9] {
+      for down in [0.1, 0.5, 0.9] {
+        tap_at(tab, pad.x + pad.width * across, pad.y + pad.height * down)
+        expect tab.is_visible("Out of Circles!")
+      }
+    }
+  }
+
+  wait(2s)
+  tab.tap("Next class")
+  expect tab.texts(css("h2")) == ["3. Parabolas"]
+}
+
 test "it fits a phone, where two thumbs play it and an interrupted touch lets go" {
   tab = open_game()
   tab.resize(390, 800)
