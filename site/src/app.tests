@@ -379,22 +379,24 @@ test "on a phone that's on its side, the pads don't cover him" {
 }
 
 // Phones both ways up, tablets, laptops and large monitors, less the browser's own bars.
+const screens: List<(Int, Int, F64)> = [
+  (320, 480, 2.0),
+  (375, 560, 2.0),
+  (390, 700, 3.0),
+  (568, 280, 2.0),
+  (667, 330, 2.0),
+  (844, 340, 3.0),
+  (650, 590, 1.0),
+  (768, 950, 2.0),
+  (1024, 600, 1.0),
+  (1280, 560, 1.5),
+  (1920, 950, 1.0),
+  (2560, 1340, 2.0),
+  (5120, 2700, 1.0),
+]
+
 fn open_on_each_screen() -> (BrowserTab, BoundingBox) {
-  (width, height, pixel_ratio) = each(
-    (320, 480, 2.0),
-    (375, 560, 2.0),
-    (390, 700, 3.0),
-    (568, 280, 2.0),
-    (667, 330, 2.0),
-    (844, 340, 3.0),
-    (650, 590, 1.0),
-    (768, 950, 2.0),
-    (1024, 600, 1.0),
-    (1280, 560, 1.5),
-    (1920, 950, 1.0),
-    (2560, 1340, 2.0),
-    (5120, 2700, 1.0),
-  )
+  (width, height, pixel_ratio) = screens[each(0..screens.size)]
   tab = open_game()
   tab.resize(width, height, pixel_ratio: pixel_ratio)
   wait(200ms)
@@ -493,6 +495,47 @@ test "a last tap on a pad doesn't throw the gallery away" {
   wait(2s)
   tab.tap("Next class")
   expect tab.texts(css("h2")) == ["3. Parabolas"]
+}
+
+// A pad could have been under any of them, so this doesn't rely on the layout.
+test "on every screen, no gallery button takes a tap for a second, but Enter works at once" {
+  set_time_limit(120s)
+  tab = open_game()
+  roll_out_with(tab, each(2, 3, 8))
+  for pause in [0ms, 900ms] {
+    wait(pause)
+    for (width, height, _) in screens {
+      tab.resize(width, height)
+      for button in tab.bounding_boxes(css(".gallery button")) {
+        tap_at(tab, button.x + button.width / 2.0, button.y + button.height / 2.0)
+        expect tab.is_visible("Out of Circles!")
+      }
+    }
+  }
+
+  tab.press("enter")
+  expect tab.texts(css("h2")) == ["3. Parabolas"]
+}
+
+test "nor does a press that begins in that second, however late it ends" {
+  set_time_limit(120s)
+  tab = open_game()
+  roll_out(tab)
+  wait(900ms)
+  tab.finger_down("Try again", 20.0, 20.0)
+  wait(200ms)
+  tab.finger_up()
+  expect tab.is_visible("Out of Circles!")
+  tab.tap("Try again")
+  expect tab.texts(css("h2")) == ["2. Circles"] and timer(tab) == "0.0 s"
+}
+
+test "Enter presses a gallery button at once" {
+  set_time_limit(120s)
+  tab = open_game()
+  roll_out(tab)
+  tab.press_in("Try again", "enter")
+  expect tab.texts(css("h2")) == ["2. Circles"] and timer(tab) == "0.0 s"
 }
 
 test "it fits a phone, where two thumbs play it and an interrupted touch lets go" {
