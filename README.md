@@ -28,6 +28,9 @@ Each freeze is judged alone, so short ones don't add up. A used shape appears on
 freezing, with the picture, name and time of the moment that he froze. Every freeze has its snap and
 its sound, whether he uses it or not.
 
+So that a last tap on a pad can't close the gallery, its buttons ignore any tap or click that begins
+in its first second. Enter works at once.
+
 ## The rules that it keeps
 
 The page moves the game on in ticks, 120 to a second, and most of the claims are about any one tick

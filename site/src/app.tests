@@ -281,6 +281,7 @@ test "a slow escape earns less, and the best mark outlasts it and a reload" {
   tab.key_up("right")
   best_time = timer(tab)
   expect tab.texts(css(".grade")) == ["A+"]
+  wait(1s)
   tab.click("Try again")
   roll_out(tab, dawdle: 4s)
   expect tab.texts(css(".grade")) == ["A"] and tab.is_visible("Your best: A+ in {best_time}")
@@ -329,6 +330,7 @@ test "the last room ends the day, and leads back to the first" {
   hold_until(tab, [], "School's out!")
   expect tab.texts(css(".gallery strong"))
     == ["Fig. 1: Model pupil", "Fig. 2: Roller", "Fig. 3: Wedge", "Fig. 4: Hook"]
+  wait(1s)
   tab.click("Start a new day")
   expect tab.texts(css("h2")) == ["1. Long Division"] and timer(tab) == "0.0 s"
 }
@@ -501,15 +503,14 @@ test "a last tap on a pad doesn't throw the gallery away" {
 test "on every screen, no gallery button takes a tap for a second, but Enter works at once" {
   set_time_limit(120s)
   tab = open_game()
-  roll_out_with(tab, each(2, 3, 8))
-  for pause in [0ms, 900ms] {
-    wait(pause)
-    for (width, height, _) in screens {
-      tab.resize(width, height)
-      for button in tab.bounding_boxes(css(".gallery button")) {
-        tap_at(tab, button.x + button.width / 2.0, button.y + button.height / 2.0)
-        expect tab.is_visible("Out of Circles!")
-      }
+  (pictures, pause) = each((2, 0ms), (3, 900ms), (8, 400ms))
+  roll_out_with(tab, pictures)
+  wait(pause)
+  for (width, height, _) in screens {
+    tab.resize(width, height)
+    for button in tab.bounding_boxes(css(".gallery button")) {
+      tap_at(tab, button.x + button.width / 2.0, button.y + button.height / 2.0)
+      expect tab.is_visible("Out of Circles!")
     }
   }
 

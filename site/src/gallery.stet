@@ -12,11 +12,32 @@ import ./rules/timetable { rooms }
 // A portrait has this many pixels each way, which is twice the size that it's shown at.
 const portrait_size = 260.0
 
+// For this long after the gallery opens, a press may have been meant for a pad.
+const settling_time = 1s
+
 pub view Gallery() {
+  var has_settled = false
+  // Whether the pointer last went down after the gallery had settled.
+  var is_press_meant = false
   live mark = Mark.earned_by(game.current)
   live is_last = game.room_index == rooms.size - 1
 
-  <dialog.AlertDialog class="gallery light" aria-label="Gallery" on.close={game.restart()}>
+  task settle {
+    await sleep(settling_time)
+    @has_settled = true
+  }
+
+  // A click that's made with a key has no count, and is always meant.
+  fn is_meant(click: PointerEvent) -> Bool { @is_press_meant or click.click_count == 0 }
+
+  // A stray press mustn't move the focus either, or Enter would no longer lead on.
+  <dialog.AlertDialog
+    class="gallery light"
+    aria-label="Gallery"
+    on.close={game.restart()}
+    on.pointerdown={@is_press_meant = @has_settled}
+    on.mousedown={if not @is_press_meant { event.prevent_default() }}
+  >
     <header>
       // The focus starts off the buttons, so that a last stab at Space doesn't close the gallery.
       <div
@@ -54,8 +75,8 @@ pub view Gallery() {
       }
     </ol>
     <footer>
-      <button on.click={game.restart()}>"Try again"</button>
-      <button class="primary" on.click={game.move_on()}>
+      <button on.click={if is_meant(event) { game.restart() }}>"Try again"</button>
+      <button class="primary" on.click={if is_meant(event) { game.move_on() }}>
         if @is_last { "Start a new day" } else { "Next class" }
       </button>
     </footer>
