@@ -552,6 +552,44 @@ test "it fits a phone, where two thumbs play it and an interrupted touch lets go
   expect state(tab) == "Rigid puddle" and tab.count(css(".held")) == 0
 }
 
+// The first and last pixel of her bubble's inside, in a row that's just above her words.
+fn bubble_span(tab: BrowserTab) -> (Int, Int)? {
+  picture = tab.bounding_box(css(".room"))
+  y = picture.height * (620.0 - 420.0) / 700.0
+  (blank, filled) =
+    (TestColor { r: 255, g: 250, b: 240, a: 255 }, TestColor { r: 255, g: 179, b: 163, a: 255 })
+  var inside = List<Int>()
+
+  // It's looked for from the right, since the wall has paper on it too.
+  for x in reverse 0..picture.width.to_int_clamped(0, 4096) {
+    if [blank, filled].has(tab.color_at(css(".room"), F64(x), y)) {
+      inside.push(x)
+    } else if not inside.is_empty() {
+      break
+    }
+  }
+
+  (try inside.last(), try inside.first())
+}
+
+// The picture is 374 pixels wide, so "Hmm?" takes 60 of them and "Sit up, Milton!" takes 160.
+test "on an upright phone, all that she says is in the picture" {
+  set_time_limit(120s)
+  tab = open_game()
+  tab.resize(390, 800)
+  tab.key_down("space")
+  wait(500ms)
+  tab.key_up("space")
+  wait(4s)
+  expect bubble_span(tab) is some((left, right)) and right - left >= 52 and 365 <= right < 373
+
+  tab.press("r")
+  ooze_right(tab)
+  wait(5500ms)
+  expect notices(tab) == 1
+  expect bubble_span(tab) is some((left, right)) and right - left >= 152 and right < 373
+}
+
 test "M mutes the game, which is remembered" {
   tab = open_game()
   expect tab.attribute("Mute", "aria-pressed") == "false"
