@@ -3,6 +3,7 @@ import browser
 import ../rules/clock
 import ../rules/lean { Lean }
 import ../rules/lesson { Lesson }
+import ../rules/plane { Bounds }
 import ../rules/pupil { Pupil }
 import ./backdrop
 import ./boy
@@ -14,7 +15,7 @@ import ./gadgets
 import ./schoolteacher
 
 pub fn draw(pen: Pen, now: Lesson, leaning: Lean) {
-  aim(pen, now)
+  picture = aim(pen, now)
   backdrop.draw_wall(pen, now.room, clock.seconds(now.ticks))
   schoolteacher.draw_view(pen, now)
   schoolteacher.draw(pen, now)
@@ -24,10 +25,11 @@ pub fn draw(pen: Pen, now: Lesson, leaning: Lean) {
   gadgets.draw_front(pen, now.props)
   cues.draw(pen, now)
   backdrop.draw_floor(pen)
-  schoolteacher.draw_speech(pen, now)
+  schoolteacher.draw_speech(pen, now, picture)
 }
 
-fn aim(pen: Pen, now: Lesson) {
+// Returns the part of the room that's in the picture.
+fn aim(pen: Pen, now: Lesson) -> Bounds {
   (width, height) = (F64(pen.canvas.width), F64(pen.canvas.height))
   frame = camera.frame(width / height, now.pupil.center().x)
   pen.reset_transform()
@@ -35,6 +37,7 @@ fn aim(pen: Pen, now: Lesson) {
   pen.translate(-frame.left, -frame.top)
   pen.line_cap = :round
   pen.line_join = :round
+  frame
 }
 
 // The pen is turned and his drops aren't, so that a frozen outline is the same in every frame.

@@ -3,7 +3,7 @@ import browser
 import ../rules/attention { patience }
 import ../rules/clock
 import ../rules/lesson { Lesson }
-import ../rules/plane { xy, zero }
+import ../rules/plane { Bounds, Vector, xy, zero }
 import ../rules/sight { View }
 import ./brush {
   Pen, area, box, curve, disc, edge, fill, follow, ink, inked_box, paper, patch, placed, write,
@@ -104,16 +104,22 @@ pub table scolding(notices: Int) -> Str {
   else => "BACK TO YOUR DESK!"
 }
 
-pub fn draw_speech(pen: Pen, now: Lesson) {
+pub fn draw_speech(pen: Pen, now: Lesson, picture: Bounds) {
   is_scolding = now.attention.busy > 0
   if not is_scolding and now.attention.suspicion == 0 and now.coming_view() is none { return }
 
   words = if is_scolding { scolding(now.attention.notices) } else { "Hmm?" }
-  width = 44.0 + F64(words.size) * 17.0
-  placed(pen, now.room.teacher.eye() + xy(0.0, -104.0), () => {
+  bounds = bubble(words, now.room.teacher.eye(), picture)
+  width = bounds.width()
+  placed(pen, bounds.center(), () => {
     inked_box(pen, area(-width / 2.0, -26.0, width, 52.0), paper, 18.0)
     box(pen, area(4.0 - width / 2.0, -22.0, (width - 8.0) * alarm(now), 44.0), "#ffb3a3", 14.0)
     patch(pen, "M-9 26 L0 42 L9 26 Z", ink)
     write(pen, words, xy(0.0, 1.0), 27.0, ink)
   })
+}
+
+fn bubble(words: Str, eye: Vector, _picture: Bounds) -> Bounds {
+  width = 44.0 + F64(words.size) * 17.0
+  area(eye.x - width / 2.0, eye.y - 130.0, width, 52.0)
 }
