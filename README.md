@@ -67,6 +67,8 @@ repeat some of the game's numbers on purpose, so that a slip in the code can't c
 - The slowest creeping counts as lying still. That's 25 units a second or less, about a seventh of
   the speed that he oozes at. So by flicking a lean key, he can creep through her view while soft.
 - Books, lockers, the television and the chart block her view. She warns a second before she turns.
+- All of her speech bubble is always in the picture. If it doesn't fit over her head, as on an
+  upright phone, it sits at the edge that's nearest her.
 - Any rigid shape can inch along, and a wedge slides quickly. Only a wedge lifts the chart.
 - Every room is open from the start. Each notice costs a grade, and so does missing the room's time.
   C is the worst mark, and there's no D to earn. Times are shown rounded up to a tenth of a second.

@@ -572,7 +572,8 @@ fn bubble_span(tab: BrowserTab) -> (Int, Int)? {
   (try inside.last(), try inside.first())
 }
 
-// The picture is 374 pixels wide, so "Hmm?" takes 60 of them and "Sit up, Milton!" takes 160.
+// The picture is 374 pixels wide. Between its round corners, a whole "Hmm?" has over 52 of them in
+// that row, and the red that fills a whole "Sit up, Milton!" has 150.
 test "on an upright phone, all that she says is in the picture" {
   set_time_limit(120s)
   tab = open_game()
@@ -587,7 +588,7 @@ test "on an upright phone, all that she says is in the picture" {
   ooze_right(tab)
   wait(5500ms)
   expect notices(tab) == 1
-  expect bubble_span(tab) is some((left, right)) and right - left >= 152 and right < 373
+  expect bubble_span(tab) is some((left, right)) and right - left >= 149 and right < 373
 }
 
 test "M mutes the game, which is remembered" {

@@ -109,17 +109,24 @@ pub fn draw_speech(pen: Pen, now: Lesson, picture: Bounds) {
   if not is_scolding and now.attention.suspicion == 0 and now.coming_view() is none { return }
 
   words = if is_scolding { scolding(now.attention.notices) } else { "Hmm?" }
-  bounds = bubble(words, now.room.teacher.eye(), picture)
+  eye = now.room.teacher.eye()
+  bounds = bubble(words, eye, picture)
   width = bounds.width()
+
+  // Its tail points her way, so that the words aren't taken for his.
+  tip = (eye.x - bounds.center().x).clamp(-width / 2.0, width / 2.0)
+  root = tip.clamp(27.0 - width / 2.0, width / 2.0 - 27.0)
   placed(pen, bounds.center(), () => {
     inked_box(pen, area(-width / 2.0, -26.0, width, 52.0), paper, 18.0)
     box(pen, area(4.0 - width / 2.0, -22.0, (width - 8.0) * alarm(now), 44.0), "#ffb3a3", 14.0)
-    patch(pen, "M-9 26 L0 42 L9 26 Z", ink)
+    patch(pen, "M{root - 9.0} 26 L{tip} 42 L{root + 9.0} 26 Z", ink)
     write(pen, words, xy(0.0, 1.0), 27.0, ink)
   })
 }
 
-fn bubble(words: Str, eye: Vector, _picture: Bounds) -> Bounds {
+// It's over her head if it fits there, ink and all, and otherwise at the edge that's nearest her.
+fn bubble(words: Str, eye: Vector, picture: Bounds) -> Bounds {
   width = 44.0 + F64(words.size) * 17.0
-  area(eye.x - width / 2.0, eye.y - 130.0, width, 52.0)
+  left = (eye.x - width / 2.0).clamp(picture.left + 2.0, picture.right - 2.0 - width)
+  area(left, eye.y - 130.0, width, 52.0)
 }
