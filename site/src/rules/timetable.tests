@@ -298,6 +298,22 @@ fn wait_for_pegs(take now: Lesson) {
   }
 }
 
+test "a heap at the foot of a chair, or past the books, isn't a hook" {
+  (classroom, rightward, leftward) =
+    each((parabolas, 430, 70), (long_division, 1531, 0), (long_division, 1567, 0))
+  var now = Lesson(classroom)
+  hold(edit now, oozing(:right), rightward)
+  hold(edit now, oozing(:left), leftward)
+  expect now.pupil.form() != :hook
+}
+
+test "draped over a chair back he's a hook, and a peg carries him over the lockers" {
+  var now = Lesson(parabolas)
+  hold(edit now, oozing(:right), 540)
+  go_rigid(edit now, :upright, later => later.pupil.center().x > 1200.0)
+  expect now.pupil.form() == :hook
+}
+
 test "he isn't told to wait for a peg once he has slid back off the chair" {
   var now = unsupervised(parabolas)
   hold(edit now, oozing(:right), 430)
