@@ -307,6 +307,35 @@ test "a heap at the foot of a chair, or past the books, isn't a hook" {
   expect now.pupil.form() != :hook
 }
 
+fn is_over_a_chair_back(now: Lesson) -> Bool {
+  backs = now.room.pieces().filter(piece => piece.kind == :chair).map(seat => seat.back_top())
+  now.pupil.drops().any(drop => backs.any(top => (drop.x - top.x).abs() < 20.0 and drop.y < top.y))
+}
+
+test "however he sloshes about on the floor, he's a hook only when he's over a chair back too" {
+  set_time_limit(120s)
+  var now = unsupervised(rooms[each(0..rooms.size)]), dice = random.new(each(0..6))
+  for _ in 0..30 {
+    lean = [Lean.left, Lean.upright, Lean.right, Lean.right, Lean.right][dice.below(5)]
+    for _ in 0..dice.below(200) {
+      now.advance(oozing(lean))
+      is_on_floor = Bounds.around(now.pupil.drops()).bottom > -10.0
+      if is_on_floor and now.pupil.form() == :hook { expect is_over_a_chair_back(now) }
+    }
+  }
+}
+
+test "he's a hook for as long as he's draped over a chair back, even with his feet on the floor" {
+  var now = Lesson(parabolas)
+  hold(edit now, oozing(:right), 500)
+  for _ in 500..720 {
+    now.advance(oozing(:right))
+    expect now.pupil.form() == :hook
+  }
+
+  expect Bounds.around(now.pupil.drops()).bottom > -10.0
+}
+
 test "draped over a chair back he's a hook, and a peg carries him over the lockers" {
   var now = Lesson(parabolas)
   hold(edit now, oozing(:right), 540)
