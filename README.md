@@ -69,6 +69,10 @@ repeat some of the game's numbers on purpose, so that a slip in the code can't c
 - Books, lockers, the television and the chart block her view. She warns a second before she turns.
 - All of her speech bubble is always in the picture. If it doesn't fit over her head, as on an
   upright phone, it sits at the edge that's nearest her.
+- Naming a shape is a guess. He's a hook when he hangs down on both sides of a gap that's over 130
+  units off the floor, and a chair back is 158 high. That goes by height alone. So he isn't a hook
+  over something low, such as a wastebasket on the floor, and a heap that's up on the furniture may
+  still be called one.
 - Any rigid shape can inch along, and a wedge slides quickly. Only a wedge lifts the chart.
 - Every room is open from the start. Each notice costs a grade, and so does missing the room's time.
   C is the worst mark, and there's no D to earn. Times are shown rounded up to a tenth of a second.

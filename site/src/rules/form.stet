@@ -39,9 +39,14 @@ fn is_round(drops: [Vector]) -> Bool {
   farthest < widest_roller and farthest * F64(drops.size) < total * 1.6
 }
 
-// A crook is an empty spot just under him, with some of him hanging down on both sides of it.
+// A heap on the floor has dents up to about 120 high, and a chair back makes one at 140 or more.
+const lowest_crook = 130.0
+
+// A crook is an empty spot just under him and well off the floor, with some of him hanging down on
+// both sides of it.
 fn is_crook(drops: [Vector], spot: Vector) -> Bool {
-  drops.any(drop => -45.0 < drop.x - spot.x < -8.0 and 14.0 < drop.y - spot.y < 40.0)
+  -spot.y > lowest_crook
+    and drops.any(drop => -45.0 < drop.x - spot.x < -8.0 and 14.0 < drop.y - spot.y < 40.0)
     and drops.any(drop => 8.0 < drop.x - spot.x < 45.0 and 14.0 < drop.y - spot.y < 40.0)
     and not drops.any(drop => (drop.x - spot.x).abs() < 7.0 and -5.0 < drop.y - spot.y < 40.0)
 }

@@ -347,7 +347,13 @@ test "he isn't told to wait for a peg once he has slid back off the chair" {
   var now = unsupervised(parabolas)
   hold(edit now, oozing(:right), 430)
   hold(edit now, oozing(:left), 70)
-  expect now.pupil.form() == :hook and now.pupil.drops().all(drop => drop.x < 488.0)
+  expect now.pupil.drops().all(drop => drop.x < 488.0)
+  expect advice(now) == parabolas.tips[0].words
+}
+
+test "nor when he's a hook on his own chair, which has no pegs" {
+  var now = unsupervised(parabolas)
+  become(edit now, :hook, :left)
   expect advice(now) == parabolas.tips[0].words
 }
 
