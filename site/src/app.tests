@@ -21,6 +21,11 @@ fn ooze_right(tab: BrowserTab) {
 
 fn state(tab: BrowserTab) -> Text { tab.texts(css(".state")).join("") }
 fn timer(tab: BrowserTab) -> Text { tab.texts(role(:timer)).join("") }
+
+fn is_muted(tab: BrowserTab) -> Bool {
+  tab.attribute(css("[aria-label=Mute]"), "aria-pressed") == "true"
+}
+
 fn notices(tab: BrowserTab) -> Int { tab.count(css(".notices .given")) }
 
 // The color at a point of the room.
@@ -616,4 +621,16 @@ test "every shortcut acts once for a press, however long it's held" {
   before = (tab.screen(), tab.attribute("Mute", "aria-pressed"))
   tab.key_repeat(key)
   expect (tab.screen(), tab.attribute("Mute", "aria-pressed")) == before
+}
+
+test "in the gallery, M mutes the game and leaves it open, and R tries the room again" {
+  set_time_limit(120s)
+  tab = open_game()
+  roll_out(tab)
+  tab.press("m")
+  expect is_muted(tab) and tab.is_visible("Out of Circles!")
+  tab.press("r")
+  wait(500ms)
+  expect tab.texts(css("h2")) == ["2. Circles"] and timer(tab) == "0.0 s" and is_in_his_chair(tab)
+  expect tab.texts(css("[aria-label=Circles] small")) == ["A+"]
 }
