@@ -634,3 +634,32 @@ test "in the gallery, M mutes the game and leaves it open, and R tries the room 
   expect tab.texts(css("h2")) == ["2. Circles"] and timer(tab) == "0.0 s" and is_in_his_chair(tab)
   expect tab.texts(css("[aria-label=Circles] small")) == ["A+"]
 }
+
+test "every shortcut acts once for a press in the gallery too, wherever the focus is" {
+  set_time_limit(120s)
+  command = commands[each(0..commands.size)]
+  tab = open_game()
+  roll_out(tab)
+  tab.focus(each(css(".gallery header div"), css(".gallery ol"), "Next class"))
+  tab.key_down(command.keys)
+  expected: (List<Text>, Bool) = match command.id {
+    :restart => (["2. Circles"], false)
+    :mute => (["2. Circles", "Out of Circles!"], true)
+  }
+
+  for _ in 0..2 {
+    expect (tab.texts(css("h2")), is_muted(tab)) == expected
+    tab.key_repeat(command.keys)
+  }
+}
+
+test "a shortcut that's still held as the gallery opens doesn't act again" {
+  set_time_limit(120s)
+  tab = open_game()
+  key = commands[each(0..commands.size)].keys
+  tab.key_down(key)
+  roll_out(tab)
+  was_muted = is_muted(tab)
+  tab.key_repeat(key)
+  expect tab.is_visible("Out of Circles!") and is_muted(tab) == was_muted
+}
