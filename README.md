@@ -6,7 +6,7 @@ makes a wedge. Each room ends with a gallery of the shapes that he used, and you
 best marks.
 
 Lean with ← and → (or A and D). Hold Space (or ↓ or S) to melt, and let go to freeze. R restarts the
-room and M mutes it, except in the gallery. On a touch screen, use the pads next to the picture.
+room and M mutes it, in the gallery too. On a touch screen, use the pads next to the picture.
 
 It's written in Stet, whose pages are experimental, and has only been tried in Chromium.
 

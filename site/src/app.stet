@@ -22,7 +22,7 @@ fn press(event: KeyEvent) {
     some(_) if event.repeat => {}
     some(:restart) => game.restart()
     some(:mute) => sound.toggle()
-    none => input.press_key(event)
+    none => if not game.has_escaped { input.press_key(event) }
   }
 }
 
@@ -50,6 +50,7 @@ view Page() {
       <Advice/>
     </section>
     <Pads/>
-    if game.has_escaped { <Gallery/> }
+    // A key never leaves a dialog, so the gallery has to hand its keys on.
+    if game.has_escaped { <Gallery on.key={press(value)}/> }
   </main>
 }

@@ -15,8 +15,9 @@ const portrait_size = 260.0
 // For this long after the gallery opens, a press may have been meant for a pad.
 const settling_time = 1s
 
-pub view Gallery() {
+pub view Gallery(on.key: KeyEvent) {
   var has_settled = false
+
   // Whether the pointer last went down after the gallery had settled.
   var is_press_meant = false
   live mark = Mark.earned_by(game.current)
@@ -35,6 +36,7 @@ pub view Gallery() {
     class="gallery light"
     aria-label="Gallery"
     on.close={game.restart()}
+    on.keydown={on.key(event)}
     on.pointerdown={@is_press_meant = @has_settled}
     on.mousedown={if not @is_press_meant { event.prevent_default() }}
   >
@@ -75,7 +77,9 @@ pub view Gallery() {
       }
     </ol>
     <footer>
-      <button on.click={if is_meant(event) { game.restart() }}>"Try again"</button>
+      <button on.click={if is_meant(event) { game.restart() }}>
+        "Try again"
+      </button>
       <button class="primary" on.click={if is_meant(event) { game.move_on() }}>
         if @is_last { "Start a new day" } else { "Next class" }
       </button>
