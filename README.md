@@ -2,11 +2,12 @@
 
 Milton is so bored that he's going runny. Get him to the door of six classrooms, by melting him and
 freezing him in useful shapes. A wastebasket makes a roller, a chair back makes a hook, and a corner
-makes a wedge. Each room ends with a gallery of the shapes that he used, and your browser keeps your
-best marks.
+makes a wedge. Each room has a gold star for extra credit, and ends with a gallery of the shapes that
+he used. Your browser keeps your best marks and your stars, on a report card.
 
 Lean with ← and → (or A and D). Hold Space (or ↓ or S) to melt, and let go to freeze. R restarts the
-room and M mutes it, in the gallery too. On a touch screen, use the pads next to the picture.
+room, M mutes it and C opens the report card, in the gallery too. On a touch screen, use the pads
+next to the picture.
 
 It's written in Stet, whose pages are experimental, and has only been tried in Chromium.
 
@@ -14,6 +15,41 @@ It's written in Stet, whose pages are experimental, and has only been tried in C
     stet prove && stet test
 
 site/src/rules has the game, site/src/art draws it, and the files beside them are the page.
+
+## Stars
+
+Each room has one star, labeled with the shape that it wants. Following the advice takes none, and
+each can be brought out unnoticed. The last column gives the puzzles away.
+
+| Room | Wants | From the left wall, and the floor | One way to take it |
+|-|-|-|-|
+| Long Division | Hook | 50, 150 | Drape him over his own chair. |
+| Circles | Roller | 300, 60 | Tip the basket to the left. |
+| Parabolas | Wedge | 930, 30 | Ooze past the chair, into the lockers. |
+| Triangles | Wedge | 200, 60 | Catch the wedge that he makes for a moment at the foot of the books, and slide it back. |
+| Projectiles | Roller | 60, 260 | Roll left off the books, and bounce over his desk and chair. Then climb back to the basket. |
+| Final Exam | Hook | 1040, 40 | Ooze over the spare chair and back. Freeze as he comes off it, and inch the hook away from the pegs. |
+
+- He takes the star in a played tick that ends with him rigid, under the name that it wants, with
+  the middle of a drop 30 units or less from its middle. It has its own sound, and then he wears it.
+  It's never solid, and blocks no view.
+- Any notice confiscates it, even at the door. It goes back to its place, where he can take it again
+  at once. The advice says that she took it for as long as she tells him off, unless he has it back.
+  A reset or a restart puts it back too.
+- He wins it by going out of the door with it, in any shape. It's saved then, with the picture of
+  the shape that took it last, whatever the mark. A later win replaces the picture.
+- Stars don't change marks, and a won star is there to take again.
+- The bar says what the star needs, or that he has it. While it's in its place and its middle is out
+  of the picture, a pointer at the edge shows which way it lies.
+
+## The report card
+
+C or a button opens it, in play or in the gallery. It has each room's par, its best mark, and its
+star and picture if that's been won. It counts the A+ marks and the stars, and with all twelve it
+says "Top of the class!" Choosing a room starts it afresh. The room buttons show won stars too.
+
+While it's open, no tick passes, held keys and pads are let go, M still mutes and R does nothing. C,
+Escape or Close goes back to the lesson or the gallery just as it was.
 
 ## The gallery
 
@@ -23,10 +59,14 @@ he used it, which is when at least one of these is so:
 - He stayed rigid in it for a full second (120 ticks) or more.
 - It prised the chart, by however little. Being rigid while the spring rolls it up doesn't count.
 - He went out of the door in it.
+- It took the star, even if that was confiscated later.
 
 Each freeze is judged alone, so short ones don't add up. A used shape appears once, in the order of
 freezing, with the picture, name and time of the moment that he froze. Every freeze has its snap and
 its sound, whether he uses it or not.
+
+If he wins the star, the shape that took it last is captioned "Won the star". Otherwise the gallery
+says which shape the star needs.
 
 So that a last tap on a pad can't close the gallery, its buttons ignore any tap or click that begins
 in its first second. Enter works at once.
