@@ -480,3 +480,28 @@ test "every room is small enough for what's proved of shadows, and has her eye i
     expect outline.width() > 0.0 and outline.height() > 0.0
   }
 }
+
+// The sums were recorded before there were stars.
+test "the same keys give the same movement and notices as they did without stars" {
+  set_time_limit(120s)
+  (index, expected) = each(
+    (0, "3303309.69, 123851, 5619"),
+    (1, "3004976.06, 174680, 410"),
+    (2, "2166496.74, 218980, 890"),
+    (3, "1942736.43, 174798, 1136"),
+    (4, "1634583.90, 43645, 3998"),
+    (5, "1978733.08, 194554, 2019"),
+  )
+  var now = Lesson(rooms[index]), dice = random.new(index)
+  var traveled = 0.0, suspected = 0
+  for _ in 0..40 {
+    controls = Controls { lean: Lean.all[min(dice.below(5), 2)], is_softening: dice.chance(0.7) }
+    for _ in 0..dice.below(240) {
+      now.advance(controls)
+      traveled += now.pupil.center().x - now.pupil.center().y
+      suspected += 40 * now.attention.notices + now.attention.suspicion
+    }
+  }
+
+  expect "{traveled.to_fixed(2)}, {suspected}, {now.ticks}" == expected
+}
