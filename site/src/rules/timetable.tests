@@ -6,40 +6,9 @@ import ./lean { Lean }
 import ./lesson { Controls, Exhibit, Lesson }
 import ./marks { Mark }
 import ./plane { Bounds }
-
-// He melts and leans until `is_done`, but freezes whenever any of him is in her view.
-fn ooze(edit now: Lesson, lean: Lean, is_done: fn(Lesson) -> Bool) {
-  while not is_done(now) {
-    is_lit = now.view() is some(gaze) and now.pupil.drops().any(drop => gaze.sees(drop))
-    step(edit now, if is_lit { Controls {} } else { Controls { lean, is_softening: true } })
-  }
-}
-
-fn go_rigid(edit now: Lesson, lean: Lean, is_done: fn(Lesson) -> Bool) {
-  while not is_done(now) { step(edit now, Controls { lean }) }
-}
-
-fn step(edit now: Lesson, controls: Controls) {
-  before = now.ticks
-  now.advance(controls)
-  expect before < now.ticks < 90 * 120
-}
-
-fn hold(edit now: Lesson, controls: Controls, ticks: Int) {
-  for _ in 0..ticks { now.advance(controls) }
-}
-
-fn oozing(lean: Lean) -> Controls { Controls { lean, is_softening: true } }
-
-// A lesson with the teacher out of the room.
-fn unsupervised(classroom: Room) -> Lesson {
-  Lesson(Room { ..classroom, teacher: Teacher { x: 0.0, routine: [] } })
-}
-
-fn is_out(now: Lesson) -> Bool { now.phase == :escaped }
-
-fn become(edit now: Lesson, wanted: Form, lean: Lean) {
-  ooze(edit now, lean, later => later.pupil.form() == wanted)
+import ./playing {
+  answer_two_questions, become, become_wedge, go_rigid, hold, is_out, ooze, oozing, shown, step,
+  unsupervised,
 }
 
 fn expect_full_marks(now: Lesson) {
@@ -80,20 +49,6 @@ test "Parabolas can be left as a hook, whenever he stiffens in the second that h
   expect_full_marks(now)
 }
 
-// He oozes past a smooth wall that ends at `wall_x`, and then backs into it.
-fn become_wedge(edit now: Lesson, wall_x: F64) {
-  ooze(
-    edit now,
-    :right,
-    later => later.pupil.drops().all(drop => drop.x > wall_x) and later.pupil.center().y > -60.0,
-  )
-  ooze(
-    edit now,
-    :left,
-    later => later.pupil.center().x < wall_x + 60.0 and later.pupil.form() == :wedge,
-  )
-}
-
 test "Triangles can be left as a wedge" {
   var now = Lesson(triangles)
   become_wedge(edit now, 636.0)
@@ -110,23 +65,12 @@ test "Projectiles can be left by jumping the lockers" {
   expect_full_marks(now)
 }
 
-fn answer_two_questions(edit now: Lesson) {
-  become(edit now, :roller, :right)
-  go_rigid(edit now, :right, later => later.pupil.center().x > 1000.0)
-  become_wedge(edit now, 890.0)
-  go_rigid(edit now, :right, later => later.pupil.center().x > 1090.0)
-}
-
 test "the Final Exam can be left as a roller, then a wedge and then a hook" {
   var now = Lesson(final_exam)
   answer_two_questions(edit now)
   become(edit now, :hook, :right)
   go_rigid(edit now, :upright, is_out)
   expect_full_marks(now)
-}
-
-fn shown(now: Lesson) -> List<(Form, Int)> {
-  now.gallery.map(exhibit => (exhibit.form, Int(exhibit.ticks)))
 }
 
 test "short freezes don't add up to a place in the gallery" {

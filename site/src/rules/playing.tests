@@ -1,0 +1,66 @@
+// Ways of playing a lesson, which the rooms' tests share.
+import ./form { Form }
+import ./lean { Lean }
+import ./lesson { Controls, Lesson }
+import ./room { Room }
+import ./teacher { Teacher }
+
+// He melts and leans until `is_done`, but freezes whenever any of him is in her view.
+pub fn ooze(edit now: Lesson, lean: Lean, is_done: fn(Lesson) -> Bool) {
+  while not is_done(now) {
+    is_lit = now.view() is some(gaze) and now.pupil.drops().any(drop => gaze.sees(drop))
+    step(edit now, if is_lit { Controls {} } else { Controls { lean, is_softening: true } })
+  }
+}
+
+pub fn go_rigid(edit now: Lesson, lean: Lean, is_done: fn(Lesson) -> Bool) {
+  while not is_done(now) { step(edit now, Controls { lean }) }
+}
+
+pub fn step(edit now: Lesson, controls: Controls) {
+  before = now.ticks
+  now.advance(controls)
+  expect before < now.ticks < 90 * 120
+}
+
+pub fn hold(edit now: Lesson, controls: Controls, ticks: Int) {
+  for _ in 0..ticks { now.advance(controls) }
+}
+
+pub fn oozing(lean: Lean) -> Controls { Controls { lean, is_softening: true } }
+
+// A lesson with the teacher out of the room.
+pub fn unsupervised(classroom: Room) -> Lesson {
+  Lesson(Room { ..classroom, teacher: Teacher { x: 0.0, routine: [] } })
+}
+
+pub fn is_out(now: Lesson) -> Bool { now.phase == :escaped }
+
+pub fn become(edit now: Lesson, wanted: Form, lean: Lean) {
+  ooze(edit now, lean, later => later.pupil.form() == wanted)
+}
+
+// He oozes past a smooth wall that ends at `wall_x`, and then backs into it.
+pub fn become_wedge(edit now: Lesson, wall_x: F64) {
+  ooze(
+    edit now,
+    :right,
+    later => later.pupil.drops().all(drop => drop.x > wall_x) and later.pupil.center().y > -60.0,
+  )
+  ooze(
+    edit now,
+    :left,
+    later => later.pupil.center().x < wall_x + 60.0 and later.pupil.form() == :wedge,
+  )
+}
+
+pub fn answer_two_questions(edit now: Lesson) {
+  become(edit now, :roller, :right)
+  go_rigid(edit now, :right, later => later.pupil.center().x > 1000.0)
+  become_wedge(edit now, 890.0)
+  go_rigid(edit now, :right, later => later.pupil.center().x > 1090.0)
+}
+
+pub fn shown(now: Lesson) -> List<(Form, Int)> {
+  now.gallery.map(exhibit => (exhibit.form, Int(exhibit.ticks)))
+}
