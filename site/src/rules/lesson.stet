@@ -23,6 +23,9 @@ pub type Phase = waiting | playing | caught(ticks_left: Size) | escaped
 // A shape of his, as it was when he took it.
 pub data Exhibit { drops: List<Vector>, form: Form, ticks: Size }
 
+// Where the star is. It's back in its place if her latest notice confiscated it.
+pub type Custody = in_place | worn(taker: Exhibit) | confiscated
+
 pub type Lesson {
   pub readonly room: Room,
   pub readonly props: Props,
@@ -32,6 +35,7 @@ pub type Lesson {
   // The shape that he took last, whether he has used it or not.
   pub readonly latest: Exhibit,
   pub readonly attention: Attention = Attention(),
+  pub readonly star: Custody = :in_place,
   pub readonly phase: Phase = :waiting,
   pub readonly ticks: Size = 0,
 }
@@ -73,6 +77,13 @@ pub fn Lesson.view(self) -> View? {
 }
 
 pub fn Lesson.coming_view(self) -> View? { @room.teacher.coming_view(@ticks, @screens()) }
+
+pub fn Lesson.wears_star(self) -> Bool { @star is :worn(_) }
+
+// The shape that took the star, once he has won it.
+pub fn Lesson.winner(self) -> Exhibit? {
+  if @phase == :escaped and @star is :worn(taker) { taker } else { none }
+}
 
 fn Lesson.screens(self) -> List<Bounds> {
   var all = @room.screens()
@@ -203,7 +214,15 @@ fn Lesson.play(edit self, controls: Controls) {
   @ticks += 1
 
   glimpse = Glimpse.of_pupil(@pupil, @view())
+  notices = @attention.notices
   @attention.observe(glimpse)
+  is_taking = not @wears_star() and @room.star.yields_to(@pupil)
+  if @attention.notices > notices {
+    @star = if @wears_star() { :confiscated } else { :in_place }
+  } else if is_taking {
+    @star = :worn(@latest)
+  }
+
   @phase = if @attention.notices == notice_limit {
     :caught(disgrace)
   } else if doorway.has(@pupil.center()) {
@@ -213,7 +232,9 @@ fn Lesson.play(edit self, controls: Controls) {
   }
 
   is_held = @ticks - @latest.ticks >= ticks_a_second
-  if not @pupil.is_soft() and (is_held or is_prising or @phase == :escaped) { @show_latest() }
+  if not @pupil.is_soft() and (is_held or is_prising or is_taking or @phase == :escaped) {
+    @show_latest()
+  }
 }
 
 fn Lesson.stiffen(edit self) {

@@ -1,12 +1,17 @@
 import ./chart { Chart }
 import ./furniture { Piece, books, cart, chair, cupboard, desk, ramp_down, ramp_up }
 import ./plane { xy }
+import ./samples { distant_star }
 import ./teacher { Look, Spell, Teacher }
 
 const oozing: Controls = Controls { lean: :right, is_softening: true }
 
 fn bare_room(look: Look?) -> Room {
-  Room { title: "", teacher: Teacher { x: 800.0, routine: [Spell { seconds: 1, look }] } }
+  Room {
+    title: "",
+    teacher: Teacher { x: 800.0, routine: [Spell { seconds: 1, look }] },
+    star: distant_star,
+  }
 }
 
 const unwatched: Room = bare_room(none)

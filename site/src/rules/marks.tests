@@ -1,5 +1,6 @@
 import ./lesson { Controls }
 import ./room { Room }
+import ./samples { distant_star }
 import ./teacher { Look, Spell, Teacher }
 
 // She watches the whole room for the first few seconds, and then writes until he has gone.
@@ -9,7 +10,13 @@ fn escape_from(watched_seconds: Int, par_seconds: Int) -> Lesson {
     routine.insert(0, Spell { seconds: watched_seconds, look: Look { from: -180.0, to: 180.0 } })
   }
 
-  var now = Lesson(Room { title: "", teacher: Teacher { x: 800.0, routine }, par_seconds })
+  var now = Lesson(Room {
+    title: "",
+    teacher: Teacher { x: 800.0, routine },
+    star: distant_star,
+    par_seconds,
+  })
+
   for _ in 0..2400 { now.advance(Controls { lean: :right, is_softening: true }) }
   expect now.phase == :escaped
   now

@@ -3,6 +3,7 @@ import ./furniture { Piece, chair, desk }
 import ./plane { Bounds }
 import ./props { Props }
 import ./solid { Solid, block }
+import ./star { Star }
 import ./teacher { Teacher }
 
 pub const width = 1600.0
@@ -25,6 +26,7 @@ pub data Room {
   obstacles: List<Piece> = [],
   props: Props = Props {},
   teacher: Teacher,
+  star: Star,
   tips: List<Tip> = [],
   // Full marks need him out within this time.
   par_seconds: Int = 30,

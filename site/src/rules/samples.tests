@@ -2,6 +2,7 @@
 import math { tau }
 import ./plane { Bounds, Vector, heading, xy }
 import ./solid { Solid, block }
+import ./star { Star }
 
 pub const floor: Solid = block(Bounds { left: -5000.0, top: 0.0, right: 5000.0, bottom: 200.0 })
 
@@ -29,3 +30,6 @@ pub fn ball(center: Vector) -> List<Vector> {
 
   drops
 }
+
+// Nothing can take it, since it's over the ceiling.
+pub const distant_star: Star = Star { wants: :hook, place: xy(800.0, -900.0) }

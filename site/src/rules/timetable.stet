@@ -6,6 +6,7 @@ import ./peg_line { PegLine }
 import ./plane { xy }
 import ./props { Props }
 import ./room { Room, Tip }
+import ./star { Star }
 import ./teacher { Look, Spell, Teacher }
 
 pub const rooms: List<Room> = [
@@ -26,6 +27,7 @@ const long_division: Room = Room {
     x: 950.0,
     routine: [writing(5), looking(2, -95.0, -8.0), writing(4), looking(2, -95.0, 95.0)],
   },
+  star: Star { wants: :hook, place: xy(50.0, -150.0) },
   tips: [
     tip(0.0, "Milton is so bored that he's going runny. Pour him out of the door."),
     tip(330.0, "He can squeeze under things while he's soft. She can't see into the shadows."),
@@ -41,6 +43,7 @@ const circles: Room = Room {
   obstacles: [ramp_up(1010.0, 220.0, 72.0)],
   props: Props { basket: Basket { foot: xy(470.0, 0.0) } },
   teacher: Teacher { x: 940.0, routine: [looking(7, -48.0, 58.0), looking(2, -92.0, 58.0)] },
+  star: Star { wants: :roller, place: xy(300.0, -60.0) },
   tips: [
     tip(0.0, "She never takes her eyes off that floor. Pour him into the wastebasket."),
     tip(570.0, "He can move in plain sight if he's rigid, and round is fastest."),
@@ -57,6 +60,7 @@ const parabolas: Room = Room {
     x: 800.0,
     routine: [writing(7), looking(3, -125.0, -8.0), looking(2, 8.0, 125.0)],
   },
+  star: Star { wants: :wedge, place: xy(930.0, -30.0) },
   tips: [
     tip(0.0, "Those lockers are too smooth to climb. Drape him over the spare chair."),
     tip(620.0, "The only way over is up. Ooze back, and hang him on the chair."),
@@ -74,6 +78,7 @@ const triangles: Room = Room {
     x: 930.0,
     routine: [writing(4), looking(3, -10.0, 80.0), looking(3, -92.0, 10.0)],
   },
+  star: Star { wants: :wedge, place: xy(200.0, -60.0) },
   tips: [
     tip(0.0, "The seven times table is in the way. Start by climbing the books."),
     tip(
@@ -100,6 +105,7 @@ const projectiles: Room = Room {
     x: 930.0,
     routine: [looking(5, 40.0, 80.0, sweep: -140.0), looking(5, -100.0, -60.0, sweep: 140.0)],
   },
+  star: Star { wants: :roller, place: xy(60.0, -260.0) },
   tips: [
     tip(0.0, "What a fine place for a wastebasket. Mind her sweeping eye."),
     tip(620.0, "Keep leaning right, all the way to the jump."),
@@ -128,6 +134,7 @@ const final_exam: Room = Room {
       looking(3, -36.0, 100.0),
     ],
   },
+  star: Star { wants: :hook, place: xy(1040.0, -40.0) },
   tips: [
     tip(0.0, "This exam covers everything. Question one: cross the floor."),
     tip(900.0, "Question two: lift the chart."),
