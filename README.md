@@ -26,9 +26,9 @@ each can be brought out unnoticed. The last column gives the puzzles away.
 | Long Division | Hook | 50, 150 | Drape him over his own chair. |
 | Circles | Roller | 300, 60 | Tip the basket to the left. |
 | Parabolas | Wedge | 930, 30 | Ooze past the chair, into the lockers. |
-| Triangles | Wedge | 200, 60 | Catch the wedge that he makes for a moment at the foot of the books, and slide it back. |
-| Projectiles | Roller | 60, 260 | Roll left off the books, and bounce over his desk and chair. Then climb back to the basket. |
-| Final Exam | Hook | 1040, 40 | Ooze over the spare chair and back. Freeze as he comes off it, and inch the hook away from the pegs. |
+| Triangles | Hook | 245, 30 | Pour him behind his chair and back over it. Freeze late, when the hook reaches under his desk. |
+| Projectiles | Wedge | 1540, 30 | Melt just as he flies over the lockers, and lean back into them. Slide that wedge into the doorway. |
+| Final Exam | Roller | 270, 60 | Roll back to his desk, and then get through all three questions without a notice. |
 
 - He takes the star in a played tick that ends with him rigid, under the name that it wants, with
   the middle of a drop 30 units or less from its middle. It has its own sound, and then he wears it.

@@ -78,7 +78,7 @@ const triangles: Room = Room {
     x: 930.0,
     routine: [writing(4), looking(3, -10.0, 80.0), looking(3, -92.0, 10.0)],
   },
-  star: Star { wants: :wedge, place: xy(200.0, -60.0) },
+  star: Star { wants: :hook, place: xy(245.0, -30.0) },
   tips: [
     tip(0.0, "The seven times table is in the way. Start by climbing the books."),
     tip(
@@ -105,7 +105,7 @@ const projectiles: Room = Room {
     x: 930.0,
     routine: [looking(5, 40.0, 80.0, sweep: -140.0), looking(5, -100.0, -60.0, sweep: 140.0)],
   },
-  star: Star { wants: :roller, place: xy(60.0, -260.0) },
+  star: Star { wants: :wedge, place: xy(1540.0, -30.0) },
   tips: [
     tip(0.0, "What a fine place for a wastebasket. Mind her sweeping eye."),
     tip(620.0, "Keep leaning right, all the way to the jump."),
@@ -134,7 +134,7 @@ const final_exam: Room = Room {
       looking(3, -36.0, 100.0),
     ],
   },
-  star: Star { wants: :hook, place: xy(1040.0, -40.0) },
+  star: Star { wants: :roller, place: xy(270.0, -60.0) },
   tips: [
     tip(0.0, "This exam covers everything. Question one: cross the floor."),
     tip(900.0, "Question two: lift the chart."),

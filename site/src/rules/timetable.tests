@@ -11,8 +11,9 @@ import ./playing {
   unsupervised,
 }
 
+// He has followed the advice, which takes no star.
 fn expect_full_marks(now: Lesson) {
-  expect is_out(now) and now.attention.notices == 0
+  expect is_out(now) and now.attention.notices == 0 and now.star == :in_place
   expect now.ticks <= now.room.par_seconds * 120 and Mark.earned_by(now).grade() == "A+"
 }
 
@@ -448,4 +449,78 @@ test "the same keys give the same movement and notices as they did without stars
   }
 
   expect "{traveled.to_fixed(2)}, {suspected}, {now.ticks}" == expected
+}
+
+expect rooms.map(classroom => classroom.star.wants)
+  == [:hook, :roller, :wedge, :hook, :wedge, :roller]
+
+test "wherever he freezes on the advised way, he takes none of the harder stars" {
+  set_time_limit(120s)
+  (classroom, shape) =
+    each((triangles, Form.wedge), (projectiles, Form.roller), (final_exam, Form.roller))
+  var now = unsupervised(classroom), has_had_shape = false
+  for _ in 0..240 {
+    hold(edit now, oozing(:right), 5)
+    has_had_shape = has_had_shape or now.pupil.form() == shape
+    if now.pupil.form() != classroom.star.wants { continue }
+    for lean in [Lean.upright, Lean.right] {
+      var frozen = copy now
+      hold(edit frozen, Controls { lean }, 360)
+      expect not frozen.wears_star()
+    }
+  }
+
+  expect has_had_shape
+}
+
+fn ooze_for(edit now: Lesson, lean: Lean, ticks: Int) {
+  until = now.ticks + ticks
+  ooze(edit now, lean, later => later.ticks >= until)
+}
+
+// He freezes out of the star's reach, and takes it without melting again.
+fn carry_to_star(edit now: Lesson, lean: Lean) {
+  hold(edit now, Controls {}, 1)
+  expect now.pupil.form() == now.room.star.wants and not now.wears_star()
+  go_rigid(edit now, lean, later => later.wears_star())
+}
+
+fn expect_won_unnoticed(now: Lesson) {
+  expect now.winner()?.form == now.room.star.wants and now.attention.notices == 0
+}
+
+test "the star in Triangles can be won by a long hook, in the last half second that he's one" {
+  var now = Lesson(triangles)
+  ooze_for(edit now, :left, 280)
+  freezing_x = F64(each(0..=4)) * 6.0 + 132.0
+  ooze(edit now, :right, later => later.pupil.center().x > freezing_x)
+  hold(edit now, Controls { lean: :right }, 120)
+  become_wedge(edit now, 636.0)
+  go_rigid(edit now, :right, is_out)
+  expect_won_unnoticed(now)
+}
+
+// If he melts much sooner, his tail may be left in the pit, where it anchors him.
+test "the star in Projectiles can be won by melting over the lockers, and backing into them" {
+  var now = Lesson(projectiles)
+  become(edit now, :roller, :right)
+  ooze_for(edit now, :right, each(60, 120, 200))
+  melting_x = each(1275.0, 1290.0, 1305.0)
+  go_rigid(edit now, :right, later => later.pupil.center().x > melting_x)
+  ooze(edit now, :right, later => later.pupil.center().x > 1320.0)
+  ooze_for(edit now, :left, 360)
+  carry_to_star(edit now, :right)
+  go_rigid(edit now, :right, is_out)
+  expect_won_unnoticed(now)
+}
+
+test "the star in the Final Exam can be won by rolling back for it, and wearing it all the way" {
+  var now = Lesson(final_exam)
+  become(edit now, :roller, :right)
+  ooze_for(edit now, :right, each(1..=4) * 30)
+  carry_to_star(edit now, :left)
+  answer_two_questions(edit now)
+  become(edit now, :hook, :right)
+  go_rigid(edit now, :upright, is_out)
+  expect_won_unnoticed(now)
 }
