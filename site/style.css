@@ -10,6 +10,7 @@
   --ink: #33262e;
   --red-pen: #c7331f;
   --yellow: #ffd23f;
+  --old-gold: #855800;
   --font-heading: "Chalkboard SE", "Comic Sans MS", "Comic Neue", casual, sans-serif;
 }
 
@@ -92,6 +93,7 @@ h1 em {
 
 .frame {
   position: relative;
+  container-type: inline-size;
   overflow: hidden;
   border-radius: 14px;
   background: var(--paper);
@@ -108,7 +110,7 @@ h1 em {
 .figures {
   display: flex;
   align-items: center;
-  gap: 2px 28px;
+  gap: 2px 24px;
   padding: 7px 18px;
   font-weight: 600;
 }
@@ -119,6 +121,8 @@ h1 em {
   margin-right: auto;
   font-size: 1.15rem;
 }
+
+.figures .star { color: var(--old-gold) }
 
 .figures [role="timer"] {
   min-width: 3.5em;
@@ -145,6 +149,24 @@ h1 em {
 .notices .given {
   background: var(--red-pen);
   color: white;
+}
+
+/* Over a narrow picture, the figures take two rows. */
+@container (max-width: 760px) {
+  .figures {
+    display: grid;
+    grid-template-columns: 1fr auto auto;
+    gap: 0 8px;
+    padding-inline: 10px;
+    font-size: clamp(0.75rem, 4cqw, 0.875rem);
+    white-space: nowrap;
+  }
+
+  .figures h2 { font-size: 1.1em }
+  .figures .state { grid-area: 2 / 1 }
+  .figures .star { grid-area: 2 / 2 / 3 / 4; text-align: right }
+  .notices { gap: 3px }
+  .notices span { width: 22px; height: 22px }
 }
 
 .advice {
@@ -250,9 +272,6 @@ h1 em {
 
   /* It's square, unless that would push the advice and the pads out of the window. */
   .room { aspect-ratio: auto; height: clamp(44vw, 100dvh - 335px, 100vw - 16px) }
-  .figures { display: grid; grid-template-columns: auto auto; justify-content: space-between }
-  .figures .state { text-align: right }
-  .figures [role="timer"] { text-align: left }
   .advice { min-height: 5.8em; align-content: center; font-size: 1rem }
   .gallery { padding-inline: 12px }
   .gallery h2 { font-size: 1.3rem }
@@ -275,7 +294,7 @@ h1 em {
   h1 { font-size: min(2.6vw, 1.25rem) }
   .rooms button { width: 34px; height: 34px }
   .frame { grid-area: 2 / 3 }
-  .figures { gap: 10px; padding: 3px 10px; font-size: 0.75rem }
+  .figures { gap: 0 10px; padding: 2px 10px; font-size: 0.75rem; line-height: 1.15 }
   .figures > * { white-space: nowrap }
   .figures h2 { overflow: hidden; font-size: inherit; text-overflow: ellipsis }
   .notices { gap: 2px }

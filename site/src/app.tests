@@ -2,6 +2,7 @@ import test_tabs { BoundingBox, BrowserTab, TestColor, becomes_true, css, open_t
 import ./rules/anatomy { Part }
 import ./rules/lesson { Controls, Lesson }
 import ./rules/plane { Bounds }
+import ./rules/playing { Move, hook_and_barge, hook_and_sneak, melt, rest }
 import ./rules/timetable { rooms }
 
 with test_tabs
@@ -444,6 +445,12 @@ test "on every screen, all that it takes to play is in the window and uncovered"
     expect is_inside(part, window) and parts[..index].all(other => not other.overlaps(part))
   }
 
+  figures = tab.bounding_boxes(css(".figures > *"))
+  for index, figure in figures {
+    expect is_inside(figure, tab.bounding_box(css(".figures")))
+    expect figures[..index].all(other => not other.overlaps(figure))
+  }
+
   expect tab.bounding_box(css(".room")).height >= window.height * 0.3
   expect tab.bounding_boxes(css(".pads button")).all(pad => min(pad.width, pad.height) >= 44.0)
 }
@@ -662,4 +669,91 @@ test "a shortcut that's still held as the gallery opens doesn't act again" {
   was_muted = is_muted(tab)
   tab.key_repeat(key)
   expect tab.is_visible("Out of Circles!") and is_muted(tab) == was_muted
+}
+
+const gold = TestColor { r: 255, g: 183, b: 0, a: 255 }
+
+fn star_status(tab: BrowserTab) -> Text { tab.texts(css(".figures .star")).join("") }
+
+// Plays the moves to the tick, at ten ticks to a frame, and stops early if he gets out.
+fn play(tab: BrowserTab, moves: [Move]) {
+  tab.set_frame_rate(12)
+  for move in moves {
+    var keys = List<Str>()
+    if move.controls.is_softening { keys.push("space") }
+    if move.controls.lean != :upright { keys.push(move.controls.lean.name) }
+    for key in keys { tab.key_down(key) }
+    for _ in 0..move.ticks by 10 {
+      if tab.count(css(".gallery")) == 0 { wait(1s / 12) }
+    }
+
+    for key in keys { tab.key_up(key) }
+  }
+}
+
+test "each room shows its star, under a label, and the bar says what it needs" {
+  set_time_limit(120s)
+  tab = open_game()
+  paper = TestColor { r: 255, g: 250, b: 240, a: 255 }
+  for index, shape in ["hook", "roller", "wedge", "hook", "wedge", "roller"] {
+    tab.click(rooms[index].title)
+    wait(200ms)
+    place = rooms[index].star.place
+    expect star_status(tab) == "Star: needs a {shape}" and color_at(tab, place.x, place.y) == gold
+    expect color_at(tab, place.x + 20.0, place.y - 63.0) == paper
+  }
+}
+
+fn wears_star(tab: BrowserTab, moves: [Move]) -> Bool {
+  var model = Lesson(rooms[0])
+  for move in moves { playing.hold(edit model, move.controls, move.ticks) }
+  chest = model.pupil.drops()[anatomy.chest]
+  color_at(tab, chest.x, chest.y) == gold
+}
+
+test "he wears the star, rigid or soft, until a notice puts it back" {
+  set_time_limit(120s)
+  tab = open_game()
+  moves: List<Move> = [melt(:left, 140), rest(10), melt(:right, 450), melt(:right, 200)]
+  play(tab, moves[..1])
+  expect star_status(tab) == "Star: needs a hook" and not wears_star(tab, moves[..1])
+  for count in 2..=3 {
+    play(tab, moves[count - 1..count])
+    expect star_status(tab) == "Star: got it" and wears_star(tab, moves[..count])
+    expect color_at(tab, 50.0, -150.0) != gold
+  }
+
+  play(tab, moves[3..])
+  expect star_status(tab) == "Star: needs a hook" and not wears_star(tab, moves)
+  expect color_at(tab, 50.0, -150.0) == gold
+  expect tab.is_visible("She saw him ooze, and took his star! It's back in its place.")
+}
+
+// Whether there's a pointer at the left of the picture and at its right, at this height in the
+// room.
+fn pointers(tab: BrowserTab, y: F64) -> (Bool, Bool) {
+  picture = tab.bounding_box(css(".room"))
+  scale = picture.height / 700.0
+  row = (y + 620.0) * scale
+  (
+    tab.color_at(css(".room"), 22.0 * scale, row) == gold,
+    tab.color_at(css(".room"), picture.width - 22.0 * scale, row) == gold,
+  )
+}
+
+test "on a phone, a pointer shows the way to a star that's in its place but out of the picture" {
+  set_time_limit(120s)
+  tab = open_game()
+  tab.resize(390, 800)
+  tab.click("Parabolas")
+  wait(200ms)
+  expect star_status(tab) == "Star: needs a wedge" and pointers(tab, -30.0) == (false, true)
+
+  tab.click("Long Division")
+  wait(200ms)
+  expect pointers(tab, -150.0) == (false, false)
+  play(tab, [melt(:left, 140), rest(10), melt(:right, 450)])
+  expect star_status(tab) == "Star: got it" and pointers(tab, -150.0) == (false, false)
+  play(tab, [melt(:right, 200)])
+  expect notices(tab) == 1 and pointers(tab, -150.0) == (true, false)
 }

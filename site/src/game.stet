@@ -42,7 +42,9 @@ pub fn pass_time(seconds: F64) {
 
 fn step() {
   (was_soft, notices) = (@current.pupil.is_soft(), @current.attention.notices)
+  wore_star = @current.wears_star()
   @current.advance(input.controls)
+  if @current.wears_star() and not wore_star { sound.play(:chime) }
   if @current.attention.notices > notices { sound.play(:scolding) }
   if @current.pupil.is_soft() != was_soft {
     sound.play(if was_soft { :snap } else { :gloop })

@@ -31,6 +31,13 @@ pub view Figures() {
   <div class="figures">
     <h2>"{game.room_index + 1}. {game.current.room.title}"</h2>
     <p class="state">"{@state} {@form.title.lower_ascii()}"</p>
+    <p class="star">
+      if game.current.wears_star() {
+        "Star: got it"
+      } else {
+        "Star: {game.current.room.star.need()}"
+      }
+    </p>
     <p role="timer">{clock.shown(game.current.ticks)}</p>
     <p class="notices" role="img" aria-label="{@notices} of {notice_limit} notices">
       "Notices"

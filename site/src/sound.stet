@@ -5,6 +5,7 @@ import storage
 pub table Sound | from_pitch: F64 | to_pitch: F64 | seconds: F64 {
   gloop         | 340.0           | 90.0          | 0.35
   snap          | 600.0           | 1500.0        | 0.07
+  chime         | 1050.0          | 2640.0        | 0.5
   scolding      | 220.0           | 150.0         | 0.7
   bell          | 1320.0          | 1310.0        | 1.4
 }

@@ -32,9 +32,9 @@ fn draw_first_drip(pen: Pen) {
   placed(pen, his_chair.seat_corner(), () => inked_patch(pen, drip, "#3b5ba5"))
 }
 
-fn draw_tag(pen: Pen, words: Str, center: Vector) {
+pub fn draw_tag(pen: Pen, words: Str, center: Vector, color: Str = "#ffd23f") {
   width = 28.0 + F64(words.char_count()) * 14.0
-  inked_box(pen, area(center.x - width / 2.0, center.y - 18.0, width, 36.0), "#ffd23f", 12.0)
+  inked_box(pen, area(center.x - width / 2.0, center.y - 18.0, width, 36.0), color, 12.0)
   write(pen, words, center, 22.0, ink)
 }
 

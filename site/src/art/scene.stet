@@ -12,6 +12,7 @@ import ./camera
 import ./cues
 import ./furnishings
 import ./gadgets
+import ./gold_star
 import ./schoolteacher
 
 pub fn draw(pen: Pen, now: Lesson, leaning: Lean) {
@@ -25,6 +26,7 @@ pub fn draw(pen: Pen, now: Lesson, leaning: Lean) {
   gadgets.draw_front(pen, now.props)
   cues.draw(pen, now)
   backdrop.draw_floor(pen)
+  gold_star.draw(pen, now, picture)
   schoolteacher.draw_speech(pen, now, picture)
 }
 

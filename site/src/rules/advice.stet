@@ -3,10 +3,22 @@ import ./lesson { Lesson }
 import ./pupil { Pupil }
 
 pub fn advice(now: Lesson) -> Text {
-  if now.phase is :caught(_) { return "That's three notices. Back to his desk he goes." }
+  is_confiscated = now.star == :confiscated
+  if now.phase is :caught(_) {
+    return if is_confiscated {
+      "That's three notices. She took his star, and back to his desk he goes."
+    } else {
+      "That's three notices. Back to his desk he goes."
+    }
+  }
+
   if now.phase == :escaped { return "He's out!" }
   if now.attention.busy > 0 {
-    return "She saw him ooze! She never notices him while he's rigid."
+    return if is_confiscated {
+      "She saw him ooze, and took his star! It's back in its place."
+    } else {
+      "She saw him ooze! She never notices him while he's rigid."
+    }
   }
 
   if now.props.bowl(now.pupil) is not none { return basket_advice(now.pupil) }

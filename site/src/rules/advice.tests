@@ -1,5 +1,7 @@
 import ./lesson { Controls }
+import ./playing { Move, hold, hook_and_barge, hook_twice, oozing }
 import ./room { Room }
+import ./teacher { Look, Spell, Teacher }
 import ./timetable { rooms }
 
 // Each new thing that's said while he oozes to the right, until `last` is.
@@ -25,4 +27,39 @@ test "the tips follow him across the room, and give way to a telling-off" {
 test "he's told when he's a hook on the line" {
   hooked = "That's a hook! Let go, and wait for a peg."
   expect told_in(rooms[2], hooked) == [rooms[2].tips[0].words, hooked]
+}
+
+// Each new thing that's said about a notice in Long Division.
+fn scoldings(moves: [Move]) -> List<Text> {
+  var now = Lesson(rooms[0]), told = List<Text>()
+  for move in moves {
+    for _ in 0..move.ticks {
+      now.advance(move.controls)
+      if now.attention.busy > 0 and told.last() != advice(now) { told.push(advice(now)) }
+    }
+  }
+
+  told
+}
+
+const took_it = "She saw him ooze, and took his star! It's back in its place."
+const saw_him = "She saw him ooze! She never notices him while he's rigid."
+
+test "he's told that she took the star, but not at the next notice, or once he has it back" {
+  expect scoldings(hook_and_barge) == [took_it, saw_him]
+  expect scoldings(hook_twice[..5]) == [took_it, saw_him]
+}
+
+test "he's told so at the third notice too, if he had it then" {
+  routine: List<Spell> = [Spell { seconds: 60, look: Look { from: -180.0, to: 180.0 } }]
+  var now = Lesson(Room { ..rooms[0], teacher: Teacher { x: 800.0, routine } })
+  hold(edit now, oozing(:left), 280)
+  expect now.attention.notices == 2
+  var with_star = copy now
+  hold(edit with_star, Controls {}, 1)
+  hold(edit with_star, oozing(:right), 300)
+  expect advice(with_star)
+    == "That's three notices. She took his star, and back to his desk he goes."
+  hold(edit now, oozing(:right), 300)
+  expect advice(now) == "That's three notices. Back to his desk he goes."
 }

@@ -9,6 +9,7 @@ pub table Part | first: Size | end: Size {
 }
 
 pub const drop_count = 68
+pub const chest = 42
 pub const hand = 34
 pub const feet = [66, 67]
 

@@ -92,11 +92,20 @@ pub const hook_twice: List<Move> = [
 
 // These leave Circles without its star, and with it.
 pub const roll_straight_out: List<Move> = [melt(:right, 800), roll(:right, until_out)]
+
 pub const roll_back_first: List<Move> = [
-  melt(:right, 800), rest(600), roll(:left, 120), roll(:right, until_out),
+  melt(:right, 800),
+  rest(600),
+  roll(:left, 120),
+  roll(:right, until_out),
 ]
 
 // Wins the star in Parabolas.
 pub const wedge_and_hang: List<Move> = [
-  melt(:right, 840), rest(600), melt(:right, 300), rest(10), melt(:left, 530), rest(until_out),
+  melt(:right, 840),
+  rest(600),
+  melt(:right, 300),
+  rest(10),
+  melt(:left, 530),
+  rest(until_out),
 ]

@@ -7,6 +7,8 @@ const reach = 30.0
 
 pub data Star { wants: Form where it is :roller | :hook | :wedge, place: Vector }
 
+pub fn Star.need(self) -> Text { "needs a {@wants.title.lower_ascii()}" }
+
 pub fn Star.yields_to(self, boy: Pupil) -> Bool {
   not boy.is_soft()
     and boy.form() == @wants
