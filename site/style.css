@@ -10,6 +10,7 @@
   --ink: #33262e;
   --red-pen: #c7331f;
   --yellow: #ffd23f;
+  --gold: #ffb700;
   --old-gold: #855800;
   --font-heading: "Chalkboard SE", "Comic Sans MS", "Comic Neue", casual, sans-serif;
 }
@@ -53,6 +54,16 @@ h1 em {
   background-size: 0.15em 0.55em, 0.15em 0.7em, 0.14em 0.45em;
   color: var(--yellow);
   font-style: normal;
+}
+
+.star { color: var(--old-gold); font-weight: 600 }
+.star svg { fill: var(--gold) }
+
+span.star {
+  display: inline-flex;
+  align-items: center;
+  justify-content: center;
+  gap: 4px;
 }
 
 .rooms {
@@ -121,8 +132,6 @@ h1 em {
   margin-right: auto;
   font-size: 1.15rem;
 }
-
-.figures .star { color: var(--old-gold) }
 
 .figures [role="timer"] {
   min-width: 3.5em;
@@ -248,6 +257,7 @@ h1 em {
 
 .gallery li {
   display: grid;
+  align-content: start;
   margin: 0;
   padding: 7px;
   background: white;

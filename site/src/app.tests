@@ -2,7 +2,7 @@ import test_tabs { BoundingBox, BrowserTab, TestColor, becomes_true, css, open_t
 import ./rules/anatomy { Part }
 import ./rules/lesson { Controls, Lesson }
 import ./rules/plane { Bounds }
-import ./rules/playing { Move, hook_and_barge, hook_and_sneak, melt, rest }
+import ./rules/playing { Move, hook_and_barge, hook_and_sneak, hook_twice, melt, rest }
 import ./rules/timetable { rooms }
 
 with test_tabs
@@ -675,16 +675,24 @@ const gold = TestColor { r: 255, g: 183, b: 0, a: 255 }
 
 fn star_status(tab: BrowserTab) -> Text { tab.texts(css(".figures .star")).join("") }
 
-// Plays the moves to the tick, at ten ticks to a frame, and stops early if he gets out.
+// A wait is in whole milliseconds, so this starts halfway through a tick, where rounding can't gain
+// or lose one.
+fn open_mid_tick() -> BrowserTab {
+  tab = open_game()
+  wait(4ms)
+  tab
+}
+
+// Plays the moves to the tick, and stops early if he gets out.
 fn play(tab: BrowserTab, moves: [Move]) {
-  tab.set_frame_rate(12)
   for move in moves {
     var keys = List<Str>()
     if move.controls.is_softening { keys.push("space") }
     if move.controls.lean != :upright { keys.push(move.controls.lean.name) }
     for key in keys { tab.key_down(key) }
-    for _ in 0..move.ticks by 10 {
-      if tab.count(css(".gallery")) == 0 { wait(1s / 12) }
+    milliseconds = (move.ticks * 1000 + 60) / 120
+    for passed in 0..milliseconds by 500 {
+      if tab.count(css(".gallery")) == 0 { wait(1ms * min(milliseconds - passed, 500)) }
     }
 
     for key in keys { tab.key_up(key) }
@@ -713,7 +721,7 @@ fn wears_star(tab: BrowserTab, moves: [Move]) -> Bool {
 
 test "he wears the star, rigid or soft, until a notice puts it back" {
   set_time_limit(120s)
-  tab = open_game()
+  tab = open_mid_tick()
   moves: List<Move> = [melt(:left, 140), rest(10), melt(:right, 450), melt(:right, 200)]
   play(tab, moves[..1])
   expect star_status(tab) == "Star: needs a hook" and not wears_star(tab, moves[..1])
@@ -743,7 +751,7 @@ fn pointers(tab: BrowserTab, y: F64) -> (Bool, Bool) {
 
 test "on a phone, a pointer shows the way to a star that's in its place but out of the picture" {
   set_time_limit(120s)
-  tab = open_game()
+  tab = open_mid_tick()
   tab.resize(390, 800)
   tab.click("Parabolas")
   wait(200ms)
@@ -756,4 +764,43 @@ test "on a phone, a pointer shows the way to a star that's in its place but out 
   expect star_status(tab) == "Star: got it" and pointers(tab, -150.0) == (false, false)
   play(tab, [melt(:right, 200)])
   expect notices(tab) == 1 and pointers(tab, -150.0) == (true, false)
+}
+
+// What's written under each picture in the gallery.
+fn captions(tab: BrowserTab) -> List<Text> {
+  List.filled_by(tab.count(css(".gallery li")), index => {
+    tab.texts(css(".gallery li:nth-child({index + 1}) > :not(canvas)")).join(", ")
+  })
+}
+
+fn earned(tab: BrowserTab) -> Text { "{tab.texts(css(".grade")).join("")} in {timer(tab)}" }
+
+test "the gallery says which shape won the star" {
+  set_time_limit(120s)
+  tab = open_mid_tick()
+  play(tab, hook_and_sneak)
+  expect earned(tab) == "A+ in 22.9 s" and not tab.is_visible("The star needs a hook.")
+  expect captions(tab) == [
+    "Fig. 1: Model pupil, at 0.0 s",
+    "Fig. 2: Hook, at 1.2 s, Won the star",
+    "Fig. 3: Puddle, at 5.0 s",
+    "Fig. 4: Puddle, at 11.0 s",
+    "Fig. 5: Squiggle, at 18.0 s",
+  ]
+}
+
+test "if it was confiscated, the gallery keeps the hook, and says what the star needs" {
+  set_time_limit(120s)
+  tab = open_mid_tick()
+  play(tab, hook_and_barge)
+  expect earned(tab) == "B in 16.5 s" and tab.is_visible("The star needs a hook.")
+  expect captions(tab) == ["Fig. 1: Model pupil, at 0.0 s", "Fig. 2: Hook, at 1.2 s"]
+}
+
+test "of two hooks that took the star, only the last one won it" {
+  set_time_limit(120s)
+  tab = open_mid_tick()
+  play(tab, hook_twice)
+  expect earned(tab) == "B in 28.8 s" and tab.count(css(".gallery .star")) == 1
+  expect captions(tab)[1..3] == ["Fig. 2: Hook, at 1.2 s", "Fig. 3: Hook, at 6.7 s, Won the star"]
 }

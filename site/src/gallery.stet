@@ -1,5 +1,6 @@
 // What ends a classroom: the shapes that he used, and his mark.
 import browser
+import icons { Icon }
 import widgets/dialog
 import ./art/boy
 import ./game
@@ -21,6 +22,7 @@ pub view Gallery(on.key: KeyEvent) {
   // Whether the pointer last went down after the gallery had settled.
   var is_press_meant = false
   live mark = Mark.earned_by(game.current)
+  live winner = game.current.winner()
   live is_last = game.room_index == rooms.size - 1
 
   task settle {
@@ -58,6 +60,7 @@ pub view Gallery(on.key: KeyEvent) {
         if game.best_in(game.current.room) is some(best) {
           <p class="best">"Your best: {best.grade()} in {clock.shown(best.ticks)}"</p>
         }
+        if @winner is none { <p class="star">"The star {game.current.room.star.need()}."</p> }
       </div>
       <p class="grade">{@mark.grade()}</p>
     </header>
@@ -73,6 +76,9 @@ pub view Gallery(on.key: KeyEvent) {
           ></canvas>
           <strong>"Fig. {index + 1}: {exhibit.form.title}"</strong>
           <small>"at {clock.shown(exhibit.ticks)}"</small>
+          if @winner?.ticks == exhibit.ticks {
+            <span class="star"><Icon name={icons.star}/>"Won the star"</span>
+          }
         </li>
       }
     </ol>
