@@ -102,6 +102,15 @@ span.star {
   line-height: 18px;
 }
 
+.rooms .star {
+  position: absolute;
+  bottom: -7px;
+  left: -5px;
+  color: var(--ink);
+}
+
+.rooms .star svg { width: 20px; height: 20px }
+
 .frame {
   position: relative;
   container-type: inline-size;

@@ -2,7 +2,10 @@ import test_tabs { BoundingBox, BrowserTab, TestColor, becomes_true, css, open_t
 import ./rules/anatomy { Part }
 import ./rules/lesson { Controls, Lesson }
 import ./rules/plane { Bounds }
-import ./rules/playing { Move, hook_and_barge, hook_and_sneak, hook_twice, melt, rest }
+import ./rules/playing {
+  Move, hook_and_barge, hook_and_sneak, hook_twice, melt, rest, roll_back_first, roll_straight_out,
+  wedge_and_hang,
+}
 import ./rules/timetable { rooms }
 
 with test_tabs
@@ -803,4 +806,56 @@ test "of two hooks that took the star, only the last one won it" {
   play(tab, hook_twice)
   expect earned(tab) == "B in 28.8 s" and tab.count(css(".gallery .star")) == 1
   expect captions(tab)[1..3] == ["Fig. 2: Hook, at 1.2 s", "Fig. 3: Hook, at 6.7 s, Won the star"]
+}
+
+fn starred_rooms(tab: BrowserTab) -> List<Text> {
+  rooms
+    .map(room => room.title)
+    .filter(title => { tab.count(css(".rooms [aria-label='{title}'] .star")) == 1 })
+}
+
+test "a star is saved whatever the mark, and outlasts a better one and a reload" {
+  set_time_limit(120s)
+  tab = open_mid_tick()
+  tab.click("Circles")
+  play(tab, roll_straight_out)
+  expect earned(tab) == "A+ in 9.6 s" and starred_rooms(tab).is_empty()
+  tab.press("r")
+  play(tab, roll_back_first)
+  expect earned(tab) == "A in 15.7 s" and starred_rooms(tab) == ["Circles"]
+  expect captions(tab)
+    == ["Fig. 1: Model pupil, at 0.0 s", "Fig. 2: Roller, at 6.7 s, Won the star"]
+
+  // It's there to take again.
+  tab.press("r")
+  wait(100ms)
+  expect star_status(tab) == "Star: needs a roller" and color_at(tab, 300.0, -60.0) == gold
+  play(tab, roll_straight_out)
+  expect tab.is_visible("The star needs a roller.")
+  tab.reload()
+  expect starred_rooms(tab) == ["Circles"] and tab.texts(css(".rooms small")) == ["A+"]
+}
+
+test "a restart puts the star back, and saves nothing" {
+  set_time_limit(120s)
+  tab = open_mid_tick()
+  tab.click("Parabolas")
+  play(tab, wedge_and_hang[..4])
+  expect star_status(tab) == "Star: got it" and timer(tab) == "14.6 s"
+  tab.press("r")
+  wait(100ms)
+  expect star_status(tab) == "Star: needs a wedge" and color_at(tab, 930.0, -30.0) == gold
+  expect tab.stored(:local, "stars") is none and tab.stored(:local, "report") is none
+}
+
+test "saved stars that can't be read don't stop the game, or lose a mark" {
+  tab = open_game()
+  tab.store(:local, "report", `{"best":{"Circles":{"faults":0,"ticks":1150}}}`)
+  for (count, x, is_readable) in [(68, "5", true), (67, "5", false), (68, "1e9", false)] {
+    drops = List.filled(count, "\{\"x\":{x},\"y\":0}").join(",")
+    tab.store(:local, "stars", "\{\"pictures\":\{\"Circles\":\{\"drops\":[{drops}]}}}")
+    tab.reload()
+    expect starred_rooms(tab).has("Circles") == is_readable
+    expect tab.texts(css(".rooms small")) == ["A+"]
+  }
 }

@@ -60,7 +60,9 @@ pub view Gallery(on.key: KeyEvent) {
         if game.best_in(game.current.room) is some(best) {
           <p class="best">"Your best: {best.grade()} in {clock.shown(best.ticks)}"</p>
         }
-        if @winner is none { <p class="star">"The star {game.current.room.star.need()}."</p> }
+        if @winner is none {
+          <p class="star">"The star {game.current.room.star.need()}."</p>
+        }
       </div>
       <p class="grade">{@mark.grade()}</p>
     </header>

@@ -6,6 +6,7 @@ import ./rules/lesson { Lesson }
 import ./rules/marks { Mark, Report }
 import ./rules/room { Room }
 import ./rules/timetable { rooms }
+import ./rules/trophies { Picture, Trophies }
 import ./sound
 
 // A hidden tab gets no frames, so a longer gap than this many seconds is cut short.
@@ -18,10 +19,14 @@ pub var current = Lesson(rooms[0])
 var unspent = 0.0
 
 live report = storage.slot("report", Report {})
+live trophies = storage.slot("stars", Trophies {})
 
 pub live has_escaped = @current.phase == :escaped
 
 pub fn best_in(room: Room) -> Mark? { @report.value.best.get(room.title) }
+
+// The shape that won the room's star, if one has.
+pub fn trophy_in(room: Room) -> Picture? { @trophies.value.pictures.get(room.title) }
 
 pub fn enter(index: Int) {
   @room_index = index
@@ -58,6 +63,7 @@ fn finish() {
 
   // The gallery takes over the keyboard, and may not say when a key is let go.
   input.release_all()
-  (title, mark) = (@current.room.title, Mark.earned_by(@current))
-  @report.change(it => it.record(title, mark))
+  escape = @current
+  @report.change(it => it.record(escape.room.title, Mark.earned_by(escape)))
+  @trophies.change(it => it.record(escape))
 }

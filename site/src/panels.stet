@@ -13,11 +13,13 @@ pub view Rooms() {
       <button
         class="plain"
         aria-label={room.title}
+        aria-description={if game.trophy_in(room) is none { none } else { "Star won" }}
         aria-current={if index == game.room_index { "step" } else { "false" }}
         on.click={game.enter(index)}
       >
         "{index + 1}"
         if game.best_in(room) is some(best) { <small>{best.grade()}</small> }
+        if game.trophy_in(room) is not none { <span class="star"><Icon name={icons.star}/></span> }
       </button>
     }
   </nav>
