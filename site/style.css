@@ -38,6 +38,17 @@ main > header {
   flex-wrap: wrap;
   align-items: center;
   gap: 8px;
+  container-type: inline-size;
+}
+
+/* The buttons give up their words before the header would wrap. */
+@container (max-width: 1020px) {
+  main > header > [aria-label="Report card"] span { display: none }
+}
+
+@container (max-width: 890px) {
+  main > header > button { width: 36px; padding: 0 }
+  main > header > button span { display: none }
 }
 
 h1 {
@@ -224,6 +235,7 @@ span.star {
   flex-direction: column;
   width: min(860px, 100vw - 16px);
   max-width: none;
+  max-height: calc(100dvh - 16px);
   background:
     linear-gradient(#5f8fb422 1px, transparent 0) 0 0 / 22px 22px,
     linear-gradient(90deg, #5f8fb422 1px, transparent 0) 0 0 / 22px 22px var(--paper);
@@ -281,10 +293,53 @@ span.star {
 .gallery li:nth-child(3n) canvas { background: #c4e4f0 }
 .gallery li:nth-child(3n + 2) canvas { background: #f6e3a8 }
 
+/* The report card's totals and Close button stay in view while its rooms scroll. */
+.report-card {
+  display: flex;
+  flex-direction: column;
+  gap: 8px;
+  width: min(560px, 100vw - 16px);
+  max-width: none;
+  max-height: calc(100dvh - 16px);
+  padding: clamp(10px, 3vmin, 24px);
+  background: var(--paper);
+  color: var(--ink);
+}
+
+.report-card header {
+  display: flex;
+  flex-wrap: nowrap;
+  align-items: start;
+  justify-content: space-between;
+  margin: 0;
+}
+
+.report-card header div { outline: none }
+.report-card h2 { margin: 0 }
+.report-card :is(th, td) { padding: 3px 5px; vertical-align: middle }
+.report-card canvas { width: clamp(44px, 10vmin, 72px); background: #f6e3a8 }
+
+.report-card td button {
+  min-height: 44px;
+  font-weight: 600;
+  text-align: left;
+  white-space: normal;
+}
+
+.totals {
+  display: flex;
+  flex-wrap: wrap;
+  gap: 0 16px;
+  margin: 0;
+  font-weight: 600;
+}
+
+.totals strong { color: var(--red-pen) }
+
 /* A phone shows part of the room, and follows him across it. */
 @media (max-width: 640px) and (orientation: portrait) {
   main { gap: 8px; padding: 8px }
-  h1 { width: 100% }
+  h1 { width: calc(100% - 40px) }
   main > header { gap: 8px 0 }
   .rooms { margin-right: auto; gap: 4px }
   .rooms button { width: min(40px, (100vw - 116px) / 6) }
@@ -292,8 +347,10 @@ span.star {
   /* It's square, unless that would push the advice and the pads out of the window. */
   .room { aspect-ratio: auto; height: clamp(44vw, 100dvh - 335px, 100vw - 16px) }
   .advice { min-height: 5.8em; align-content: center; font-size: 1rem }
-  .gallery { padding-inline: 12px }
+  .gallery { padding: 12px; gap: 4px }
   .gallery h2 { font-size: 1.3rem }
+  .gallery footer { gap: 4px; margin: 0 }
+  .gallery footer button { flex: auto; padding-inline: 2px; font-size: 0.8rem }
   .gallery li { font-size: 0.7rem }
   .gallery canvas { width: min(130px, 34vw) }
 }
@@ -324,10 +381,13 @@ span.star {
 
   .gallery { padding-block: 8px; gap: 4px }
   .gallery h2 { font-size: 1.1rem }
+  .gallery header { margin: 0 }
+  .gallery header p:is(.best, .star) { display: inline-block; margin-right: 12px }
   .gallery ol { padding: 4px 0 }
+  .gallery li { padding: 4px; font-size: 0.7rem; line-height: 1.25 }
   .gallery canvas { width: 64px; margin: auto }
   .grade { width: 56px; font-size: 1.5rem; line-height: 48px }
 
   /* This keeps the buttons from opening under a thumb that's still tapping a pad. */
-  .gallery footer { justify-content: center }
+  .gallery footer { justify-content: center; margin: 0 }
 }

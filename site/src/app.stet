@@ -5,24 +5,29 @@ import ./gallery { Gallery }
 import ./game
 import ./input
 import ./panels { Advice, Figures, Pads, Rooms }
+import ./report_card { ReportCard }
 import ./sound
 import ./stage { Stage }
 
-type Shortcut = restart | mute
+type Shortcut = restart | mute | card
 
 const commands = [
   Command { id: Shortcut.restart, label: "Restart", keys: "r" },
   Command { id: Shortcut.mute, label: "Mute", keys: "m" },
+  Command { id: Shortcut.card, label: "Report card", keys: "c" },
 ]
 
 var listener = shortcuts.Listener()
 
 fn press(event: KeyEvent) {
+  // A key that's still down from closing the report card mustn't close the gallery too.
+  if event.repeat and event.key is "Escape" | "Enter" { event.prevent_default() }
   match @listener.press(event, commands) {
     some(_) if event.repeat => {}
-    some(:restart) => game.restart()
+    some(:restart) => if not game.is_card_open { game.restart() }
     some(:mute) => sound.toggle()
-    none => if not game.has_escaped { input.press_key(event) }
+    some(:card) => game.toggle_card()
+    none => if game.is_in_play { input.press_key(event) }
   }
 }
 
@@ -30,9 +35,18 @@ view Page() {
   <main class="dark" on.keydown={press(event)} on.keyup={input.release_key(event)}>
     <header>
       <h1><em>"Melting"</em>" Through Math Class"</h1>
+      <button
+        class="ghost"
+        aria-label="Report card"
+        aria-keyshortcuts="C"
+        title="Report card (C)"
+        on.click={game.toggle_card()}
+      >
+        <Icon name={icons.clipboard_list}/><span>"Report card (C)"</span>
+      </button>
       <Rooms/>
       <button class="ghost" aria-label="Restart" aria-keyshortcuts="R" on.click={game.restart()}>
-        <Icon name={icons.rotate_ccw}/><span class="wide-only">"Restart (R)"</span>
+        <Icon name={icons.rotate_ccw}/><span>"Restart (R)"</span>
       </button>
       <button
         class="ghost icon"
@@ -50,7 +64,8 @@ view Page() {
       <Advice/>
     </section>
     <Pads/>
-    // A key never leaves a dialog, so the gallery has to hand its keys on.
+    // A key never leaves a dialog, so these have to hand their keys on.
     if game.has_escaped { <Gallery on.key={press(value)}/> }
+    if game.is_card_open { <ReportCard on.key={press(value)}/> }
   </main>
 }

@@ -1,12 +1,15 @@
+import json
 import test_tabs { BoundingBox, BrowserTab, TestColor, becomes_true, css, open_tab, role, wait }
 import ./rules/anatomy { Part }
 import ./rules/lesson { Controls, Lesson }
+import ./rules/marks { Mark, Report }
 import ./rules/plane { Bounds }
 import ./rules/playing {
   Move, hook_and_barge, hook_and_sneak, hook_twice, melt, rest, roll_back_first, roll_straight_out,
   wedge_and_hang,
 }
 import ./rules/timetable { rooms }
+import ./rules/trophies { Drop, Picture, Trophies }
 
 with test_tabs
 
@@ -443,7 +446,7 @@ test "on every screen, all that it takes to play is in the window and uncovered"
   // This room opens with one of the longest tips.
   tab.click("Circles")
   parts = tab.bounding_boxes(css("header button, .figures, .room, .advice, .pads button"))
-  expect parts.size == 14
+  expect parts.size == 15
   for index, part in parts {
     expect is_inside(part, window) and parts[..index].all(other => not other.overlaps(part))
   }
@@ -504,7 +507,7 @@ test "a last tap on a pad doesn't throw the gallery away" {
     for across in [0.1, 0.5, 0.9] {
       for down in [0.1, 0.5, 0.9] {
         tap_at(tab, pad.x + pad.width * across, pad.y + pad.height * down)
-        expect tab.is_visible("Out of Circles!")
+        expect tab.is_visible("Out of Circles!") and not is_card_open(tab)
       }
     }
   }
@@ -525,7 +528,7 @@ test "on every screen, no gallery button takes a tap for a second, but Enter wor
     tab.resize(width, height)
     for button in tab.bounding_boxes(css(".gallery button")) {
       tap_at(tab, button.x + button.width / 2.0, button.y + button.height / 2.0)
-      expect tab.is_visible("Out of Circles!")
+      expect tab.is_visible("Out of Circles!") and not is_card_open(tab)
     }
   }
 
@@ -655,6 +658,7 @@ test "every shortcut acts once for a press in the gallery too, wherever the focu
   expected: (List<Text>, Bool) = match command.id {
     :restart => (["2. Circles"], false)
     :mute => (["2. Circles", "Out of Circles!"], true)
+    :card => (["2. Circles", "Out of Circles!", "Report card"], false)
   }
 
   for _ in 0..2 {
@@ -668,10 +672,11 @@ test "a shortcut that's still held as the gallery opens doesn't act again" {
   tab = open_game()
   key = commands[each(0..commands.size)].keys
   tab.key_down(key)
+  if is_card_open(tab) { tab.click("Close") }
   roll_out(tab)
   was_muted = is_muted(tab)
   tab.key_repeat(key)
-  expect tab.is_visible("Out of Circles!") and is_muted(tab) == was_muted
+  expect tab.is_visible("Out of Circles!") and is_muted(tab) == was_muted and not is_card_open(tab)
 }
 
 const gold = TestColor { r: 255, g: 183, b: 0, a: 255 }
@@ -808,6 +813,27 @@ test "of two hooks that took the star, only the last one won it" {
   expect captions(tab)[1..3] == ["Fig. 2: Hook, at 1.2 s", "Fig. 3: Hook, at 6.7 s, Won the star"]
 }
 
+fn is_card_open(tab: BrowserTab) -> Bool { tab.count(css(".report-card")) == 1 }
+fn totals(tab: BrowserTab) -> List<Text> { tab.texts(css(".totals > *")) }
+
+fn column(tab: BrowserTab, number: Int) -> List<Text> {
+  tab.texts(css(".report-card td:nth-child({number})"))
+}
+
+fn trophy(row: Int) -> Text { ".report-card tbody tr:nth-child({row}) canvas" }
+
+// Samples a portrait at the same few pixels, whatever size it's shown at.
+fn colors_in(tab: BrowserTab, canvas: Str) -> List<TestColor> {
+  pixel = tab.bounding_box(css(canvas)).width / 260.0
+  List.filled_by(25, index => {
+    tab.color_at(
+      css(canvas),
+      (F64(index % 5 * 40) + 50.5) * pixel,
+      (F64(index / 5 * 40) + 50.5) * pixel,
+    )
+  })
+}
+
 fn starred_rooms(tab: BrowserTab) -> List<Text> {
   rooms
     .map(room => room.title)
@@ -826,6 +852,8 @@ test "a star is saved whatever the mark, and outlasts a better one and a reload"
   expect captions(tab)
     == ["Fig. 1: Model pupil, at 0.0 s", "Fig. 2: Roller, at 6.7 s, Won the star"]
 
+  roller = colors_in(tab, ".gallery li:nth-child(2) canvas")
+
   // It's there to take again.
   tab.press("r")
   wait(100ms)
@@ -834,6 +862,10 @@ test "a star is saved whatever the mark, and outlasts a better one and a reload"
   expect tab.is_visible("The star needs a roller.")
   tab.reload()
   expect starred_rooms(tab) == ["Circles"] and tab.texts(css(".rooms small")) == ["A+"]
+  tab.press("c")
+  expect totals(tab) == ["A+: 1 of 6", "Stars: 1 of 6"]
+  expect column(tab, 3) == ["Not yet", "A+ in 9.6 s", "Not yet", "Not yet", "Not yet", "Not yet"]
+  expect tab.count(css(".report-card .star")) == 1 and colors_in(tab, trophy(2)) == roller
 }
 
 test "a restart puts the star back, and saves nothing" {
@@ -857,5 +889,175 @@ test "saved stars that can't be read don't stop the game, or lose a mark" {
     tab.reload()
     expect starred_rooms(tab).has("Circles") == is_readable
     expect tab.texts(css(".rooms small")) == ["A+"]
+  }
+}
+
+// Saves an A+ in the first `marks` rooms and a B in the rest, and a star in the first `stars`.
+fn save_results(tab: BrowserTab, marks: Int, stars: Int) {
+  var report = Report {}, won = Trophies {}
+  seated = Lesson(rooms[0]).pupil.drops().map(drop => Drop { x: drop.x, y: drop.y })
+  for index, room in rooms {
+    report.record(room.title, Mark { faults: if index < marks { 0 } else { 2 }, ticks: 1400 })
+    if index < stars { won.pictures[room.title] = Picture { drops: seated } }
+  }
+
+  tab.store(:local, "report", json.encode(report))
+  tab.store(:local, "stars", json.encode(won))
+}
+
+test "the report card starts empty, with each room's par" {
+  tab = open_game()
+  tab.click("Report card")
+  expect totals(tab) == ["A+: 0 of 6", "Stars: 0 of 6"]
+    and tab.count(css(".report-card .star")) == 0
+  expect column(tab, 1) == rooms.map(room => room.title)
+  expect column(tab, 2) == ["24 s", "12 s", "22 s", "22 s", "18 s", "36 s"]
+  expect column(tab, 3) == List.filled(6, "Not yet")
+  tab.click("Close")
+  expect not is_card_open(tab)
+}
+
+test "it takes all twelve to be top of the class" {
+  tab = open_game()
+  tab.press("c")
+  for (marks, stars) in [(6, 5), (5, 6), (2, 3)] {
+    save_results(tab, marks, stars)
+    expect totals(tab) == ["A+: {marks} of 6", "Stars: {stars} of 6"]
+    expect tab.count(css(".report-card canvas")) == stars
+  }
+
+  expect column(tab, 3)[1..3] == ["A+ in 11.7 s", "B in 11.7 s"]
+  save_results(tab, 6, 6)
+  expect totals(tab) == ["A+: 6 of 6", "Stars: 6 of 6", "Top of the class!"]
+}
+
+test "the card's picture is the shape that won the star, and not the one that he left in" {
+  set_time_limit(120s)
+  tab = open_mid_tick()
+  save_results(tab, 0, 3)
+  tab.click("Parabolas")
+  play(tab, wedge_and_hang)
+  expect earned(tab) == "A in 28.0 s"
+    and captions(tab)[2] == "Fig. 3: Wedge, at 14.5 s, Won the star"
+  wedge = colors_in(tab, ".gallery li:nth-child(3) canvas")
+  expect wedge != colors_in(tab, ".gallery li:nth-child(4) canvas")
+  tab.press("c")
+  expect colors_in(tab, trophy(3)) == wedge
+
+  // Another tab replaces it.
+  save_results(tab, 0, 3)
+  expect colors_in(tab, trophy(3)) != wedge
+}
+
+test "the card stops the clock and lets go of the keys, and R does nothing there" {
+  set_time_limit(120s)
+  tab = open_mid_tick()
+  tab.resize(390, 800)
+  tab.click("Parabolas")
+  ooze_right(tab)
+  wait(2s)
+  tab.press("c")
+  tab.key_repeat("space")
+  tab.key_down("left")
+  wait(10s)
+  tab.press("r")
+  tab.press("m")
+  expect is_card_open(tab) and is_muted(tab) and tab.count(css(".held")) == 0
+  tab.press("escape")
+  expect not is_card_open(tab) and timer(tab) == "2.0 s" and state(tab) == "Runny puddle"
+  wait(100ms)
+  expect timer(tab) == "2.1 s" and state(tab) == "Rigid puddle" and tab.count(css(".held")) == 0
+}
+
+test "it lets go of the pads too, and lifting a thumb doesn't close it" {
+  tab = open_game()
+  tab.resize(390, 800)
+  tab.finger_down(css(".pad-melt"), 20.0, 20.0)
+  wait(500ms)
+  expect tab.count(css(".held")) == 1
+  tab.press("c")
+  expect tab.count(css(".held")) == 0
+  tab.finger_up()
+  tab.tap("Close")
+  wait(100ms)
+  expect state(tab).starts_with("Rigid")
+}
+
+test "an old mark is on the card, which opens over the gallery and leads to any room" {
+  set_time_limit(120s)
+  tab = open_game()
+  tab.store(:local, "report", `{"best":{"Circles":{"faults":0,"ticks":1150}}}`)
+  tab.reload()
+  wait(4ms)
+  tab.press("c")
+  expect totals(tab) == ["A+: 1 of 6", "Stars: 0 of 6"] and column(tab, 3)[1] == "A+ in 9.6 s"
+  tab.press("c")
+  play(tab, hook_and_sneak)
+  before = tab.screen()
+  tab.press("c")
+  expect totals(tab) == ["A+: 2 of 6", "Stars: 1 of 6"]
+  tab.press("c")
+  expect tab.screen() == before
+
+  wait(1s)
+  tab.click(css(".gallery button", text: "Report card"))
+  tab.click("Play Triangles")
+  wait(500ms)
+  expect tab.texts(css("h2")) == ["4. Triangles"] and timer(tab) == "0.0 s" and is_in_his_chair(tab)
+}
+
+test "choosing the room that he's in starts it afresh" {
+  tab = open_game()
+  ooze_right(tab)
+  wait(1s)
+  tab.press("c")
+  tab.click("Play Long Division")
+  wait(500ms)
+  expect not is_card_open(tab) and timer(tab) == "0.0 s" and is_in_his_chair(tab)
+}
+
+test "however the card is closed, and however long that key is held, the gallery is still there" {
+  set_time_limit(120s)
+  tab = open_game()
+  roll_out(tab)
+  before = tab.screen()
+  for key in ["escape", "c", "enter"] {
+    tab.press("c")
+    tab.press("r")
+    expect is_card_open(tab)
+    tab.focus("Close")
+    tab.key_down(key)
+    tab.key_repeat(key)
+    tab.key_repeat(key)
+    tab.key_up(key)
+    expect tab.screen() == before
+  }
+
+  tab.press("escape")
+  expect tab.texts(css("h2")) == ["2. Circles"] and timer(tab) == "0.0 s"
+}
+
+test "on a small screen, the star's caption shows, and the card fits and scrolls to every room" {
+  set_time_limit(120s)
+  tab = open_mid_tick()
+  save_results(tab, 6, 6)
+  tab.click("Circles")
+  play(tab, roll_back_first)
+  for (width, height) in [(320, 480), (568, 280)] {
+    tab.resize(width, height)
+    wait(500ms)
+    expect is_inside(tab.bounding_box(css("li .star")), tab.bounding_box(css(".gallery ol")))
+    tab.press("c")
+    wait(500ms)
+    sheet = tab.bounding_box(css(".report-card"))
+    expect is_inside(sheet, BoundingBox { x: 0.0, y: 0.0, width: F64(width), height: F64(height) })
+    for index, room in rooms {
+      tab.focus("Play {room.title}")
+      shown =
+        ".totals > *, .report-card header button, tr:nth-child({index + 1}) :is(button, canvas)"
+      expect tab.bounding_boxes(css(shown)).all(part => is_inside(part, sheet))
+    }
+
+    tab.tap("Close")
   }
 }

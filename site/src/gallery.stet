@@ -1,17 +1,11 @@
 // What ends a classroom: the shapes that he used, and his mark.
-import browser
 import icons { Icon }
 import widgets/dialog
-import ./art/boy
 import ./game
+import ./portrait { Portrait }
 import ./rules/clock
-import ./rules/lesson { Exhibit }
 import ./rules/marks { Mark }
-import ./rules/plane { Bounds }
 import ./rules/timetable { rooms }
-
-// A portrait has this many pixels each way, which is twice the size that it's shown at.
-const portrait_size = 260.0
 
 // For this long after the gallery opens, a press may have been meant for a pad.
 const settling_time = 1s
@@ -47,7 +41,7 @@ pub view Gallery(on.key: KeyEvent) {
       <div
         tabindex="-1"
         autofocus
-        on.keydown.enter.prevent={game.move_on()}
+        on.keydown.enter.prevent={if not event.repeat { game.move_on() }}
         on.keydown.space.prevent={}
       >
         <h2>
@@ -69,13 +63,7 @@ pub view Gallery(on.key: KeyEvent) {
     <ol aria-label="The shapes that he used" tabindex="0">
       for index, exhibit in game.current.gallery key index {
         <li>
-          <canvas
-            width="260"
-            height="260"
-            role="img"
-            aria-label="Milton's shape"
-            on.mount={paint(element, exhibit)}
-          ></canvas>
+          <Portrait drops={exhibit.drops} label="Milton's shape"/>
           <strong>"Fig. {index + 1}: {exhibit.form.title}"</strong>
           <small>"at {clock.shown(exhibit.ticks)}"</small>
           if @winner?.ticks == exhibit.ticks {
@@ -85,6 +73,9 @@ pub view Gallery(on.key: KeyEvent) {
       }
     </ol>
     <footer>
+      <button aria-keyshortcuts="C" on.click={if is_meant(event) { game.toggle_card() }}>
+        "Report card"
+      </button>
       <button on.click={if is_meant(event) { game.restart() }}>
         "Try again"
       </button>
@@ -93,16 +84,4 @@ pub view Gallery(on.key: KeyEvent) {
       </button>
     </footer>
   </dialog.AlertDialog>
-}
-
-fn paint(canvas: HTMLCanvasElement, exhibit: Exhibit) {
-  pen = canvas.get_context("2d") else return
-  bounds = Bounds.around(exhibit.drops)
-  scale = portrait_size / (max(bounds.width(), bounds.height()) + 60.0)
-  pen.translate(portrait_size / 2.0, portrait_size / 2.0)
-  pen.scale(scale, scale)
-  pen.translate(-bounds.center().x, -bounds.center().y)
-  pen.line_cap = :round
-  pen.line_join = :round
-  boy.draw(pen, exhibit.drops, false, :upright)
 }

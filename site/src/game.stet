@@ -5,6 +5,7 @@ import ./rules/clock
 import ./rules/lesson { Lesson }
 import ./rules/marks { Mark, Report }
 import ./rules/room { Room }
+import ./rules/standing { Standing }
 import ./rules/timetable { rooms }
 import ./rules/trophies { Picture, Trophies }
 import ./sound
@@ -14,6 +15,7 @@ const longest_frame = 0.1
 
 pub var room_index = 0
 pub var current = Lesson(rooms[0])
+pub var is_card_open = false
 
 // The seconds that have passed, but don't yet make a whole tick.
 var unspent = 0.0
@@ -22,6 +24,8 @@ live report = storage.slot("report", Report {})
 live trophies = storage.slot("stars", Trophies {})
 
 pub live has_escaped = @current.phase == :escaped
+pub live is_in_play = not @has_escaped and not @is_card_open
+pub live standing = Standing(rooms, @report.value, @trophies.value)
 
 pub fn best_in(room: Room) -> Mark? { @report.value.best.get(room.title) }
 
@@ -31,6 +35,12 @@ pub fn trophy_in(room: Room) -> Picture? { @trophies.value.pictures.get(room.tit
 pub fn enter(index: Int) {
   @room_index = index
   @current = Lesson(rooms[index])
+  @is_card_open = false
+}
+
+pub fn toggle_card() {
+  @is_card_open = not @is_card_open
+  input.release_all()
 }
 
 pub fn restart() { enter(@room_index) }
@@ -41,7 +51,7 @@ pub fn pass_time(seconds: F64) {
   @unspent += min(seconds, longest_frame)
   while @unspent >= clock.tick {
     @unspent -= clock.tick
-    if not @has_escaped { step() }
+    if @is_in_play { step() }
   }
 }
 
