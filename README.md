@@ -83,8 +83,11 @@ The page moves the game on in ticks, 120 to a second, and most of the claims are
 | She notices only soft movement in her view. | Her suspicion and her notices grow only in a tick when he's soft and one drop is both moving and in view. That drop went at over 25 units a second, lies between the bearings that her routine gives, and isn't behind anything that blocks her view. She counts every such tick, unless she's telling him off, and forgets none while any of him is in view. | Where her eye is, how his shape is placed in the room, and the formula for a bearing, all of which the claims share with the code. The lit area matches her view, and the warning comes a second early. |
 | Three notices send him back. | A notice takes 40 such ticks, and her suspicion fades as described below. He's caught exactly when he has three, even at the door. Whatever is pressed, that counts down to the room as it began, with him in his chair. | The count on the screen, and restarting with R. |
 | Each room is a course to the door. | He gets out only by having his middle in the doorway, and then nothing moves. Only a rigid wedge gets the chart off the floor. | Each room can be played to an A+. A wastebasket makes a roller, and a peg carries a hook. He doesn't pass through furniture or the chart. Which shapes count as wedges, and that one does lift it. |
-| The gallery has just the shapes that he used. | It starts with the shape that he sat in. A frozen shape goes on its end, as he froze in it, in the first tick in which he has held it for 120, prises the chart with it or goes out in it. No other tick changes it, until the room resets. No freeze is there twice, or out of order. | The pictures, their names and their numbers, and that every freeze has its snap. |
+| The gallery has just the shapes that he used. | It starts with the shape that he sat in. A frozen shape goes on its end, as he froze in it, in the first tick in which he has held it for 120, prises the chart with it, takes the star with it or goes out in it. No other tick changes it, until the room resets. No freeze is there twice, or out of order. | The pictures, their names and their numbers, and that every freeze has its snap. |
 | Each notice costs a grade. | A mark has a fault for each notice and one for being late. It's an A+ just when there are none, and no escape earns a D. His time in tenths of a second is over the limit just when he's late. Recording it keeps the better grade, or else the quicker time, and changes no other room's. | The other letters, and writing out the time. The page records a mark at the door, and saves it. |
+| A star is won only by taking it in its shape, and reaching the door with no notice since. | He takes it just when a played tick ends with him rigid, under the name that it wants, and a drop within 30 units. He keeps it until a notice or a reset, and a notice at the door counts. Recording a lesson adds a star just when he's out and wearing it, with the shape that took it last. | Naming his shape. The advised ways take no star, and each can be brought out unnoticed. The star, its label and pointer, the bar, the advice and the caption. |
+| No later play loses a star, and no star makes a mark worse. | Recording a lesson removes no star, and changes no other room's picture. A mark goes by his notices and his time alone. He's top of the class just when every room has an A+ and a star. | The page records stars at the door, and saves them apart from the marks. Old marks still open. The rest of the card, and that no tick passes while it's open. |
+| Stars don't change how he moves. | In each tick, he and the props move by the keys and the furniture, with no regard to the star. The claims above on notices and time leave it out too. | The same keys give the same movement and notices as before there were stars. |
 
 The proof about shadows lets a line of sight go either way if it's within a thousandth of a unit of
 an edge. It covers what's within 10,000 units of the room's corner. A room is 1,600 wide, and it's
@@ -118,10 +121,14 @@ repeat some of the game's numbers on purpose, so that a slip in the code can't c
   C is the worst mark, and there's no D to earn. Times are shown rounded up to a tenth of a second.
 - A roller that's frozen hastily may now and then miss the jump in Projectiles. He can climb back to
   the basket.
-- Space always melts him, so the page's buttons are pressed with Enter.
+- Space always melts him, so the page's buttons are pressed with Enter. Holding Enter or Escape
+  counts as one press, so the key that closes the report card can't close the gallery too.
+- A tap outside the report card doesn't close it, since that may have been meant for a pad.
+- The star in Projectiles is the hardest. He has to melt within a few tenths of a second, and
+  sometimes within one tenth.
 
 ## Stet's parts
 
-It uses the look, icons, dialog and shortcuts. The rooms aren't tabs, which would take the arrow
-keys. Advice isn't in toasts, since it has to last as long as it applies. Held keys aren't
-shortcuts, which don't report a release.
+It uses the look, icons, dialog and shortcuts, and data_table for the report card. The rooms aren't
+tabs, which would take the arrow keys. Advice isn't in toasts, since it has to last as long as it
+applies. Held keys aren't shortcuts, which don't report a release.

@@ -11,6 +11,8 @@ import ./props { Props }
 import ./pupil { Pupil }
 import ./room { Room, doorway, his_chair }
 import ./sight { View }
+import ./solid { Solid }
+import ./star { is_taken_by }
 
 // After the third notice, he's held in disgrace for this many ticks before the room is reset.
 pub const disgrace = 240
@@ -50,6 +52,10 @@ pub type Lesson {
   } else {
     @latest.ticks <= @ticks and @latest.form == @pupil.form()
   }
+  // He only wears a star that was taken by the shape that it wants, which is in the gallery.
+  claim if @star is :worn(taker) {
+    taker.form == @room.star.wants and any shown in @gallery { identical(shown, taker) }
+  }
 
 pub fn Lesson.new(take room: Room) -> Lesson {
   claim result.attention.notices == 0 and result.ticks == 0 and result.phase == :waiting
@@ -57,7 +63,7 @@ pub fn Lesson.new(take room: Room) -> Lesson {
   claim identical(result.room, room) and identical(result.props, room.props)
   claim identical(result.pupil, Pupil.seated(his_chair.seat_corner()))
   claim result.gallery.size == 1 and is_portrait(result.gallery[0], result.pupil, 0)
-  claim identical(result.latest, result.gallery[0])
+  claim identical(result.latest, result.gallery[0]) and result.star is :in_place
 
   seated = Pupil.seated(his_chair.seat_corner())
   latest = exhibit_of(seated, 0)
@@ -82,6 +88,9 @@ pub fn Lesson.wears_star(self) -> Bool { @star is :worn(_) }
 
 // The shape that took the star, once he has won it.
 pub fn Lesson.winner(self) -> Exhibit? {
+  claim (result is not none) == (@phase == :escaped and @star is :worn(_))
+  claim if result is some(shape) { @star is :worn(taker) and identical(shape, taker) }
+
   if @phase == :escaped and @star is :worn(taker) { taker } else { none }
 }
 
@@ -94,6 +103,7 @@ fn Lesson.screens(self) -> List<Bounds> {
 // Moves the lesson on by one tick.
 pub fn Lesson.advance(edit self, controls: Controls) {
   spec is_played = old @phase == :playing or (old @phase == :waiting and controls != Controls {})
+  spec had_star = (old @star) is :worn(_)
 
   // A notice is only ever for being seen to ooze, so a player who has let go is safe.
   claim if @attention.notices > old @attention.notices {
@@ -169,7 +179,10 @@ pub fn Lesson.advance(edit self, controls: Controls) {
   // gallery, until the room is reset.
   claim if is_played
       and not controls.is_softening
-      and (@ticks - @latest.ticks >= 120 or was_prised(old @props, @props) or @phase == :escaped)
+      and (@ticks - @latest.ticks >= 120
+        or was_prised(old @props, @props)
+        or @phase == :escaped
+        or (not had_star and @star is :worn(_)))
       and (every shown in old @gallery { shown.ticks != @latest.ticks }) {
     @gallery.size == old @gallery.size + 1
       and identical(@gallery[..old @gallery.size], old @gallery[..])
@@ -194,6 +207,33 @@ pub fn Lesson.advance(edit self, controls: Controls) {
       and (chart.lift == 0.0 or (not @pupil.is_soft() and @pupil.form() == :wedge))
   }
 
+  // A notice puts the star back, even at the door. Otherwise he keeps it if he has it, and takes it
+  // just when the tick ends with him rigid in its shape and in reach of it.
+  claim if is_played {
+    if @attention.notices > old @attention.notices {
+      if had_star { @star is :confiscated } else { @star is :in_place }
+    } else if not had_star and is_taken_by(@room.star, @pupil) {
+      @star is :worn(taker) and identical(taker, @latest)
+    } else {
+      identical(@star, old @star)
+    }
+  }
+
+  // He never gets a star while melting, or keeps one past a notice or a reset.
+  claim if @star is :worn(_) {
+    @attention.notices == old @attention.notices and (had_star or not controls.is_softening)
+  }
+
+  // A player who has let go of the key can't lose it.
+  claim if had_star and not controls.is_softening and old @phase != :caught(0) {
+    identical(@star, old @star)
+  }
+
+  // The star has no say in how he or the props move.
+  claim if is_played {
+    identical((@pupil, @props), moved(old @pupil, old @props, @room.solids(), controls))
+  }
+
   match @phase {
     :waiting => if controls != Controls {} { @play(controls) }
     :playing => @play(controls)
@@ -214,15 +254,8 @@ fn Lesson.play(edit self, controls: Controls) {
   @ticks += 1
 
   glimpse = Glimpse.of_pupil(@pupil, @view())
-  notices = @attention.notices
+  (had_star, notices) = (@wears_star(), @attention.notices)
   @attention.observe(glimpse)
-  is_taking = not @wears_star() and @room.star.yields_to(@pupil)
-  if @attention.notices > notices {
-    @star = if @wears_star() { :confiscated } else { :in_place }
-  } else if is_taking {
-    @star = :worn(@latest)
-  }
-
   @phase = if @attention.notices == notice_limit {
     :caught(disgrace)
   } else if doorway.has(@pupil.center()) {
@@ -231,10 +264,15 @@ fn Lesson.play(edit self, controls: Controls) {
     :playing
   }
 
-  is_held = @ticks - @latest.ticks >= ticks_a_second
-  if not @pupil.is_soft() and (is_held or is_prising or is_taking or @phase == :escaped) {
+  if @attention.notices > notices {
+    @star = if had_star { :confiscated } else { :in_place }
+  } else if not had_star and @room.star.yields_to(@pupil) {
     @show_latest()
+    @star = :worn(@latest)
   }
+
+  is_held = @ticks - @latest.ticks >= ticks_a_second
+  if not @pupil.is_soft() and (is_held or is_prising or @phase == :escaped) { @show_latest() }
 }
 
 fn Lesson.stiffen(edit self) {
@@ -245,6 +283,7 @@ fn Lesson.stiffen(edit self) {
 
 fn Lesson.show_latest(edit self) {
   if @gallery.last()?.ticks != @latest.ticks { @gallery.push(@latest) }
+  prove identical(@gallery[@gallery.size - 1], @latest)
 }
 
 fn exhibit_of(boy: Pupil, ticks: Size) -> Exhibit {
@@ -253,6 +292,20 @@ fn exhibit_of(boy: Pupil, ticks: Size) -> Exhibit {
 
 spec fn is_portrait(exhibit: Exhibit, boy: Pupil, ticks: Size) -> Bool {
   identical(exhibit.drops, boy.drops()) and exhibit.form == boy.form() and exhibit.ticks == ticks
+}
+
+// A tick's movement, worked out from nothing but these.
+spec fn moved(
+  before: Pupil,
+  around: Props,
+  furniture: List<Solid>,
+  controls: Controls,
+) -> (Pupil, Props) {
+  var boy = before, all = around
+  if controls.is_softening { boy.soften() } else { boy.stiffen() }
+  all.advance(boy, controls.lean)
+  boy.advance(controls.lean, furniture + all.solids(boy), bowl: all.bowl(boy))
+  (boy, all)
 }
 
 // Whether the chart rose, from no higher than the 40 at which its spring takes over.

@@ -7,6 +7,7 @@ import ./playing {
   roll_back_first, roll_straight_out, shown, until_out, wedge_and_hang,
 }
 import ./room { Room }
+import ./samples { distant_star }
 import ./teacher { Look, Spell, Teacher }
 import ./timetable { rooms }
 
@@ -112,4 +113,19 @@ test "a notice in the very tick that he goes out still confiscates it" {
   }
 
   expect noticed_at_the_door > 0 and won > 0
+}
+
+test "taking, losing or winning it changes nothing of his movement, his notices or his mark" {
+  cases: List<(Int, List<Move>)> = [
+    (0, hook_and_sneak),
+    (0, hook_and_barge),
+    (0, hook_twice),
+    (1, roll_back_first),
+    (2, wedge_and_hang),
+  ]
+  (index, moves) = cases[each(0..cases.size)]
+  (now, changes) = play(rooms[index], moves)
+  (plain, no_changes) = play(Room { ..rooms[index], star: distant_star }, moves)
+  expect not changes.is_empty() and no_changes.is_empty()
+  expect (now.pupil, now.attention, mark(now)) == (plain.pupil, plain.attention, mark(plain))
 }

@@ -24,5 +24,25 @@ pub data Trophies { pictures: Map<Text, Picture> = Map() }
 Trophies is Json
 
 pub fn Trophies.record(edit self, escape: Lesson) {
+  // No star that has been won is ever lost.
+  claim every title, _ in old @pictures { @pictures.has(title) }
+
+  // Going out of the door with the star saves the shape that took it, and nothing else saves any.
+  claim if escape.phase == :escaped and escape.star is :worn(taker) {
+    @pictures.get(escape.room.title) is some(picture) and is_picture_of(picture, taker)
+  } else {
+    identical(self, old self)
+  }
+
+  claim every other: Text {
+    other == escape.room.title or identical(@pictures.get(other), old @pictures.get(other))
+  }
+
   if escape.winner() is some(shape) { @pictures[escape.room.title] = Picture(shape) }
+}
+
+spec fn is_picture_of(picture: Picture, shape: Exhibit) -> Bool {
+  picture.drops.size == shape.drops.size and every index, drop in shape.drops {
+    identical(picture.drops[index].x, drop.x) and identical(picture.drops[index].y, drop.y)
+  }
 }
