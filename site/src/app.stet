@@ -39,7 +39,6 @@ view Page() {
         class="ghost"
         aria-label="Report card"
         aria-keyshortcuts="C"
-        title="Report card (C)"
         on.click={game.toggle_card()}
       >
         <Icon name={icons.clipboard_list}/><span>"Report card (C)"</span>
