@@ -5,9 +5,9 @@ freezing him in useful shapes. A wastebasket makes a roller, a chair back makes 
 makes a wedge. Each room has a gold star for extra credit, and ends with a gallery of the shapes that
 he used. Your browser keeps your best marks and your stars, on a report card.
 
-Lean with ← and → (or A and D). Hold Space (or ↓ or S) to melt, and let go to freeze. R restarts the
-room, M mutes it and C opens the report card, in the gallery too. On a touch screen, use the pads
-next to the picture.
+Lean with ← and → (or A and D). Hold Space (or ↓ or S) to melt, and let go to freeze. Z rubs out the
+last three seconds. R restarts the room, M mutes it and C opens the report card, in the gallery too.
+On a touch screen, use the pads next to the picture.
 
 It's written in Stet, whose pages are experimental, and has only been tried in Chromium.
 
@@ -15,6 +15,28 @@ It's written in Stet, whose pages are experimental, and has only been tried in C
     stet prove && stet test
 
 site/src/rules has the game, site/src/art draws it, and the files beside them are the page.
+
+## The eraser
+
+**A question for the owner: should it rub out notices too?** Its ticket lists what goes back, and
+notices aren't on the list. Rubbing them out would break three rules below: that three notices send
+him back, that each costs a grade, and that a notice loses him the star. So they stay.
+
+While he's on his way to the door, Z or the "Rub out" button takes the clock back 360 ticks, or to
+0.0 s if fewer have passed. It's free, and there's no limit on presses. Holding one counts once.
+
+- He goes back to exactly the shape, place and speed that he had then, soft or rigid. So do the
+  wastebasket, the chart, the pegs and the teacher's routine.
+- A star that he took in those seconds goes back to its place. A shape that he first used in them
+  leaves the gallery, until he uses it again.
+- The lesson then waits, as it does at the start, until he leans or melts. If a key or a pad is down
+  already, it goes on at once. There's no way forward again but to play.
+- What she has seen doesn't go back. His notices stand, even at 0.0 s, and a star that she
+  confiscated stays in its place. Her suspicion and any telling-off carry on from where they were
+  when it was pressed.
+- It does nothing at 0.0 s, after a third notice, in the gallery or while the report card is open.
+  It can't reach back past a restart or a reset.
+- It changes no saved mark or star. His time is what the clock shows at the door.
 
 ## Stars
 
