@@ -19,7 +19,7 @@ pub const disgrace = 240
 
 pub data Controls { lean: Lean = :upright, is_softening: Bool = false }
 
-// The lesson waits for the player's first move.
+// The lesson waits for the player's first move, and for the next one after the eraser is used.
 pub type Phase = waiting | playing | caught(ticks_left: Size) | escaped
 
 // A shape of his, as it was when he took it.
@@ -241,6 +241,21 @@ pub fn Lesson.advance(edit self, controls: Controls) {
     :caught(left) => @phase = :caught(left - 1)
     :escaped => {}
   }
+}
+
+// Goes back to an earlier tick of this lesson. The teacher doesn't forget what she has seen since.
+pub fn Lesson.go_back_to(edit self, take earlier: Lesson) {
+  require @phase is :waiting | :playing
+
+  // If she has noticed him since, any star that he wore then was confiscated.
+  is_unnoticed = @attention.notices == earlier.attention.notices
+  star: Custody = match @star {
+    :worn(_) if is_unnoticed and earlier.wears_star() => earlier.star
+    :worn(_) | :in_place => :in_place
+    :confiscated => :confiscated
+  }
+
+  self = Lesson { ..earlier, attention: @attention, star, phase: :waiting }
 }
 
 fn Lesson.play(edit self, controls: Controls) {

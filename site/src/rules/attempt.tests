@@ -1,0 +1,215 @@
+import random
+import ./clock
+import ./form { Form }
+import ./lean { Lean }
+import ./marks { Mark }
+import ./playing { Move, hook_twice, is_out, melt, ooze, oozing, rest, roll, until_out }
+import ./timetable { rooms }
+
+fn play(edit now: Attempt, moves: [Move]) {
+  for move in moves {
+    for _ in 0..move.ticks { now.advance(move.controls) }
+  }
+}
+
+fn played(room_index: Int, moves: [Move]) -> Attempt {
+  var now = Attempt(rooms[room_index])
+  play(edit now, moves)
+  now
+}
+
+fn state(now: Attempt) -> Text {
+  boy = now.lesson.pupil
+  "{clock.shown(now.lesson.ticks)}, {if boy.is_soft() { "runny" } else { "rigid" }} {boy.form().name}"
+}
+
+fn mark(now: Attempt) -> Text {
+  expect is_out(now.lesson)
+  "{Mark.earned_by(now.lesson).grade()} in {clock.shown(now.lesson.ticks)}"
+}
+
+fn forms(now: Attempt) -> List<Form> { now.lesson.gallery.map(exhibit => exhibit.form) }
+
+fn expect_no_rubbing_out(edit now: Attempt) {
+  before = copy now.lesson
+  now.rub_out()
+  expect now.lesson == before
+}
+
+test "he waits where he's put back, and the gallery has his roller just once" {
+  var now = played(1, [melt(:right, 800), rest(360)])
+  now.rub_out()
+  expect state(now) == "6.7 s, runny roller" and forms(now) == [:boy]
+  expect now.lesson.props.bowl(now.lesson.pupil) is not none
+
+  waiting = copy now.lesson
+  play(edit now, [rest(600)])
+  expect now.lesson == waiting
+  play(edit now, [roll(:right, until_out)])
+  expect mark(now) == "A+ in 9.6 s" and forms(now) == [:boy, :roller]
+  expect_no_rubbing_out(edit now)
+}
+
+test "each press goes back another three seconds" {
+  var now = played(2, [melt(:right, 830), rest(430)])
+  now.rub_out()
+  expect state(now).starts_with("7.5 s, rigid") and now.lesson.pupil.center().y > -60.0
+  now.rub_out()
+  expect state(now) == "4.5 s, runny hook"
+  play(edit now, [roll(:right, until_out)])
+  expect mark(now) == "A+ in 16.9 s" and forms(now) == [:boy, :hook]
+}
+
+const sneak_out: List<Move> = [
+  rest(240),
+  melt(:right, 480),
+  rest(240),
+  melt(:right, 600),
+  rest(240),
+  melt(:right, until_out),
+]
+
+test "a star that he took in those seconds goes back, and its hook leaves the gallery" {
+  var now = played(0, [melt(:left, 140), rest(10), melt(:right, 250)])
+  expect now.lesson.wears_star()
+  now.rub_out()
+  expect clock.shown(now.lesson.ticks) == "0.4 s" and now.lesson.star == :in_place
+  play(edit now, [melt(:right, 560)] + sneak_out)
+  expect mark(now) == "A+ in 21.4 s" and now.lesson.winner() is none
+  expect forms(now) == [:boy, :squiggle, :puddle, :wedge]
+}
+
+test "he keeps a star that he took before then" {
+  var now = played(0, [melt(:left, 140), rest(10), melt(:right, 90), rest(360)])
+  now.rub_out()
+  expect clock.shown(now.lesson.ticks) == "2.0 s" and now.lesson.wears_star()
+  play(edit now, [melt(:right, 360)] + sneak_out)
+  expect mark(now) == "A+ in 22.9 s" and now.lesson.winner() == now.lesson.gallery[1]
+  expect forms(now) == [:boy, :hook, :puddle, :puddle, :squiggle]
+}
+
+test "a star that's taken in tick 141 is kept by going back to that tick, and not to the one before" {
+  ticks = each(140, 141)
+  var now = played(0, [melt(:left, 140), rest(10), melt(:right, ticks + 210)])
+  now.rub_out()
+  expect now.lesson.ticks == ticks and now.lesson.wears_star() == (ticks == 141)
+  expect forms(now).has(:hook) == (ticks == 141)
+}
+
+test "the chart comes back down" {
+  var now = played(3, [
+    melt(:left, 280), melt(:right, 266), roll(:right, 1), melt(:right, 300), rest(353),
+    melt(:right, 514), melt(:left, 123), roll(:right, 360),
+  ])
+  expect now.lesson.props.chart is some(rising) and 0.0 < rising.lift < 470.0
+  now.rub_out()
+  expect state(now) == "15.4 s, runny wedge" and now.lesson.props.chart?.lift == 0.0
+  play(edit now, [roll(:right, until_out)])
+  expect mark(now) == "A+ in 19.7 s" and now.lesson.winner() is not none
+  expect forms(now) == [:boy, :hook, :lump, :wedge]
+}
+
+test "he gets another try at the jump in Projectiles, at the speed that he had" {
+  var now = played(4, [
+    melt(:right, 499), rest(203), melt(:right, 484), roll(:right, 270), melt(:right, 60), rest(144),
+  ])
+  now.rub_out()
+  expect state(now) == "10.9 s, rigid roller"
+  play(edit now, [roll(:right, 194), melt(:right, 12), melt(:left, 360), roll(:right, 44)])
+  expect now.lesson.ticks == 1910 and not now.lesson.wears_star()
+  play(edit now, [roll(:right, 1)])
+  expect now.lesson.wears_star()
+  play(edit now, [roll(:right, until_out)])
+  expect mark(now) == "A+ in 16.1 s" and forms(now) == [:boy, :squiggle, :roller, :wedge]
+}
+
+test "it stops at the start of the lesson" {
+  var now = played(1, [melt(:right, each(1, 200, 360))])
+  for _ in 0..2 {
+    now.rub_out()
+    expect now.lesson == Lesson(rooms[1])
+  }
+}
+
+// She notices him in tick 640, and confiscates the star.
+const noticed_with_star = hook_twice[..3] + [melt(:right, 100)]
+
+test "a notice still costs a grade and the star, however far back he goes" {
+  var now = played(0, noticed_with_star)
+  watch = now.lesson.attention
+  expect watch.notices == 1
+
+  // With one press, he's still behind his chair, which makes him late as well.
+  (presses, grade) = each((1, "B"), (2, "A"))
+  for _ in 0..presses { now.rub_out() }
+  expect now.lesson.attention == watch and now.lesson.star == :confiscated
+
+  var careful = copy now.lesson
+  ooze(edit careful, :right, is_out)
+  expect careful.attention.notices == 1 and Mark.earned_by(careful).grade() == grade
+}
+
+test "a star that he took again goes back, though he also wore it before the notice" {
+  var now = played(0, hook_twice[..5])
+  expect now.lesson.wears_star() and now.lesson.attention.notices == 1
+  now.rub_out()
+  expect now.lesson.ticks == 480 and now.lesson.star == :in_place
+}
+
+test "rubbing out each slip doesn't put off the third notice" {
+  var now = Attempt(rooms[0])
+  for count in 1..=3 {
+    while now.lesson.attention.notices < count { now.advance(oozing(:right)) }
+    now.rub_out()
+    expect now.lesson.attention.notices == count
+  }
+
+  for _ in 0..=240 {
+    expect now.lesson.phase is :caught(_)
+    expect_no_rubbing_out(edit now)
+    now.advance(Controls {})
+  }
+
+  expect now == Attempt(rooms[0])
+}
+
+test "nor does it make her forget a notice that she's about to give" {
+  var now = Attempt(rooms[0])
+  while now.lesson.attention.suspicion < 39 { now.advance(oozing(:right)) }
+  now.rub_out()
+  expect now.lesson.attention.suspicion == 39
+}
+
+// This model keeps every tick, and the one in which he last took the star.
+test "however he's played and rubbed out, he goes back to just how things were" {
+  set_time_limit(120s)
+  var now = Attempt(rooms[each(0..rooms.size)]), dice = random.new(each(0..4))
+  var seen: List<Lesson> = [now.lesson]
+  var taken_at = 0
+  leans = [Lean.left, Lean.upright, Lean.right, Lean.right]
+  for _ in 0..60 {
+    var model = copy now.lesson
+    if dice.chance(0.15) and model.phase is :waiting | :playing {
+      now.rub_out()
+      seen.truncate(max(seen.size - 360, 1))
+      (after, then) = (now.lesson, seen[seen.size - 1])
+      expect (after.ticks, after.pupil, after.props) == (seen.size - 1, then.pupil, then.props)
+      expect (after.gallery, after.latest) == (then.gallery, then.latest)
+      expect after.attention == model.attention and after.phase == :waiting
+      expect after.wears_star() == (model.wears_star() and taken_at <= after.ticks)
+      continue
+    }
+
+    controls = Controls { lean: leans[dice.below(4)], is_softening: dice.chance(0.7) }
+    for _ in 0..=dice.below(if dice.chance(0.3) { 4 } else { 300 }) {
+      wore_star = model.wears_star()
+      model.advance(controls)
+      now.advance(controls)
+      if model.wears_star() and not wore_star { taken_at = model.ticks }
+      seen.truncate(model.ticks)
+      seen.push(model)
+    }
+
+    expect now.lesson == model
+  }
+}
