@@ -9,9 +9,10 @@ import ./report_card { ReportCard }
 import ./sound
 import ./stage { Stage }
 
-type Shortcut = restart | mute | card
+type Shortcut = rub_out | restart | mute | card
 
 const commands = [
+  Command { id: Shortcut.rub_out, label: "Rub out", keys: "z" },
   Command { id: Shortcut.restart, label: "Restart", keys: "r" },
   Command { id: Shortcut.mute, label: "Mute", keys: "m" },
   Command { id: Shortcut.card, label: "Report card", keys: "c" },
@@ -24,6 +25,7 @@ fn press(event: KeyEvent) {
   if event.repeat and event.key is "Escape" | "Enter" { event.prevent_default() }
   match @listener.press(event, commands) {
     some(_) if event.repeat => {}
+    some(:rub_out) => game.rub_out()
     some(:restart) => if not game.is_card_open { game.restart() }
     some(:mute) => sound.toggle()
     some(:card) => game.toggle_card()

@@ -5,8 +5,8 @@ import ./rules/lesson { Controls, Lesson }
 import ./rules/marks { Mark, Report }
 import ./rules/plane { Bounds }
 import ./rules/playing {
-  Move, hook_and_barge, hook_and_sneak, hook_twice, melt, rest, roll_back_first, roll_straight_out,
-  wedge_and_hang,
+  Move, hook_and_barge, hook_and_sneak, hook_twice, melt, rest, roll, roll_back_first,
+  roll_straight_out, until_out, wedge_and_hang,
 }
 import ./rules/timetable { rooms }
 import ./rules/trophies { Drop, Picture, Trophies }
@@ -656,6 +656,7 @@ test "every shortcut acts once for a press in the gallery too, wherever the focu
   tab.focus(each(css(".gallery header div"), css(".gallery ol"), "Next class"))
   tab.key_down(command.keys)
   expected: (List<Text>, Bool) = match command.id {
+    :rub_out => (["2. Circles", "Out of Circles!"], false)
     :restart => (["2. Circles"], false)
     :mute => (["2. Circles", "Out of Circles!"], true)
     :card => (["2. Circles", "Out of Circles!", "Report card"], false)
@@ -1060,4 +1061,95 @@ test "on a small screen, the star's caption shows, and the card fits and scrolls
 
     tab.tap("Close")
   }
+}
+
+fn saved(tab: BrowserTab) -> List<Text?> {
+  [tab.stored(:local, "report"), tab.stored(:local, "stars")]
+}
+
+test "Z puts him back in the basket, where he waits, and it does nothing in the gallery" {
+  set_time_limit(120s)
+  tab = open_mid_tick()
+  save_results(tab, 0, 6)
+  before = saved(tab)
+  tab.click("Circles")
+  play(tab, [melt(:right, 800), rest(360)])
+  tab.press("z")
+  wait(5s)
+  expect timer(tab) == "6.7 s" and state(tab) == "Runny roller" and saved(tab) == before
+  play(tab, [roll(:right, until_out)])
+  tab.press("z")
+  expect earned(tab) == "A+ in 9.6 s"
+  expect captions(tab) == ["Fig. 1: Model pupil, at 0.0 s", "Fig. 2: Roller, at 6.7 s"]
+}
+
+// Samples the corner of the room that has his chair and desk.
+fn colors_of_room(tab: BrowserTab) -> List<TestColor> {
+  List.filled_by(15 * 12, index => {
+    color_at(tab, F64(index % 15 * 24 + 20), F64(index / 15 * -24 - 12))
+  })
+}
+
+test "while he waits, he's drawn as he was then, and not as he is at the start" {
+  set_time_limit(120s)
+  tab = open_mid_tick()
+  play(tab, [melt(:right, 120), rest(60)])
+  before = colors_of_room(tab)
+  play(tab, [melt(:right, 360)])
+  expect colors_of_room(tab) != before
+  tab.press("z")
+  wait(1s)
+  expect timer(tab) == "1.5 s" and colors_of_room(tab) == before
+}
+
+test "the star goes back to its place, unless he took it over three seconds ago" {
+  set_time_limit(120s)
+  tab = open_mid_tick()
+  play(tab, [melt(:left, 140), rest(10), melt(:right, 90), rest(360)])
+  tab.press("z")
+  expect timer(tab) == "2.0 s" and star_status(tab) == "Star: got it"
+  play(tab, [melt(:right, 160)])
+  tab.press("z")
+  wait(100ms)
+  expect timer(tab) == "0.4 s" and star_status(tab) == "Star: needs a hook"
+  expect color_at(tab, 50.0, -150.0) == gold
+}
+
+test "Z stops at the start, counts once when it's held, and can't reach past the card or a restart" {
+  set_time_limit(120s)
+  tab = open_mid_tick()
+  tab.click("Circles")
+  play(tab, [melt(:right, 200)])
+  for _ in 0..2 {
+    tab.press("z")
+    wait(200ms)
+    expect timer(tab) == "0.0 s" and is_in_his_chair(tab)
+  }
+
+  play(tab, [melt(:right, 780)])
+  tab.key_down("z")
+  for _ in 0..10 {
+    wait(100ms)
+    tab.key_repeat("z")
+  }
+
+  tab.key_up("z")
+  expect timer(tab) == "3.5 s"
+  for key in ["c", "z", "c"] { tab.press(key) }
+  wait(200ms)
+  expect timer(tab) == "3.5 s"
+  for key in ["r", "z"] { tab.press(key) }
+  wait(200ms)
+  expect timer(tab) == "0.0 s" and is_in_his_chair(tab)
+}
+
+test "with keys held he goes on at once, and a notice is still on the bar" {
+  set_time_limit(120s)
+  tab = open_mid_tick()
+  ooze_right(tab)
+  wait(5500ms)
+  expect notices(tab) == 1
+  tab.press("z")
+  wait(500ms)
+  expect timer(tab) == "3.0 s" and state(tab) == "Runny puddle" and notices(tab) == 1
 }

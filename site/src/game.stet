@@ -1,8 +1,8 @@
 // The lesson that's being played, and the loop that moves it on.
 import storage
 import ./input
+import ./rules/attempt { Attempt }
 import ./rules/clock
-import ./rules/lesson { Lesson }
 import ./rules/marks { Mark, Report }
 import ./rules/room { Room }
 import ./rules/standing { Standing }
@@ -14,8 +14,8 @@ import ./sound
 const longest_frame = 0.1
 
 pub var room_index = 0
-pub var current = Lesson(rooms[0])
 pub var is_card_open = false
+var attempt = Attempt(rooms[0])
 
 // The seconds that have passed, but don't yet make a whole tick.
 var unspent = 0.0
@@ -23,6 +23,7 @@ var unspent = 0.0
 live report = storage.slot("report", Report {})
 live trophies = storage.slot("stars", Trophies {})
 
+pub live current = @attempt.lesson
 pub live has_escaped = @current.phase == :escaped
 pub live is_in_play = not @has_escaped and not @is_card_open
 pub live standing = Standing(rooms, @report.value, @trophies.value)
@@ -34,7 +35,7 @@ pub fn trophy_in(room: Room) -> Picture? { @trophies.value.pictures.get(room.tit
 
 pub fn enter(index: Int) {
   @room_index = index
-  @current = Lesson(rooms[index])
+  @attempt = Attempt(rooms[index])
   @is_card_open = false
 }
 
@@ -44,6 +45,10 @@ pub fn toggle_card() {
 }
 
 pub fn restart() { enter(@room_index) }
+
+pub fn rub_out() {
+  if @is_in_play { @attempt.rub_out() }
+}
 
 pub fn move_on() { enter((@room_index + 1) % rooms.size) }
 
@@ -58,7 +63,7 @@ pub fn pass_time(seconds: F64) {
 fn step() {
   (was_soft, notices) = (@current.pupil.is_soft(), @current.attention.notices)
   wore_star = @current.wears_star()
-  @current.advance(input.controls)
+  @attempt.advance(input.controls)
   if @current.wears_star() and not wore_star { sound.play(:chime) }
   if @current.attention.notices > notices { sound.play(:scolding) }
   if @current.pupil.is_soft() != was_soft {

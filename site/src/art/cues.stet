@@ -10,7 +10,7 @@ const snap_ticks = 30
 
 pub fn draw(pen: Pen, now: Lesson) {
   bounds = Bounds.around(now.pupil.drops())
-  if now.phase == :waiting {
+  if now.ticks == 0 {
     draw_first_drip(pen)
     draw_tag(pen, "So… bored…", xy(bounds.right, bounds.top - 44.0))
     return

@@ -22,7 +22,7 @@ pub fn draw(pen: Pen, now: Lesson, leaning: Lean) {
   schoolteacher.draw(pen, now)
   gadgets.draw_back(pen, now.props)
   for piece in now.room.pieces() { furnishings.draw(pen, piece) }
-  draw_pupil(pen, now.pupil, now.pupil.is_soft() or now.phase == :waiting, leaning)
+  draw_pupil(pen, now.pupil, now.pupil.is_soft() or now.ticks == 0, leaning)
   gadgets.draw_front(pen, now.props)
   cues.draw(pen, now)
   backdrop.draw_floor(pen)
