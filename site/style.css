@@ -9,6 +9,7 @@
   --paper: #fffaf0;
   --ink: #33262e;
   --red-pen: #c7331f;
+  --pink: #ffb3c1;
   --yellow: #ffd23f;
   --gold: #ffb700;
   --old-gold: #855800;
@@ -209,9 +210,9 @@ span.star {
   position: sticky;
   bottom: 8px;
   display: grid;
-  grid-template-columns: 1fr 1fr 2fr;
+  grid-template-columns: 1fr 1fr 2fr auto;
   gap: 10px;
-  width: min(100%, 720px);
+  width: min(100%, 850px);
   margin-inline: auto;
 }
 
@@ -228,6 +229,10 @@ span.star {
 }
 
 .pads button.held { background: var(--yellow); color: var(--ink) }
+
+/* It's pink, like an eraser, so that it isn't taken for a pad. */
+.pads .eraser { padding-inline: 14px; border-color: var(--pink); color: var(--pink) }
+.pads .eraser:active { background: var(--pink); color: var(--ink) }
 
 /* The gallery is a page of squared paper, with snapshots stuck to it. */
 .gallery {
@@ -347,6 +352,10 @@ span.star {
   /* It's square, unless that would push the advice and the pads out of the window. */
   .room { aspect-ratio: auto; height: clamp(44vw, 100dvh - 335px, 100vw - 16px) }
   .advice { min-height: 5.8em; align-content: center; font-size: 1rem }
+  .pads { grid-template-columns: 1fr 1fr 1.9fr 44px; gap: 6px; font-size: min(1rem, 4.1vw) }
+  .pads .pad-melt { padding-inline: 4px }
+  .pads .eraser { padding: 0 }
+  .eraser .key { display: none }
   .gallery { padding: 12px; gap: 4px }
   .gallery h2 { font-size: 1.3rem }
   .gallery footer { gap: 4px; margin: 0 }
@@ -378,6 +387,8 @@ span.star {
   .advice { min-height: 48px; align-content: center; padding: 2px 10px; font-size: 0.8rem }
   .pads { display: contents }
   .pads button { grid-row: 2; align-self: end; height: 60%; padding: 4px }
+  .pads .pad-melt { grid-column: 4 }
+  .pads .eraser { grid-column: 4; align-self: start; height: max(44px, 30%); padding: 4px }
 
   .gallery { padding-block: 8px; gap: 4px }
   .gallery h2 { font-size: 1.1rem }

@@ -446,7 +446,7 @@ test "on every screen, all that it takes to play is in the window and uncovered"
   // This room opens with one of the longest tips.
   tab.click("Circles")
   parts = tab.bounding_boxes(css("header button, .figures, .room, .advice, .pads button"))
-  expect parts.size == 15
+  expect parts.size == 16
   for index, part in parts {
     expect is_inside(part, window) and parts[..index].all(other => not other.overlaps(part))
   }
@@ -1152,4 +1152,44 @@ test "with keys held he goes on at once, and a notice is still on the bar" {
   tab.press("z")
   wait(500ms)
   expect timer(tab) == "3.0 s" and state(tab) == "Runny puddle" and notices(tab) == 1
+}
+
+test "on a small screen, a third finger rubs out while two pads are held" {
+  set_time_limit(120s)
+  (width, height) = each((320, 480), (568, 280))
+  tab = open_mid_tick()
+  tab.resize(width, height)
+  tab.click("Circles")
+  tab.finger_down(css(".pad-melt"), 20.0, 20.0)
+  tab.finger_down(css(".pad-right"), 20.0, 20.0, finger: 2)
+  wait(4s)
+  tab.finger_down("Rub out", 20.0, 20.0, finger: 3)
+  tab.finger_up(finger: 3)
+  expect timer(tab) == "1.0 s" and tab.count(css(".held")) == 2
+
+  // That's 680 more ticks.
+  wait(5667ms)
+  tab.finger_up()
+  expect becomes_true(5s, () => tab.is_visible("Out of Circles!"))
+  expect earned(tab) == "A+ in 9.6 s"
+}
+
+test "the button names its key, and rubs out once for a click, a tap or Enter, however long" {
+  set_time_limit(120s)
+  tab = open_mid_tick()
+  expect tab.texts(css(".eraser")) == ["Rub out (Z)"]
+  play(tab, [roll(:left, 1560)])
+  tab.click("Rub out")
+  expect timer(tab) == "10.0 s"
+  tab.tap("Rub out")
+  expect timer(tab) == "7.0 s"
+  tab.focus("Rub out")
+  tab.key_down("enter")
+  tab.key_repeat("enter")
+  tab.key_up("enter")
+  expect timer(tab) == "4.0 s"
+
+  // Space melts him, though the button has the focus.
+  play(tab, [melt(:upright, 60)])
+  expect timer(tab) == "4.5 s"
 }

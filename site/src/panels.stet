@@ -62,7 +62,23 @@ pub view Pads() {
     <Pad control={:melt}>
       "Hold "<span class="wide-only">"Space "</span>"to melt, let go to freeze"
     </Pad>
+    <Eraser/>
   </div>
+}
+
+// A browser sends no click while another finger is down, so this acts as soon as it's touched. A
+// click that's made with a key has no count.
+view Eraser() {
+  <button
+    class="plain eraser"
+    aria-label="Rub out"
+    aria-keyshortcuts="Z"
+    on.pointerdown={if event.button == 0 { game.rub_out() }}
+    on.click={if event.click_count == 0 { game.rub_out() }}
+    on.contextmenu.prevent={}
+  >
+    "Rub out"<span class="key">" (Z)"</span>
+  </button>
 }
 
 // With a handler for moves, a pad also hears a pointer that's lifted after sliding off it.
