@@ -38,6 +38,9 @@ While he's on his way to the door, Z or the "Rub out" button takes the clock bac
   It can't reach back past a restart or a reset.
 - It changes no saved mark or star. His time is what the clock shows at the door.
 
+To go back, it plays up to a second over again from a copy of the lesson. A copy is kept each second
+and whenever the keys change, until the room starts afresh, and takes about 5 KB.
+
 ## Stars
 
 Each room has one star, labeled with the shape that it wants. Following the advice takes none, and
@@ -57,7 +60,7 @@ each can be brought out unnoticed. The last column gives the puzzles away.
   It's never solid, and blocks no view.
 - Any notice confiscates it, even at the door. It goes back to its place, where he can take it again
   at once. The advice says that she took it for as long as she tells him off, unless he has it back.
-  A reset or a restart puts it back too.
+  A reset or a restart puts it back too, and so does rubbing out the moment that he took it.
 - He wins it by going out of the door with it, in any shape. It's saved then, with the picture of
   the shape that took it last, whatever the mark. A later win replaces the picture.
 - Stars don't change marks, and a won star is there to take again.
@@ -76,7 +79,7 @@ Escape or Close goes back to the lesson or the gallery just as it was.
 ## The gallery
 
 The shape that he sat in always comes first. After it, a shape that he froze in is there just when
-he used it, which is when at least one of these is so:
+he used it, which is when at least one of these is so and hasn't been rubbed out:
 
 - He stayed rigid in it for a full second (120 ticks) or more.
 - It prised the chart, by however little. Being rigid while the spring rolls it up doesn't count.
@@ -96,20 +99,22 @@ in its first second. Enter works at once.
 ## The rules that it keeps
 
 The page moves the game on in ticks, 120 to a second, and most of the claims are about any one tick
-(`Lesson.advance`).
+(`Lesson.advance`) or any one use of the eraser (`Attempt.rub_out`).
 
 | Rule | Proved | Only tested |
 |-|-|-|
-| Stiffening keeps his shape. | In play, he's soft just while the key is down. Stiffening moves none of the drops that he's made of, and his shape doesn't change while the key is up, unless the room resets. | Moving and turning that shape keeps its distances, and it's drawn where it is. |
+| Stiffening keeps his shape. | In a tick that's played, he's soft just while the key is down. Stiffening moves none of the drops that he's made of, and his shape doesn't change while the key is up, unless the room resets or the eraser is used. | Moving and turning that shape keeps its distances, and it's drawn where it is. |
 | He's always one piece. | He keeps all 68 drops, and they can't be split into two groups that are over 22 units apart. This is checked on every tick: a flow that would tear him is refused. | Random play never needs that refusal, and joined drops are drawn joined. |
 | She notices only soft movement in her view. | Her suspicion and her notices grow only in a tick when he's soft and one drop is both moving and in view. That drop went at over 25 units a second, lies between the bearings that her routine gives, and isn't behind anything that blocks her view. She counts every such tick, unless she's telling him off, and forgets none while any of him is in view. | Where her eye is, how his shape is placed in the room, and the formula for a bearing, all of which the claims share with the code. The lit area matches her view, and the warning comes a second early. |
 | Three notices send him back. | A notice takes 40 such ticks, and her suspicion fades as described below. He's caught exactly when he has three, even at the door. Whatever is pressed, that counts down to the room as it began, with him in his chair. | The count on the screen, and restarting with R. |
 | Each room is a course to the door. | He gets out only by having his middle in the doorway, and then nothing moves. Only a rigid wedge gets the chart off the floor. | Each room can be played to an A+. A wastebasket makes a roller, and a peg carries a hook. He doesn't pass through furniture or the chart. Which shapes count as wedges, and that one does lift it. |
-| The gallery has just the shapes that he used. | It starts with the shape that he sat in. A frozen shape goes on its end, as he froze in it, in the first tick in which he has held it for 120, prises the chart with it, takes the star with it or goes out in it. No other tick changes it, until the room resets. No freeze is there twice, or out of order. | The pictures, their names and their numbers, and that every freeze has its snap. |
+| The gallery has just the shapes that he used. | It starts with the shape that he sat in. A frozen shape goes on its end, as he froze in it, in the first tick in which he has held it for 120, prises the chart with it, takes the star with it or goes out in it. No other tick changes it, until the room resets. The eraser puts it back as it was. No freeze is there twice, or out of order. | The pictures, their names and their numbers, and that every freeze has its snap. |
 | Each notice costs a grade. | A mark has a fault for each notice and one for being late. It's an A+ just when there are none, and no escape earns a D. His time in tenths of a second is over the limit just when he's late. Recording it keeps the better grade, or else the quicker time, and changes no other room's. | The other letters, and writing out the time. The page records a mark at the door, and saves it. |
-| A star is won only by taking it in its shape, and reaching the door with no notice since. | He takes it just when a played tick ends with him rigid, under the name that it wants, and a drop within 30 units. He keeps it until a notice or a reset, and a notice at the door counts. Recording a lesson adds a star just when he's out and wearing it, with the shape that took it last. | Naming his shape. The advised ways take no star, and each can be brought out unnoticed. The star, its label and pointer, the bar, the advice and the caption. |
+| A star is won only by taking it in its shape, and reaching the door with no notice since. | He takes it just when a played tick ends with him rigid, under the name that it wants, and a drop within 30 units. He keeps it until a notice or a reset, or until the eraser goes back to a time when he didn't have it. A notice at the door counts. Recording a lesson adds a star just when he's out and wearing it, with the shape that took it last. | Naming his shape. The advised ways take no star, and each can be brought out unnoticed. The star, its label and pointer, the bar, the advice and the caption. |
 | No later play loses a star, and no star makes a mark worse. | Recording a lesson removes no star, and changes no other room's picture. A mark goes by his notices and his time alone. He's top of the class just when every room has an A+ and a star. | The page records stars at the door, and saves them apart from the marks. Old marks still open. The rest of the card, and that no tick passes while it's open. |
 | Stars don't change how he moves. | In each tick, he and the props move by the keys and the furniture, with no regard to the star. The claims above on notices and time leave it out too. | The same keys give the same movement and notices as before there were stars. |
+| The eraser puts him back exactly. | On his way to the door, it takes the clock back 360 ticks or to 0, and the lesson waits. He, the props and the gallery are then just as they were when that tick was last played, however often it's been used. He keeps the star just if he had it then and hasn't been noticed since. At 0.0 s, once he's caught and once he's out, it changes nothing. | Z and the button, that holding one counts once, that it does nothing under the report card, and how he's drawn while he waits. |
+| The eraser is no way to cheat, and costs nothing. | It changes neither her notices, her suspicion nor her telling-off, and never gives him the star. It doesn't touch what's saved. Keeping the past has no say in how any tick is played. | The marks that he earns after using it. |
 
 The proof about shadows lets a line of sight go either way if it's within a thousandth of a unit of
 an edge. It covers what's within 10,000 units of the room's corner. A room is 1,600 wide, and it's

@@ -47,6 +47,8 @@ pub fn toggle_card() {
 pub fn restart() { enter(@room_index) }
 
 pub fn rub_out() {
+  claim never uses Storage
+
   if @is_in_play { @attempt.rub_out() }
 }
 

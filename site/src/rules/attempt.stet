@@ -11,15 +11,53 @@ const longest_stretch = ticks_a_second
 // From `start` until the next stretch, he was played with the same keys and nothing was rubbed out.
 data Stretch { start: Lesson, controls: Controls }
 
-pub type Attempt { pub readonly lesson: Lesson, past: List<Stretch> = [] }
+pub type Attempt {
+  pub readonly lesson: Lesson,
+  past: List<Stretch>,
+  // For the claims, the lesson as it really was at each earlier time on the clock.
+  history: ProofOnly<List<Lesson>>,
+}
+  claim @history.size == @lesson.ticks
+  claim every time, then in @history { then.ticks == time and identical(then.room, @lesson.room) }
+  // The stretches cover all of that time, and playing one again gives just what happened.
+  claim @lesson.ticks == 0 or (@past.size > 0 and @past[0].start.ticks == 0)
+  claim every later in 0..@past.size {
+    every index in 0..later { @past[index].start.ticks < @past[later].start.ticks }
+  }
+  claim every stretch in @past {
+    stretch.start.ticks < @lesson.ticks and identical(stretch.start, @history[stretch.start.ticks])
+  }
+  claim every index, stretch in @past {
+    every time in stretch.start.ticks + 1..@history.size {
+      (index + 1 < @past.size and @past[index + 1].start.ticks <= time)
+        or leads_to(@history[time - 1], stretch.controls, @history[time])
+    }
+  }
+  claim if @lesson.phase == :playing {
+    @past.last() is some(last) and leads_to(@history[@lesson.ticks - 1], last.controls, @lesson)
+  }
 
-pub fn Attempt.new(take room: Room) -> Attempt { Attempt { lesson: Lesson(room) } }
+pub fn Attempt.new(take room: Room) -> Attempt {
+  claim identical(result.lesson, Lesson(room))
+
+  Attempt { lesson: Lesson(room), past: [], history: proof_only([]) }
+}
 
 // Moves the lesson on by one tick.
 pub fn Attempt.advance(edit self, controls: Controls) {
-  if @lesson.phase == :caught(0) { @past.clear() }
+  // Keeping the past has no say in play.
+  claim leads_to(old @lesson, controls, @lesson)
+
+  // The history gains each tick that's played, and is never rewritten.
+  claim every time, then in @history {
+    identical(then, if time < old @history.size { (old @history)[time] } else { old @lesson })
+  }
+
+  spec known = @history + [@lesson]
   if @starts_stretch(controls) { @past.push(Stretch { start: @lesson, controls }) }
+  if @lesson.phase == :caught(0) { @past.clear() }
   @lesson.advance(controls)
+  @history = proof_only(known[..@lesson.ticks])
 }
 
 fn Attempt.starts_stretch(self, controls: Controls) -> Bool {
@@ -29,11 +67,57 @@ fn Attempt.starts_stretch(self, controls: Controls) -> Bool {
 }
 
 pub fn Attempt.rub_out(edit self) {
+  spec is_usable = old @lesson.phase is :waiting | :playing and old @lesson.ticks > 0
+  spec then = (old @history)[max(old @lesson.ticks - 360, 0)]
+
+  claim if is_usable {
+    @lesson.ticks == max(old @lesson.ticks - 360, 0) and @lesson.phase == :waiting
+  } else {
+    identical(self, old self)
+  }
+
+  // Everything but the teacher's attention and the star is exactly as it was at that time.
+  claim if is_usable {
+    identical((@lesson.pupil, @lesson.props), (then.pupil, then.props))
+      and identical((@lesson.gallery, @lesson.latest), (then.gallery, then.latest))
+  }
+
+  claim identical(@lesson.room, old @lesson.room)
+  claim identical(@history[..], (old @history)[..@lesson.ticks])
+
+  // He keeps the star just if he wore it then, and hasn't been noticed since.
+  claim if is_usable {
+    @lesson.wears_star()
+      == (old @lesson.wears_star()
+        and then.wears_star()
+        and then.attention.notices == @lesson.attention.notices)
+  }
+
+  // The eraser is no way to cheat. It takes back no notice, gives him no star, and doesn't let him
+  // off once he's caught.
+  claim identical(@lesson.attention, old @lesson.attention)
+  claim if @lesson.wears_star() { old @lesson.wears_star() }
+  claim if old @lesson.attention.notices == 3 { identical(@lesson, old @lesson) }
+
   if @lesson.phase is :caught(_) | :escaped or @lesson.ticks == 0 { return }
   ticks = max(@lesson.ticks - erased_ticks, 0)
-  stretch = @past.last_where(it => it.start.ticks <= ticks) else panic("the past begins at tick 0")
+  index =
+    @past.find_last_where(it => it.start.ticks <= ticks) else panic("the past begins at tick 0")
+  stretch = @past[index]
   var earlier = copy stretch.start
-  for _ in stretch.start.ticks..ticks { earlier.advance(stretch.controls) }
+  for time in stretch.start.ticks..ticks {
+    invariant identical(earlier, @history[time])
+
+    earlier.advance(stretch.controls)
+  }
+
   @lesson.go_back_to(earlier)
-  @past.retain(it => it.start.ticks < ticks)
+  @past.truncate(if stretch.start.ticks < ticks { index + 1 } else { index })
+  @history = proof_only(@history[..ticks])
+}
+
+spec fn leads_to(before: Lesson, controls: Controls, after: Lesson) -> Bool {
+  var next = before
+  next.advance(controls)
+  identical(next, after)
 }

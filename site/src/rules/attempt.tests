@@ -170,7 +170,7 @@ test "rubbing out each slip doesn't put off the third notice" {
     now.advance(Controls {})
   }
 
-  expect now == Attempt(rooms[0])
+  expect now.lesson == Lesson(rooms[0]) and now.past.is_empty()
 }
 
 test "nor does it make her forget a notice that she's about to give" {

@@ -247,6 +247,19 @@ pub fn Lesson.advance(edit self, controls: Controls) {
 pub fn Lesson.go_back_to(edit self, take earlier: Lesson) {
   require @phase is :waiting | :playing
 
+  claim identical(self, Lesson {
+    ..earlier,
+    attention: old @attention,
+    star: @star,
+    phase: :waiting,
+  })
+
+  claim @wears_star()
+    == (old @wears_star()
+      and earlier.wears_star()
+      and earlier.attention.notices == old @attention.notices)
+  claim if @wears_star() { identical(@star, earlier.star) }
+
   // If she has noticed him since, any star that he wore then was confiscated.
   is_unnoticed = @attention.notices == earlier.attention.notices
   star: Custody = match @star {
