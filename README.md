@@ -39,7 +39,7 @@ While he's on his way to the door, Z or the "Rub out" button takes the clock bac
 - It changes no saved mark or star. His time is what the clock shows at the door.
 
 To go back, it plays up to a second over again from a copy of the lesson. A copy is kept each second
-and whenever the keys change, until the room starts afresh, and takes about 5 KB.
+and whenever the keys change, until the room starts afresh. Ten busy minutes take about 8 MB.
 
 ## Stars
 
