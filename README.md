@@ -98,23 +98,29 @@ in its first second. Enter works at once.
 
 ## The rules that it keeps
 
-The page moves the game on in ticks, 120 to a second, and most of the claims are about any one tick
-(`Lesson.advance`) or any one use of the eraser (`Attempt.rub_out`).
+The game moves on in ticks, 120 to a second. A tick is played unless he's waiting to move, caught or
+out of the door. He's made of 68 drops, and the props are the wastebasket, the chart and the pegs.
+
+Most of the claims are about any one tick (`Lesson.advance`) or any one use of the eraser
+(`Attempt.rub_out`). **Nothing proves that a game with the eraser earns the notices that the same
+moves would without it, and it doesn't always.** Her suspicion doesn't go back with the clock. So a
+player who waits for it to fade, and then rubs out the wait, can ooze through her view unnoticed. And
+oozing that has been rubbed out can still count toward a notice. REVIEWS.md has a case of each.
 
 | Rule | Proved | Only tested |
 |-|-|-|
-| Stiffening keeps his shape. | In a tick that's played, he's soft just while the key is down. Stiffening moves none of the drops that he's made of, and his shape doesn't change while the key is up, unless the room resets or the eraser is used. | Moving and turning that shape keeps its distances, and it's drawn where it is. |
+| Stiffening keeps his shape. | In a tick that's played, he's soft just while the key is down. Stiffening moves none of his drops, and his shape doesn't change while the key is up, unless the room resets or the eraser is used. | Moving and turning that shape keeps its distances, and it's drawn where it is. |
 | He's always one piece. | He keeps all 68 drops, and they can't be split into two groups that are over 22 units apart. This is checked on every tick: a flow that would tear him is refused. | Random play never needs that refusal, and joined drops are drawn joined. |
-| She notices only soft movement in her view. | Her suspicion and her notices grow only in a tick when he's soft and one drop is both moving and in view. That drop went at over 25 units a second, lies between the bearings that her routine gives, and isn't behind anything that blocks her view. She counts every such tick, unless she's telling him off, and forgets none while any of him is in view. | Where her eye is, how his shape is placed in the room, and the formula for a bearing, all of which the claims share with the code. The lit area matches her view, and the warning comes a second early. |
+| She notices only soft movement in her view. | Her suspicion and her notices grow only in a tick when he's soft and one drop is both moving and in view. That drop went at over 25 units a second, is in a direction that her routine has her looking in, and isn't behind anything that blocks her view. She counts every such tick, unless she's telling him off, and her suspicion doesn't fade in a tick when any of him is in view. | Where her eye is, how his shape is placed in the room, and the formula for a direction, all of which the claims share with the code. The lit area matches her view, and the warning comes a second early. |
 | Three notices send him back. | A notice takes 40 such ticks, and her suspicion fades as described below. He's caught exactly when he has three, even at the door. Whatever is pressed, that counts down to the room as it began, with him in his chair. | The count on the screen, and restarting with R. |
 | Each room is a course to the door. | He gets out only by having his middle in the doorway, and then nothing moves. Only a rigid wedge gets the chart off the floor. | Each room can be played to an A+. A wastebasket makes a roller, and a peg carries a hook. He doesn't pass through furniture or the chart. Which shapes count as wedges, and that one does lift it. |
-| The gallery has just the shapes that he used. | It starts with the shape that he sat in. A frozen shape goes on its end, as he froze in it, in the first tick in which he has held it for 120, prises the chart with it, takes the star with it or goes out in it. No other tick changes it, until the room resets. The eraser puts it back as it was. No freeze is there twice, or out of order. | The pictures, their names and their numbers, and that every freeze has its snap. |
-| Each notice costs a grade. | A mark has a fault for each notice and one for being late. It's an A+ just when there are none, and no escape earns a D. His time in tenths of a second is over the limit just when he's late. Recording it keeps the better grade, or else the quicker time, and changes no other room's. | The other letters, and writing out the time. The page records a mark at the door, and saves it. |
-| A star is won only by taking it in its shape, and reaching the door with no notice since. | He takes it just when a played tick ends with him rigid, under the name that it wants, and a drop within 30 units. He keeps it until a notice or a reset, or until the eraser goes back to a time when he didn't have it. A notice at the door counts. Recording a lesson adds a star just when he's out and wearing it, with the shape that took it last. | Naming his shape. The advised ways take no star, and each can be brought out unnoticed. The star, its label and pointer, the bar, the advice and the caption. |
+| The gallery has just the shapes that he used. | It starts with the shape that he sat in. A frozen shape is added, just as he froze in it, when he first uses it: by holding it for a second, prising the chart, taking the star or going out of the door. No other tick changes the gallery, until the room resets. The eraser puts it back as it was. No freeze is there twice, or out of order. | The pictures, their names and their numbers, and that every freeze has its snap. |
+| Each notice costs a grade. | A mark has a fault for each notice and one for being late. It's an A+ just when there are none, and no escape earns a D. His time, rounded to tenths of a second, is over the room's par just when he's late. Recording a mark keeps the better grade, or else the quicker time, and changes no other room's. | The other letters, and writing out the time. The page records a mark at the door, and saves it. |
+| A star is won only by taking it in its shape, and reaching the door with no notice since. | He takes it just when a played tick ends with him rigid, under the name that it wants, and a drop within 30 units. He keeps it until a notice or a reset, or until his taking it is rubbed out. A notice at the door counts. Recording a lesson adds a star just when he's out and wearing it, with the shape that took it last. | Naming his shape. The advised ways take no star, and each can be brought out unnoticed. The star, its label and pointer, the bar, the advice and the caption. |
 | No later play loses a star, and no star makes a mark worse. | Recording a lesson removes no star, and changes no other room's picture. A mark goes by his notices and his time alone. He's top of the class just when every room has an A+ and a star. | The page records stars at the door, and saves them apart from the marks. Old marks still open. The rest of the card, and that no tick passes while it's open. |
-| Stars don't change how he moves. | In each tick, he and the props move by the keys and the furniture, with no regard to the star. The claims above on notices and time leave it out too. | The same keys give the same movement and notices as before there were stars. |
+| Stars don't change how he moves. | In each tick, he and the props move by the keys and the furniture, whether or not he has the star. It has no say in his notices or his time either. | The star isn't solid. The same keys give the same movement and notices as before there were stars. |
 | The eraser puts him back exactly. | On his way to the door, it takes the clock back 360 ticks or to 0, and the lesson waits. He, the props and the gallery are then just as they were when that tick was last played, however often it's been used. He keeps the star just if he had it then and hasn't been noticed since. At 0.0 s, once he's caught and once he's out, it changes nothing. | Z and the button, that holding one counts once, that it does nothing under the report card, and how he's drawn while he waits. |
-| The eraser is no way to cheat, and costs nothing. | It changes neither her notices, her suspicion nor her telling-off, and never gives him the star. It doesn't touch what's saved. Keeping the past has no say in how any tick is played. | The marks that he earns after using it. |
+| The eraser is no way to cheat, and costs nothing. | Only in part: see above for how it can cheat, or cost a notice. The press itself leaves his notices, her suspicion and her telling-off as they are, never gives him the star, and doesn't touch what's saved. Until it's used, play is just as it would be without it. | The marks that he earns after using it. |
 
 The proof about shadows lets a line of sight go either way if it's within a thousandth of a unit of
 an edge. It covers what's within 10,000 units of the room's corner. A room is 1,600 wide, and it's
@@ -122,7 +128,7 @@ only tested that everything stays in it. The claims are about calls that return,
 out a panic.
 
 The physics, the controls, the advice, the drawing and the layout are only tested, and so is the way
-that the page feeds ticks to the rules. It's proved that `sound.play` starts a note just when the
+that the page feeds ticks to the rules. It's proved that `sound.play` asks for a note just when the
 game isn't muted, but no test listens to the sounds.
 
 shadow.stet and evidence.stet, in site/src/rules, say what "in view" means for the claims. They
