@@ -55,3 +55,60 @@ the eraser is free.
 
 Not tried: another browser, a real phone, the sounds, or the creeping and the missed jump that the
 owner has already accepted.
+
+## 2027-01-09, a second review, of 0fced7c
+
+The code hasn't changed since the review above, so its two bugs stand. This one looked elsewhere, and
+uses the same words for moves. Each case was seen in the built page, in Chromium.
+
+### Bugs
+
+Both are small, and neither touches a saved mark or star.
+
+1. **Space with Alt, Ctrl or Meta down throws the run away, if he got to the room by its button.**
+   - Input: click the button for room 2, and ooze 800. Then press and release Space with Alt down,
+     as a thumb that catches both keys would. Some systems keep some of these chords for themselves.
+   - Right: he melts, or nothing happens. README.md says "Space always melts him, so the page's
+     buttons are pressed with Enter."
+   - It gave: he didn't melt, and on release the room began again. The clock went from 6.8 s to
+     0.0 s, and Z can't bring that back. Space alone and Shift+Space were fine.
+2. **On a touch screen, the first sounds come late, and all at once.**
+   - Input: load the page afresh at 390 × 800, with touch. As the first touches, hold the melt and
+     right pads for 7 s in Long Division, and then let go.
+   - Right: the melting sound at 0.0 s, the scolding at 5.3 s and the snap at 7 s, as with the
+     keyboard. If the browser allows no sound yet, the first two should just be missed.
+   - It gave: nothing for 7 s, and then all three together. So he's scolded aloud at the moment that
+     he freezes, which is when he's safe. Later sounds were on time. I read this from the times at
+     which the browser played the notes, and didn't listen.
+
+### For the owner to decide
+
+- **A wedge that faces the wrong way doesn't lift the chart, and nothing says why.** In the Final
+  Exam, ooze 800, rest 250, roll 400 and ooze 120. That's the plain way into the chart, and the game
+  calls him a wedge. Roll 1200: the chart stays down, since his thick end is against it, and the
+  advice is still "Question two: lift the chart." Triangles does the same, but its advice says which
+  way to melt. README.md says only that it's tested that a wedge does lift it.
+- **On a short phone, a double tap on "Next class" or "Try again" starts the clock.** At 320 × 480
+  and 375 × 553, the second tap lands on the melt pad, so the new lesson no longer waits. The gallery
+  ignores taps for its first second, which invites tapping again. It didn't happen at 360 × 640,
+  390 × 664 or 412 × 780, or on a phone that's on its side.
+
+### Tried, and found sound
+
+- Double clicks and taps on the report card's buttons. A click outside each dialog, and then M, C or
+  R. Choosing a room from the card by keyboard, over the gallery. Space held through the card.
+- Leaving the page and coming back, losing the focus with a key down, and storage that's blocked
+  altogether, which the page warns of. A gallery of 42 shapes on a phone.
+- Some 240 window sizes, from 320 × 480 and 568 × 280 to 2560 × 1024, in play, in the gallery and
+  on the card. The worst was the pads overlapping the advice's box, at 480 × 480 and in wide windows
+  581 high. With the processor slowed six times, the clock still kept time.
+- 1,560 random games on the rules alone, without the teacher. No drop got inside a hollow ramp. 1,200
+  of them began on a peg, at the jump, at the basket's rim or near the chart, and most of those had
+  rapid tapping. In them he never needed a tear refused, left the room or passed a lowered chart, and
+  no drop sank 2 units into anything.
+- Oozing left and right from 1,780 random positions found nowhere that he's stuck for good. The worst
+  was lying across the low lockers in Projectiles, which took over 20 s to ooze out of.
+- On the advised way through Projectiles, he's called a hook for about a second, on top of the
+  books. README.md allows that, and no star or peg there wants one.
+
+Not tried: another browser, a real phone or keyboard, or a screen reader.
