@@ -1,4 +1,5 @@
 import random
+import ./advice { advice }
 import ./clock
 import ./form { Form }
 import ./lean { Lean }
@@ -178,6 +179,72 @@ test "nor does it make her forget a notice that she's about to give" {
   while now.lesson.attention.suspicion < 39 { now.advance(oozing(:right)) }
   now.rub_out()
   expect now.lesson.attention.suspicion == 39
+}
+
+// Oozes for up to this many ticks, and gives the times at which he's noticed.
+fn noticed_in(edit now: Attempt, ticks: Int) -> List<Int> {
+  var times = List<Int>()
+  for _ in 0..ticks {
+    if now.lesson.phase is :caught(_) { break }
+    notices = now.lesson.attention.notices
+    now.advance(oozing(:right))
+    if now.lesson.attention.notices > notices { times.push(now.lesson.ticks) }
+  }
+
+  times
+}
+
+test "an ooze with every rest rubbed out is noticed like an unbroken one" {
+  var now = Attempt(rooms[0]), times = List<Int>()
+  for run_up in [600, 480] {
+    times += noticed_in(edit now, run_up)
+    for _ in 0..8 {
+      times += noticed_in(edit now, 30)
+      play(edit now, [rest(360)])
+      now.rub_out()
+    }
+  }
+
+  times += noticed_in(edit now, until_out)
+  expect times == [639, 1359] and mark(now) == "B in 14.5 s"
+}
+
+test "suspicion that faded in the rubbed-out seconds is back" {
+  var now = played(0, [melt(:right, 630), rest(360)])
+  now.rub_out()
+  expect now.lesson.attention.notices == 0 and noticed_in(edit now, 9) == [639]
+}
+
+test "oozing that's rubbed out doesn't count toward a notice" {
+  var now = played(1, [melt(:right, 800), roll(:right, 150), melt(:right, 30), rest(330)])
+  now.rub_out()
+  expect now.lesson.ticks == 950 and now.lesson.attention.notices == 0
+  expect noticed_in(edit now, 40) == [990]
+}
+
+test "a telling-off that began in those seconds is over, but its notice counts toward the three" {
+  var now = played(0, [melt(:right, 660)])
+  now.rub_out()
+  expect clock.shown(now.lesson.ticks) == "2.5 s"
+  expect now.lesson.attention.notices == 1 and now.lesson.attention.busy == 0
+  expect noticed_in(edit now, until_out) == [639, 1359] and now.lesson.phase is :caught(_)
+}
+
+test "a telling-off that was under way goes on from that point" {
+  var now = played(0, [melt(:right, 660), rest(360)])
+  now.rub_out()
+  expect clock.shown(now.lesson.ticks) == "5.5 s"
+  expect now.lesson.attention.notices == 1 and now.lesson.attention.busy == 159
+  expect noticed_in(edit now, until_out) == [1359] and mark(now) == "B in 14.5 s"
+}
+
+test "if that telling-off was for the star, the advice says so again" {
+  // He has taken the star back by the time that he rubs out.
+  var now = played(0, hook_twice[..5] + [rest(200)])
+  expect now.lesson.wears_star()
+  now.rub_out()
+  now.advance(oozing(:right))
+  expect advice(now.lesson) == "She saw him ooze, and took his star! It's back in its place."
 }
 
 // This model keeps every tick, and the one in which he last took the star.
