@@ -1,5 +1,6 @@
 // A lesson along with its past, which the eraser goes back into.
 import ./clock { ticks_a_second }
+import ./fair_play { Count, Tick, is_fair, notices_in, stays_in_step, without_eraser }
 import ./lesson { Controls, Lesson }
 import ./room { Room }
 
@@ -16,8 +17,18 @@ pub type Attempt {
   past: List<Stretch>,
   // For the claims, the lesson as it really was at each earlier time on the clock.
   history: ProofOnly<List<Lesson>>,
+  // Also for the claims, the ticks that stand, and the notices that she gave in those that don't.
+  standing: ProofOnly<List<Tick>>,
+  erased_notices: ProofOnly<Count>,
 }
-  claim @history.size == @lesson.ticks
+  claim @history.size == @lesson.ticks and @standing.size == @lesson.ticks
+  // The eraser is no way to cheat, and costs nothing. He has just the notices that the play which
+  // stands would earn without it, plus any that she gave in rubbed-out seconds.
+  claim @lesson.attention.notices == notices_in(@standing) + @erased_notices.value
+  claim is_fair(@lesson, @standing) and @erased_notices.value >= 0
+  claim every time, then in @history {
+    is_fair(then, @standing[..time]) and then.phase is :waiting | :playing
+  }
   claim every time, then in @history { then.ticks == time and identical(then.room, @lesson.room) }
   // The stretches cover all of that time, and playing one again gives just what happened.
   claim @lesson.ticks == 0 or (@past.size > 0 and @past[0].start.ticks == 0)
@@ -40,7 +51,13 @@ pub type Attempt {
 pub fn Attempt.new(take room: Room) -> Attempt {
   claim identical(result.lesson, Lesson(room))
 
-  Attempt { lesson: Lesson(room), past: [], history: proof_only([]) }
+  Attempt {
+    lesson: Lesson(room),
+    past: [],
+    history: proof_only([]),
+    standing: proof_only([]),
+    erased_notices: proof_only(Count { value: 0 }),
+  }
 }
 
 // Moves the lesson on by one tick.
@@ -54,10 +71,20 @@ pub fn Attempt.advance(edit self, controls: Controls) {
   }
 
   spec known = @history + [@lesson]
+  proof if without_eraser(@lesson.room, @standing) is some(plain) {
+    stays_in_step(@lesson, plain, controls)
+  }
+
   if @starts_stretch(controls) { @past.push(Stretch { start: @lesson, controls }) }
-  if @lesson.phase == :caught(0) { @past.clear() }
+  if @lesson.phase == :caught(0) {
+    @past.clear()
+    @erased_notices = proof_only(Count { value: 0 })
+  }
+
   @lesson.advance(controls)
   @history = proof_only(known[..@lesson.ticks])
+  spec is_noticed = @lesson.attention.notices > old @lesson.attention.notices
+  @standing = proof_only((@standing + [Tick { controls, is_noticed }])[..@lesson.ticks])
 }
 
 fn Attempt.starts_stretch(self, controls: Controls) -> Bool {
@@ -114,6 +141,9 @@ pub fn Attempt.rub_out(edit self) {
   @lesson.go_back_to(earlier)
   @past.truncate(if stretch.start.ticks < ticks { index + 1 } else { index })
   @history = proof_only(@history[..ticks])
+  @erased_notices =
+    proof_only(Count { value: @erased_notices.value + notices_in(@standing[ticks..]) })
+  @standing = proof_only(@standing[..ticks])
 }
 
 spec fn leads_to(before: Lesson, controls: Controls, after: Lesson) -> Bool {

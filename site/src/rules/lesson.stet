@@ -126,6 +126,11 @@ pub fn Lesson.advance(edit self, controls: Controls) {
         or (not is_plainly_in_view(self) and is_next(old @attention, :unseen, @attention)))
   }
 
+  // What she makes of a tick goes by nothing but how things stand at its end.
+  claim if is_played {
+    is_next(old @attention, Glimpse.of_pupil(@pupil, @view()), @attention)
+  }
+
   // However the player times the key, oozing adds up for as long as she has him in sight.
   claim if is_played and is_plainly_in_view(self) and old @attention.busy == 0 {
     held_against(@attention)
