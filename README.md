@@ -18,10 +18,6 @@ site/src/rules has the game, site/src/art draws it, and the files beside them ar
 
 ## The eraser
 
-**A question for the owner: should it rub out notices too?** Its ticket lists what goes back, and
-notices aren't on the list. Rubbing them out would break three rules below: that three notices send
-him back, that each costs a grade, and that a notice loses him the star. So they stay.
-
 While he's on his way to the door, Z or the "Rub out" button takes the clock back 360 ticks, or to
 0.0 s if fewer have passed. It's free, and there's no limit on presses. Holding one counts once.
 
@@ -31,9 +27,10 @@ While he's on his way to the door, Z or the "Rub out" button takes the clock bac
   leaves the gallery, until he uses it again.
 - The lesson then waits, as it does at the start, until he leans or melts. If a key or a pad is down
   already, it goes on at once. There's no way forward again but to play.
-- What she has seen doesn't go back. His notices stand, even at 0.0 s, and a star that she
-  confiscated stays in its place. Her suspicion and any telling-off carry on from where they were
-  when it was pressed.
+- Her suspicion and any telling-off are exactly as they were then. So a telling-off that began in
+  those seconds is over, and one that was under way goes on from that point, in the same words.
+- Notices are never rubbed out, even at 0.0 s, and a star that she confiscated stays in its place.
+  So the same slip, made again, earns another notice.
 - It does nothing at 0.0 s, after a third notice, in the gallery or while the report card is open.
   It can't reach back past a restart or a reset.
 - It changes no saved mark or star. His time is what the clock shows at the door.
@@ -102,10 +99,8 @@ The game moves on in ticks, 120 to a second. A tick is played unless he's waitin
 out of the door. He's made of 68 drops, and the props are the wastebasket, the chart and the pegs.
 
 Most of the claims are about any one tick (`Lesson.advance`) or any one use of the eraser
-(`Attempt.rub_out`). **Nothing proves that a game with the eraser earns the notices that the same
-moves would without it, and it doesn't always.** Her suspicion doesn't go back with the clock. So a
-player who waits for it to fade, and then rubs out the wait, can ooze through her view unnoticed. And
-oozing that has been rubbed out can still count toward a notice. REVIEWS.md has a case of each.
+(`Attempt.rub_out`). Those on `Attempt` itself compare a whole game with the same moves played with
+no eraser, which fair_play.stet works out.
 
 | Rule | Proved | Only tested |
 |-|-|-|
@@ -119,8 +114,8 @@ oozing that has been rubbed out can still count toward a notice. REVIEWS.md has 
 | A star is won only by taking it in its shape, and reaching the door with no notice since. | He takes it just when a played tick ends with him rigid, under the name that it wants, and a drop within 30 units. He keeps it until a notice or a reset, or until his taking it is rubbed out. A notice at the door counts. Recording a lesson adds a star just when he's out and wearing it, with the shape that took it last. | Naming his shape. The advised ways take no star, and each can be brought out unnoticed. The star, its label and pointer, the bar, the advice and the caption. |
 | No later play loses a star, and no star makes a mark worse. | Recording a lesson removes no star, and changes no other room's picture. A mark goes by his notices and his time alone. He's top of the class just when every room has an A+ and a star. | The page records stars at the door, and saves them apart from the marks. Old marks still open. The rest of the card, and that no tick passes while it's open. |
 | Stars don't change how he moves. | In each tick, he and the props move by the keys and the furniture, whether or not he has the star. It has no say in his notices or his time either. | The star isn't solid. The same keys give the same movement and notices as before there were stars. |
-| The eraser puts him back exactly. | On his way to the door, it takes the clock back 360 ticks or to 0, and the lesson waits. He, the props and the gallery are then just as they were when that tick was last played, however often it's been used. He keeps the star just if he had it then and hasn't been noticed since. At 0.0 s, once he's caught and once he's out, it changes nothing. | Z and the button, that holding one counts once, that it does nothing under the report card, and how he's drawn while he waits. |
-| The eraser is no way to cheat, and costs nothing. | Only in part: see above for how it can cheat, or cost a notice. The press itself leaves his notices, her suspicion and her telling-off as they are, never gives him the star, and doesn't touch what's saved. Until it's used, play is just as it would be without it. | The marks that he earns after using it. |
+| The eraser puts him back exactly. | On his way to the door, it takes the clock back 360 ticks or to 0, and the lesson waits. He, the props, the gallery, her suspicion and any telling-off are then just as they were when that tick was last played, however often it's been used. He keeps the star just if he had it then and hasn't been noticed since. At 0.0 s, once he's caught and once he's out, it changes nothing. | Z and the button, that holding one counts once, that it does nothing under the report card, and how he's drawn while he waits. |
+| The eraser is no way to cheat, and costs nothing. | However it's used, he has just the notices that the play which stands would earn without it, plus any that she gave in rubbed-out seconds, and three still send him back. He and the props are where that play would put them. A press takes back no notice, never gives him the star, and doesn't touch what's saved. Until it's used, play is just as it would be without it. | The marks that the page shows after he has used it, and what she says. |
 
 The proof about shadows lets a line of sight go either way if it's within a thousandth of a unit of
 an edge. It covers what's within 10,000 units of the room's corner. A room is 1,600 wide, and it's

@@ -1154,6 +1154,23 @@ test "with keys held he goes on at once, and a notice is still on the bar" {
   expect timer(tab) == "3.0 s" and state(tab) == "Runny puddle" and notices(tab) == 1
 }
 
+// Samples a row of her speech bubble, at its longest.
+fn colors_of_speech(tab: BrowserTab) -> List<TestColor> {
+  List.filled_by(60, index => color_at(tab, F64(770 + index * 6), -404.0))
+}
+
+test "back in her first telling-off, she says what she said then, though he has two notices" {
+  set_time_limit(120s)
+  tab = open_mid_tick()
+  play(tab, [melt(:right, 720)])
+  first_words = colors_of_speech(tab)
+  play(tab, [melt(:right, 720)])
+  expect notices(tab) == 2 and colors_of_speech(tab) != first_words
+  for _ in 0..2 { tab.press("z") }
+  wait(200ms)
+  expect timer(tab) == "6.0 s" and notices(tab) == 2 and colors_of_speech(tab) == first_words
+}
+
 test "on a small screen, a third finger rubs out while two pads are held" {
   set_time_limit(120s)
   (width, height) = each((320, 480), (568, 280))

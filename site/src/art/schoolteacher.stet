@@ -98,7 +98,7 @@ fn draw_face(pen: Pen, gaze: View, anger: F64) {
   }
 }
 
-pub table scolding(notices: Int) -> Str {
+pub table scolding(notice: Int) -> Str {
   1    => "Sit up, Milton!"
   2    => "Are you DRIPPING?"
   else => "BACK TO YOUR DESK!"
@@ -108,7 +108,7 @@ pub fn draw_speech(pen: Pen, now: Lesson, picture: Bounds) {
   is_scolding = now.attention.busy > 0
   if not is_scolding and now.attention.suspicion == 0 and now.coming_view() is none { return }
 
-  words = if is_scolding { scolding(now.attention.notices) } else { "Hmm?" }
+  words = if is_scolding { scolding(now.attention.telling_off_for) } else { "Hmm?" }
   eye = now.room.teacher.eye()
   bounds = bubble(words, eye, picture)
   width = bounds.width()

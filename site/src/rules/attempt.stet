@@ -1,4 +1,5 @@
 // A lesson along with its past, which the eraser goes back into.
+import ./attention { is_as_it_was }
 import ./clock { ticks_a_second }
 import ./fair_play { Count, Tick, is_fair, notices_in, stays_in_step, without_eraser }
 import ./lesson { Controls, Lesson }
@@ -103,10 +104,11 @@ pub fn Attempt.rub_out(edit self) {
     identical(self, old self)
   }
 
-  // Everything but the teacher's attention and the star is exactly as it was at that time.
+  // Everything but his notices and the star is exactly as it was at that time.
   claim if is_usable {
     identical((@lesson.pupil, @lesson.props), (then.pupil, then.props))
       and identical((@lesson.gallery, @lesson.latest), (then.gallery, then.latest))
+      and is_as_it_was(@lesson.attention, then.attention)
   }
 
   claim identical(@lesson.room, old @lesson.room)
@@ -122,7 +124,7 @@ pub fn Attempt.rub_out(edit self) {
 
   // The eraser is no way to cheat. It takes back no notice, gives him no star, and doesn't let him
   // off once he's caught.
-  claim identical(@lesson.attention, old @lesson.attention)
+  claim @lesson.attention.notices == old @lesson.attention.notices
   claim if @lesson.wears_star() { old @lesson.wears_star() }
   claim if old @lesson.attention.notices == 3 { identical(@lesson, old @lesson) }
 

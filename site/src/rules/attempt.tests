@@ -3,6 +3,7 @@ import ./advice { advice }
 import ./clock
 import ./form { Form }
 import ./lean { Lean }
+import ./lesson { Custody }
 import ./marks { Mark }
 import ./playing { Move, hook_twice, is_out, melt, ooze, oozing, rest, roll, until_out }
 import ./timetable { rooms }
@@ -137,13 +138,12 @@ const noticed_with_star = hook_twice[..3] + [melt(:right, 100)]
 
 test "a notice still costs a grade and the star, however far back he goes" {
   var now = played(0, noticed_with_star)
-  watch = now.lesson.attention
-  expect watch.notices == 1
+  expect now.lesson.attention.notices == 1
 
   // With one press, he's still behind his chair, which makes him late as well.
-  (presses, grade) = each((1, "B"), (2, "A"))
+  (presses, grade, star) = each((1, "B", Custody.confiscated), (2, "A", Custody.in_place))
   for _ in 0..presses { now.rub_out() }
-  expect now.lesson.attention == watch and now.lesson.star == :confiscated
+  expect now.lesson.attention.notices == 1 and now.lesson.star == star
 
   var careful = copy now.lesson
   ooze(edit careful, :right, is_out)
@@ -154,7 +154,7 @@ test "a star that he took again goes back, though he also wore it before the not
   var now = played(0, hook_twice[..5])
   expect now.lesson.wears_star() and now.lesson.attention.notices == 1
   now.rub_out()
-  expect now.lesson.ticks == 480 and now.lesson.star == :in_place
+  expect now.lesson.ticks == 480 and now.lesson.star == :confiscated
 }
 
 test "rubbing out each slip doesn't put off the third notice" {
@@ -174,11 +174,11 @@ test "rubbing out each slip doesn't put off the third notice" {
   expect now.lesson == Lesson(rooms[0]) and now.past.is_empty()
 }
 
-test "nor does it make her forget a notice that she's about to give" {
+test "a notice that she was about to give comes at the same time, if he makes the same moves" {
   var now = Attempt(rooms[0])
   while now.lesson.attention.suspicion < 39 { now.advance(oozing(:right)) }
   now.rub_out()
-  expect now.lesson.attention.suspicion == 39
+  expect now.lesson.attention.suspicion == 0 and noticed_in(edit now, 361) == [639]
 }
 
 // Oozes for up to this many ticks, and gives the times at which he's noticed.
@@ -247,6 +247,11 @@ test "if that telling-off was for the star, the advice says so again" {
   expect advice(now.lesson) == "She saw him ooze, and took his star! It's back in its place."
 }
 
+// All of her attention but the notices.
+fn mood(now: Lesson) -> (Int, Int, Int) {
+  (now.attention.suspicion, now.attention.busy, now.attention.telling_off_for)
+}
+
 // This model keeps every tick, and the one in which he last took the star.
 test "however he's played and rubbed out, he goes back to just how things were" {
   set_time_limit(120s)
@@ -262,7 +267,8 @@ test "however he's played and rubbed out, he goes back to just how things were" 
       (after, then) = (now.lesson, seen[seen.size - 1])
       expect (after.ticks, after.pupil, after.props) == (seen.size - 1, then.pupil, then.props)
       expect (after.gallery, after.latest) == (then.gallery, then.latest)
-      expect after.attention == model.attention and after.phase == :waiting
+      expect after.attention.notices == model.attention.notices and after.phase == :waiting
+      expect mood(after) == mood(then)
       expect after.wears_star() == (model.wears_star() and taken_at <= after.ticks)
       continue
     }

@@ -50,6 +50,8 @@ pub type Attention {
   pub readonly suspicion: Int = 0,
   // The ticks that are left of telling him off.
   pub readonly busy: Int = 0,
+  // Which notice her latest telling-off was for. The eraser can go back into an earlier one.
+  pub readonly telling_off_for: Int = 0,
 }
   claim 0 <= @notices <= notice_limit
   claim 0 <= @suspicion < patience and 0 <= @busy <= telling_off
@@ -76,8 +78,22 @@ pub fn Attention.observe(edit self, glimpse: Glimpse) {
       @notices += 1
       @suspicion = 0
       @busy = telling_off
+      @telling_off_for = @notices
     }
   }
+}
+
+// Goes back to how she was at an earlier time, except that every notice stands.
+pub fn Attention.go_back_to(edit self, earlier: Attention) {
+  claim is_as_it_was(self, earlier) and @notices == old @notices
+
+  self = Attention { ..earlier, notices: @notices }
+}
+
+// Whether her suspicion and any telling-off are just as they were.
+pub spec fn is_as_it_was(now: Attention, then: Attention) -> Bool {
+  (now.suspicion, now.busy, now.telling_off_for)
+    == (then.suspicion, then.busy, then.telling_off_for)
 }
 
 // The rule for notices, in ticks. The numbers are written out, so that a changed constant is

@@ -1,5 +1,5 @@
 // One try at one classroom, from the pupil's desk to the door.
-import ./attention { Attention, Glimpse, is_exposed, is_next, notice_limit }
+import ./attention { Attention, Glimpse, is_as_it_was, is_exposed, is_next, notice_limit }
 import ./clock { ticks_a_second }
 import ./evidence {
   is_plainly_in_view, is_plainly_oozing, may_be_in_view, may_be_seen_oozing, may_see, plainly_sees,
@@ -248,17 +248,12 @@ pub fn Lesson.advance(edit self, controls: Controls) {
   }
 }
 
-// Goes back to an earlier tick of this lesson. The teacher doesn't forget what she has seen since.
+// Goes back to an earlier tick of this lesson. The notices that she has given since then stand.
 pub fn Lesson.go_back_to(edit self, take earlier: Lesson) {
   require @phase is :waiting | :playing
 
-  claim identical(self, Lesson {
-    ..earlier,
-    attention: old @attention,
-    star: @star,
-    phase: :waiting,
-  })
-
+  claim identical(self, Lesson { ..earlier, attention: @attention, star: @star, phase: :waiting })
+  claim is_as_it_was(@attention, earlier.attention) and @attention.notices == old @attention.notices
   claim @wears_star()
     == (old @wears_star()
       and earlier.wears_star()
@@ -266,14 +261,11 @@ pub fn Lesson.go_back_to(edit self, take earlier: Lesson) {
   claim if @wears_star() { identical(@star, earlier.star) }
 
   // If she has noticed him since, any star that he wore then was confiscated.
-  is_unnoticed = @attention.notices == earlier.attention.notices
-  star: Custody = match @star {
-    :worn(_) if is_unnoticed and earlier.wears_star() => earlier.star
-    :worn(_) | :in_place => :in_place
-    :confiscated => :confiscated
-  }
-
-  self = Lesson { ..earlier, attention: @attention, star, phase: :waiting }
+  is_kept = @wears_star() and @attention.notices == earlier.attention.notices
+  star: Custody = if earlier.wears_star() and not is_kept { :confiscated } else { earlier.star }
+  var watch = @attention
+  watch.go_back_to(earlier.attention)
+  self = Lesson { ..earlier, attention: watch, star, phase: :waiting }
 }
 
 fn Lesson.play(edit self, controls: Controls) {
