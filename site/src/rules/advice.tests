@@ -1,5 +1,5 @@
 import ./lesson { Controls }
-import ./playing { Move, hold, hook_and_barge, hook_twice, oozing }
+import ./playing { Move, hold, hook_and_barge, hook_twice, melt, oozing, rest, roll }
 import ./room { Room }
 import ./teacher { Look, Spell, Teacher }
 import ./timetable { rooms }
@@ -62,4 +62,42 @@ test "he's told so at the third notice too, if he had it then" {
     == "That's three notices. She took his star, and back to his desk he goes."
   hold(edit now, oozing(:right), 300)
   expect advice(now) == "That's three notices. Back to his desk he goes."
+}
+
+const wrong_end_words =
+  "Wrong end! Melt him leftward into the lockers, so that his thin end points at the chart."
+
+fn played(take start: Lesson, moves: [Move]) -> Lesson {
+  var now = start
+  for move in moves { hold(edit now, move.controls, move.ticks) }
+  now
+}
+
+const to_the_exam_chart: List<Move> = [melt(:right, 800), rest(250), roll(:right, 400)]
+
+test "he's told when his thick end is against the chart, and no more once he follows the advice" {
+  var now = played(Lesson(rooms[5]), to_the_exam_chart + [melt(:right, 120), roll(:right, 120)])
+  expect now.pupil.state is :rigid(_, :wedge) and now.props.chart?.lift == 0.0
+  expect advice(now) == wrong_end_words
+  for move in [melt(:left, 240), roll(:right, 240)] {
+    for _ in 0..move.ticks {
+      now.advance(move.controls)
+      expect advice(now) != wrong_end_words
+    }
+  }
+
+  expect now.props.chart?.lift == 470.0 and advice(now) == "Question three: get over the lockers."
+}
+
+test "he's told so in Triangles too, once she has finished telling him off" {
+  var now = played(Lesson(rooms[3]), [melt(:right, 1240), roll(:right, 38)])
+  expect now.pupil.state is :rigid(_, :wedge) and advice(now) == saw_him
+  hold(edit now, Controls {}, 1)
+  expect advice(now) == wrong_end_words
+}
+
+test "a chart that his thick end has nudged too little to see is still on the floor" {
+  now = played(Lesson(rooms[3]), [melt(:right, 1400), melt(:left, 13), roll(:right, 120)])
+  expect now.props.chart is some(chart) and 0.0 < chart.lift < 1.0
+  expect advice(now) == wrong_end_words
 }
