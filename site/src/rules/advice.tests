@@ -1,5 +1,8 @@
+import random
+import ./lean { Lean }
 import ./lesson { Controls }
-import ./playing { Move, hold, hook_and_barge, hook_twice, melt, oozing, rest, roll }
+import ./plane { Bounds }
+import ./playing { Move, hold, hook_and_barge, hook_twice, melt, oozing, rest, roll, unsupervised }
 import ./room { Room }
 import ./teacher { Look, Spell, Teacher }
 import ./timetable { rooms }
@@ -73,6 +76,7 @@ fn played(take start: Lesson, moves: [Move]) -> Lesson {
   now
 }
 
+const to_the_triangles_chart: List<Move> = [melt(:right, 1400)]
 const to_the_exam_chart: List<Move> = [melt(:right, 800), rest(250), roll(:right, 400)]
 
 test "he's told when his thick end is against the chart, and no more once he follows the advice" {
@@ -97,7 +101,46 @@ test "he's told so in Triangles too, once she has finished telling him off" {
 }
 
 test "a chart that his thick end has nudged too little to see is still on the floor" {
-  now = played(Lesson(rooms[3]), [melt(:right, 1400), melt(:left, 13), roll(:right, 120)])
+  now = played(Lesson(rooms[3]), to_the_triangles_chart + [melt(:left, 13), roll(:right, 120)])
   expect now.props.chart is some(chart) and 0.0 < chart.lift < 1.0
   expect advice(now) == wrong_end_words
+}
+
+fn lift_in(now: Lesson) -> F64 { now.props.chart?.lift else panic("this room has a chart") }
+
+// This goes by what a player sees happen, and not by how the chart decides what touches it.
+test "however a wedge was made, he's told just when it's the wrong end that the chart stops" {
+  set_time_limit(120s)
+  (room, run_up) = each((rooms[3], to_the_triangles_chart), (rooms[5], to_the_exam_chart))
+  start = played(unsupervised(room), run_up)
+  chart_x = room.props.chart?.x else panic("this room has a chart")
+  var dice = random.new(1), stopped = 0, lifted = 0
+  for _ in 0..60 {
+    var now = played(start, [
+      melt(:right, dice.below(120)),
+      melt(
+        [Lean.left, Lean.upright][dice.below(2)],
+        dice.below(if dice.chance(0.7) { 40 } else { 300 }),
+      ),
+    ])
+    if now.pupil.form() != :wedge {
+      hold(edit now, Controls { lean: :right }, 60)
+      expect advice(now) != wrong_end_words
+      continue
+    }
+
+    for _ in 0..300 {
+      (is_told, before) = (advice(now) == wrong_end_words, copy now)
+      now.advance(Controls { lean: :right })
+      if not is_told { continue }
+      bounds = Bounds.around(before.pupil.drops())
+      expect not before.pupil.is_soft() and lift_in(now) == lift_in(before) and lift_in(now) < 4.0
+      expect before.pupil.center().x > bounds.center().x and bounds.right > chart_x - 35.0
+    }
+
+    if lift_in(now) < 4.0 { stopped += 1 } else { lifted += 1 }
+    expect (advice(now) == wrong_end_words) == (lift_in(now) < 4.0)
+  }
+
+  expect stopped > 0 and lifted > 0
 }
