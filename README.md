@@ -16,6 +16,18 @@ It's written in Stet, whose pages are experimental, and has only been tried in C
 
 site/src/rules has the game, site/src/art draws it, and the files beside them are the page.
 
+## The chart
+
+**A question for the owner: should "Wrong end!" also be said of a chart that's stuck partway up?** A
+thick end sometimes nudges it before it sticks, by up to about 20 units. The ticket asks for the
+advice while the chart is on the floor, which is taken to mean up by under 4, too little to see.
+Above that he's just as stuck, and isn't told why. To try it in the Final Exam, ooze into the chart,
+ooze left for a fifth of a second, and then push.
+
+Only the thin end of a rigid wedge lifts the chart. While his thick end is against it and it's on the
+floor, the advice is "Wrong end!", and says how to turn him round. Being told off or caught comes
+first, and a wedge that's lifting it is never told that.
+
 ## The eraser
 
 While he's on his way to the door, Z or the "Rub out" button takes the clock back 360 ticks, or to

@@ -29,6 +29,8 @@ fn ooze_right(tab: BrowserTab) {
 fn state(tab: BrowserTab) -> Text { tab.texts(css(".state")).join("") }
 fn timer(tab: BrowserTab) -> Text { tab.texts(role(:timer)).join("") }
 
+fn advice(tab: BrowserTab) -> Text { tab.texts(css(".advice")).join("") }
+
 fn is_muted(tab: BrowserTab) -> Bool {
   tab.attribute(css("[aria-label=Mute]"), "aria-pressed") == "true"
 }
@@ -1169,6 +1171,28 @@ test "back in her first telling-off, she says what she said then, though he has 
   for _ in 0..2 { tab.press("z") }
   wait(200ms)
   expect timer(tab) == "6.0 s" and notices(tab) == 2 and colors_of_speech(tab) == first_words
+}
+
+test "he's told that his wedge is the wrong way round, in words that fit on every screen" {
+  set_time_limit(120s)
+  tab = open_mid_tick()
+  tab.click("Final Exam")
+  play(tab, [melt(:right, 800), rest(250), roll(:right, 400), melt(:right, 120), roll(:right, 120)])
+  expect state(tab) == "Rigid wedge"
+  expect advice(tab)
+    == "Wrong end! Melt him leftward into the lockers, so that his thin end points at the chart."
+  for (width, height, _) in screens {
+    tab.resize(width, height)
+    window = BoundingBox { x: 0.0, y: 0.0, width: F64(width), height: F64(height) }
+    words = tab.bounding_box(css(".advice"))
+    expect is_inside(words, window)
+    for pad in tab.bounding_boxes(css(".pads button")) {
+      expect is_inside(pad, window) and not pad.overlaps(words)
+    }
+  }
+
+  play(tab, [melt(:left, 240), roll(:right, 240)])
+  expect advice(tab) == "Question three: get over the lockers."
 }
 
 test "on a small screen, a third finger rubs out while two pads are held" {

@@ -21,6 +21,10 @@ pub fn advice(now: Lesson) -> Text {
     }
   }
 
+  if now.props.chart is some(chart) and chart.has_wrong_end_of(now.pupil) {
+    return "Wrong end! Melt him leftward into the lockers, so that his thin end points at the chart."
+  }
+
   if now.props.bowl(now.pupil) is not none { return basket_advice(now.pupil) }
   if is_hook_on_line(now) {
     return if now.pupil.is_soft() {

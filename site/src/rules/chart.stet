@@ -15,6 +15,11 @@ const catch_height = 40.0
 const spring_speed = 900.0
 const rolled_up = 470.0
 
+// A thick end can nudge it up a little before it sticks. Below this, it still looks to be down.
+const least_visible_lift = 4.0
+
+type End = thin | thick
+
 // `lift` is how far its bottom is off the floor.
 pub data Chart { x: F64, lift: F64 where 0.0 <= it <= rolled_up = 0.0 }
 
@@ -42,7 +47,22 @@ pub fn Chart.advance(edit self, boy: Pupil) {
 
 // Whether it's he that lifts it in the coming tick, and not its spring.
 pub fn Chart.is_prised_by(self, boy: Pupil) -> Bool {
-  if @has_sprung() or boy.state is not :rigid(_, :wedge) { return false }
+  not @has_sprung() and @end_against(boy) == End.thin
+}
+
+// Whether it's on the floor, with the thick end of a rigid wedge against it.
+pub fn Chart.has_wrong_end_of(self, boy: Pupil) -> Bool {
+  claim if result {
+    boy.state is :rigid(_, :wedge) and not @is_prised_by(boy) and @lift < 4.0
+  }
+
+  @lift < least_visible_lift and @end_against(boy) == End.thick
+}
+
+// It's none unless he's a rigid wedge, and touching it.
+fn Chart.end_against(self, boy: Pupil) -> End? {
+  if boy.state is not :rigid(_, :wedge) { return none }
   touching = boy.drops().filter(drop => @solid().gap_to(drop).distance < drop_radius + 4.0)
-  not touching.is_empty() and touching.all(drop => -drop.y < @lift + thinnest_end)
+  if touching.is_empty() { return none }
+  if touching.all(drop => -drop.y < @lift + thinnest_end) { :thin } else { :thick }
 }
