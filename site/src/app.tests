@@ -1085,6 +1085,22 @@ test "Z puts him back in the basket, where he waits, and it does nothing in the 
   expect captions(tab) == ["Fig. 1: Model pupil, at 0.0 s", "Fig. 2: Roller, at 6.7 s"]
 }
 
+test "while he waits after Z, the advice says how to carry on, and at 0.0 s it starts over" {
+  set_time_limit(120s)
+  tab = open_mid_tick()
+  tab.click("Circles")
+  play(tab, [melt(:right, 800), rest(360)])
+  tab.press("z")
+  expect advice(tab) == "Rubbed out. Lean or melt to carry on."
+  wait(5s)
+  expect advice(tab) == "Rubbed out. Lean or melt to carry on."
+  play(tab, [melt(:upright, 1)])
+  expect advice(tab) == "Nice and round. Now let go."
+  for _ in 0..3 { tab.press("z") }
+  expect timer(tab) == "0.0 s"
+  expect advice(tab) == "She never takes her eyes off that floor. Pour him into the wastebasket."
+}
+
 // Samples the corner of the room that has his chair and desk.
 fn colors_of_room(tab: BrowserTab) -> List<TestColor> {
   List.filled_by(15 * 12, index => {
