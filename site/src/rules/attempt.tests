@@ -233,6 +233,7 @@ test "a telling-off that began in those seconds is over, but its notice counts t
 test "a telling-off that was under way goes on from that point" {
   var now = played(0, [melt(:right, 660), rest(360)])
   now.rub_out()
+  expect_no_silent_wait(now.lesson)
   expect clock.shown(now.lesson.ticks) == "5.5 s"
   expect now.lesson.attention.notices == 1 and now.lesson.attention.busy == 159
   expect noticed_in(edit now, until_out) == [1359] and mark(now) == "B in 14.5 s"
@@ -252,14 +253,25 @@ fn mood(now: Lesson) -> (Int, Int, Int) {
   (now.attention.suspicion, now.attention.busy, now.attention.telling_off_for)
 }
 
+// If the clock has stopped by itself on his way to the door, the player has to be told how to
+// start it. At any other time those words would be wrong.
+fn expect_no_silent_wait(now: Lesson) {
+  var idle = copy now
+  idle.advance(Controls {})
+  is_stopped = idle == now and not is_out(now)
+  expect (advice(now) == "Rubbed out. Lean or melt to carry on.") == (is_stopped and now.ticks > 0)
+  if now.ticks == 0 { expect advice(now) == now.room.tips[0].words }
+}
+
 // This model keeps every tick, and the one in which he last took the star.
-test "however he's played and rubbed out, he goes back to just how things were" {
+test "however he's played and rubbed out, he goes back to just how things were, and is told" {
   set_time_limit(120s)
   var now = Attempt(rooms[each(0..rooms.size)]), dice = random.new(each(0..4))
   var seen: List<Lesson> = [now.lesson]
   var taken_at = 0
   leans = [Lean.left, Lean.upright, Lean.right, Lean.right]
   for _ in 0..60 {
+    expect_no_silent_wait(now.lesson)
     var model = copy now.lesson
     if dice.chance(0.15) and model.phase is :waiting | :playing {
       now.rub_out()
