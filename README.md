@@ -39,6 +39,8 @@ While he's on his way to the door, Z or the "Rub out" button takes the clock bac
   leaves the gallery, until he uses it again.
 - The lesson then waits, as it does at the start, until he leans or melts. If a key or a pad is down
   already, it goes on at once. There's no way forward again but to play.
+- While it waits, the advice is "Rubbed out. Lean or melt to carry on.", ahead of any other. At
+  0.0 s it's the room's opening advice.
 - Her suspicion and any telling-off are exactly as they were then. So a telling-off that began in
   those seconds is over, and one that was under way goes on from that point, in the same words.
 - Notices are never rubbed out, even at 0.0 s, and a star that she confiscated stays in its place.

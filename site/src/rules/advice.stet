@@ -3,6 +3,9 @@ import ./lesson { Lesson }
 import ./pupil { Pupil }
 
 pub fn advice(now: Lesson) -> Text {
+  // After the start, only the eraser makes a lesson wait.
+  if now.phase == :waiting and now.ticks > 0 { return "Rubbed out. Lean or melt to carry on." }
+
   is_confiscated = now.star == :confiscated
   if now.phase is :caught(_) {
     return if is_confiscated {
