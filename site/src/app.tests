@@ -1250,3 +1250,21 @@ test "the button names its key, and rubs out once for a click, a tap or Enter, h
   play(tab, [melt(:upright, 60)])
   expect timer(tab) == "4.5 s"
 }
+
+test "Space with Alt, Ctrl or Meta down doesn't press the room's button, and Shift+Space melts him" {
+  set_time_limit(120s)
+  tab = open_mid_tick()
+  tab.click("Circles")
+  play(tab, [melt(:right, 800), rest(4)])
+  for (modifier, time) in [("alt", "7.2 s"), ("ctrl", "7.7 s"), ("meta", "8.2 s")] {
+    tab.key_down(modifier)
+    play(tab, [melt(:upright, 60)])
+    expect state(tab) == "Rigid roller"
+    tab.key_up(modifier)
+    expect timer(tab) == time
+  }
+
+  tab.key_down("shift")
+  play(tab, [melt(:upright, 12)])
+  expect state(tab) == "Runny roller"
+}
