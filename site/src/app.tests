@@ -1268,3 +1268,34 @@ test "Space with Alt, Ctrl or Meta down doesn't press the room's button, and Shi
   play(tab, [melt(:upright, 12)])
   expect state(tab) == "Runny roller"
 }
+
+test "in play, Space presses no button, whatever else is down and whichever is let go first" {
+  set_time_limit(120s)
+  tab = open_mid_tick()
+  play(tab, [roll(:left, 480)])
+
+  // Every button would change something from here, where the clock waits at 1.0 s.
+  tab.press("z")
+  before = (tab.screen(), is_muted(tab))
+
+  // One room's button stands for all six.
+  buttons = ["Circles", "Report card", "Restart", "Mute", "Rub out"]
+  expect buttons.size + 5 == tab.count(css("button:not([tabindex='-1'])"))
+  modifier = each("alt", "ctrl", "meta", "shift")
+  for button in buttons {
+    tab.focus(button)
+    for (first, second) in [(modifier, "space"), ("space", modifier)] {
+      for let_go in [[first, second], [second, first]] {
+        for key in [first, second] { tab.key_down(key) }
+        tab.key_repeat("space")
+        expect tab.count(css(".held"))
+          == if first == "space" or modifier == "shift" { 1 } else { 0 }
+        for key in let_go { tab.key_up(key) }
+        expect (tab.screen(), is_muted(tab)) == before and tab.count(css(".held")) == 0
+      }
+    }
+  }
+
+  tab.press_in("Restart", "enter")
+  expect timer(tab) == "0.0 s"
+}
