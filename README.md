@@ -163,8 +163,10 @@ repeat some of the game's numbers on purpose, so that a slip in the code can't c
   C is the worst mark, and there's no D to earn. Times are shown rounded up to a tenth of a second.
 - A roller that's frozen hastily may now and then miss the jump in Projectiles. He can climb back to
   the basket.
-- Space always melts him, so the page's buttons are pressed with Enter. Holding Enter or Escape
-  counts as one press, so the key that closes the report card can't close the gallery too.
+- In play, Space presses no button, so use Enter. It melts him, alone or with Shift, and with Alt,
+  Ctrl or Meta down it does nothing.
+- Holding Enter or Escape counts as one press, so the key that closes the report card can't close
+  the gallery too.
 - A tap outside the report card doesn't close it, since that may have been meant for a pad.
 - The star in Projectiles is the hardest. He has to melt within a few tenths of a second, and
   sometimes within one tenth.

@@ -21,6 +21,8 @@ const commands = [
 var listener = shortcuts.Listener()
 
 fn press(event: KeyEvent) {
+  keep_space_from_buttons(event)
+
   // A key that's still down from closing the report card mustn't close the gallery too.
   if event.repeat and event.key is "Escape" | "Enter" { event.prevent_default() }
   match @listener.press(event, commands) {
@@ -33,8 +35,18 @@ fn press(event: KeyEvent) {
   }
 }
 
+fn release(event: KeyEvent) {
+  keep_space_from_buttons(event)
+  input.release_key(event)
+}
+
+// Otherwise it would press whichever one has the focus, even in a chord that doesn't melt him.
+fn keep_space_from_buttons(event: KeyEvent) {
+  if game.is_in_play and event.code == "Space" { event.prevent_default() }
+}
+
 view Page() {
-  <main class="dark" on.keydown={press(event)} on.keyup={input.release_key(event)}>
+  <main class="dark" on.keydown={press(event)} on.keyup={release(event)}>
     <header>
       <h1><em>"Melting"</em>" Through Math Class"</h1>
       <button

@@ -37,10 +37,7 @@ pub fn press_key(event: KeyEvent) {
   @keys[event.code] = control
 }
 
-pub fn release_key(event: KeyEvent) {
-  // Otherwise letting go of Space would click whichever button has the focus.
-  if @keys.swap_remove(event.code) is not none { event.prevent_default() }
-}
+pub fn release_key(event: KeyEvent) { _ = @keys.swap_remove(event.code) }
 
 pub fn press_pad(event: PointerEvent, control: Control) {
   if event.button == 0 { @pointers[event.id] = control }
