@@ -14,8 +14,9 @@ import subprocess
 import sys
 import tempfile
 import threading
+import unicodedata
 
-SHIFT = 8
+ALT, CTRL, META, SHIFT = 1, 2, 4, 8
 
 # The page gets a frame only when the test gives it one, so moves are exact to the tick.
 FRAMES = """
@@ -149,6 +150,67 @@ def test_release_as_another_character(game):
         game.up(key, "KeyS", modifiers)
         game.wait(1)
         expect(f"letting go of s as {key}", game.shown()["state"], "Rigid")
+
+
+# What each layout types in the three rows of letters.
+LAYOUTS = {
+    "US": "qwertyuiop asdfghjkl; zxcvbnm,./",
+    "AZERTY": "azertyuiop qsdfghjklm wxcvbn,;:!",
+    "QWERTZ": "qwertzuiop asdfghjklö yxcvbnm,.-",
+    "Dvorak": "',.pyfgcrl aoeuidhtns ;qjkxbmwvz",
+    "Colemak": "qwfpgjluy; arstdhneio zxcvbkm,./",
+    "Turkmen": "äwertyuiop asdfghjklň züçýbnm,./",
+    "Russian": "йцукенгшщз фывапролдж ячсмитьбю.",
+    "Greek": ";ςερτυθιοπ ασδφγηξκλ΄ ζχψωβνμ,./",
+    "Hebrew": "/'קראטוןםפ שדגכעיחלךף זסבהנמצתץ.",
+    "Hindi": "ौैाीूबहगदज ोे्िुपरकतच ॆंमनवलस,.य",
+}
+
+CODES = {";": "Semicolon", ",": "Comma", ".": "Period", "/": "Slash"}
+
+
+def keys_of(layout):
+    """Each key's character and code, and what's in its place on a US keyboard."""
+    return [(key, CODES.get(place, f"Key{place.upper()}"), place)
+            for key, place in zip(layout, LAYOUTS["US"], strict=True) if place != " "]
+
+
+def letter_for(key, place):
+    """README.md's rule."""
+    if "a" <= key <= "z":
+        return key
+    return place if unicodedata.category(key)[0] in "LM" else None
+
+
+def test_every_key_of_every_layout(game):
+    for layout in LAYOUTS.values():
+        for key, code, place in keys_of(layout):
+            letter = letter_for(key, place)
+            expect_to_act_as(game, letter, key, code)
+            if letter in EFFECTS:
+                # Without Shift, a capital is what Caps Lock types.
+                for modifiers in [0, SHIFT]:
+                    expect_to_act_as(game, letter, key.upper(), code, modifiers)
+                for modifiers in [ALT, CTRL, META]:
+                    expect_to_act_as(game, None, key, code, modifiers)
+
+
+def test_keys_that_type_no_letter(game):
+    for letter in EFFECTS:
+        for key in ["Dead", "Delete", "Unidentified", "7", "٧", "€", "«", "😀"]:
+            expect_to_act_as(game, None, key, f"Key{letter.upper()}")
+
+
+def test_layout_changes_while_a_key_is_down(game):
+    for layout in LAYOUTS.values():
+        for index, (key, code, place) in enumerate(keys_of(layout)):
+            if letter_for(key, place) not in ["a", "s", "d"]:
+                continue
+            for other in {keys_of(later)[index][0] for later in LAYOUTS.values()}:
+                game.down(key, code)
+                game.down(other, code, repeat=True)
+                game.up(other.upper(), code, SHIFT)
+                expect(f"{key} ({code}), let go as {other}", game.shown(), AT_REST)
 
 
 class Site(http.server.SimpleHTTPRequestHandler):
