@@ -9,12 +9,21 @@ Lean with ← and → (or A and D). Hold Space (or ↓ or S) to melt, and let go
 last three seconds. R restarts the room, M mutes it and C opens the report card, in the gallery too.
 On a touch screen, use the pads next to the picture.
 
+One rule covers A, S, D, Z, R, C and M, on any keyboard layout:
+
+- A key that types a letter from A to Z, in either case, acts as that letter, wherever it is.
+- A key that types a letter of another alphabet acts as the letter in its place on a US keyboard.
+  That includes a letter with an accent, such as ç, and a mark, such as one of Hindi's vowel signs.
+- A key that types anything else isn't a letter key.
+- Letting go of a key always ends what pressing it began, even if Shift or the layout has changed.
+
 It's written in Stet, whose pages are experimental, and has only been tried in Chromium.
 
     stet run --watch
-    stet prove && stet test
+    stet prove && stet test --scripts
 
 site/src/rules has the game, site/src/art draws it, and the files beside them are the page.
+test/keyboards.py tries the built page on ten layouts, and needs Python 3.10 and Chromium.
 
 ## The chart
 

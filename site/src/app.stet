@@ -6,6 +6,7 @@ import ./game
 import ./input
 import ./panels { Advice, Figures, Pads, Rooms }
 import ./report_card { ReportCard }
+import ./rules/letters { letter_of }
 import ./sound
 import ./stage { Stage }
 
@@ -25,7 +26,7 @@ fn press(event: KeyEvent) {
 
   // A key that's still down from closing the report card mustn't close the gallery too.
   if event.repeat and event.key is "Escape" | "Enter" { event.prevent_default() }
-  match @listener.press(event, commands) {
+  match shortcut_of(event) {
     some(_) if event.repeat => {}
     some(:rub_out) => game.rub_out()
     some(:restart) => if not game.is_card_open { game.restart() }
@@ -33,6 +34,11 @@ fn press(event: KeyEvent) {
     some(:card) => game.toggle_card()
     none => if game.is_in_play { input.press_key(event) }
   }
+}
+
+fn shortcut_of(event: KeyEvent) -> Shortcut? {
+  letter = try letter_of(event.key, event.code)
+  @listener.press(KeyEvent { ..event, key: letter, shift: false }, commands)
 }
 
 fn release(event: KeyEvent) {

@@ -1,14 +1,14 @@
 // What the player is holding down.
 import ./rules/lean { Lean }
 import ./rules/lesson { Controls }
+import ./rules/letters { letter_of }
 
 pub type Control = left | right | melt
 
-// Keys go by their place on the keyboard, so that Shift or another layout can't leave one stuck.
-table control_of(code: Str) -> Control? {
-  "ArrowLeft" or "KeyA"            => :left
-  "ArrowRight" or "KeyD"           => :right
-  "Space" or "ArrowDown" or "KeyS" => :melt
+table control_of(letter_or_code: Str) -> Control? {
+  "ArrowLeft" or "a"            => :left
+  "ArrowRight" or "d"           => :right
+  "Space" or "ArrowDown" or "s" => :melt
   else                             => none
 }
 
@@ -18,6 +18,7 @@ table lean_of(is_left: Bool, is_right: Bool) -> Lean {
   _     | _     => :upright
 }
 
+// A held key is known by its place, so that Shift or another layout can't leave it stuck.
 var keys = Map<Text, Control>()
 var pointers = Map<Int, Control>()
 
@@ -32,7 +33,7 @@ pub fn is_held(control: Control) -> Bool {
 
 pub fn press_key(event: KeyEvent) {
   if event.ctrl or event.alt or event.meta { return }
-  control = control_of(event.code) else return
+  control = control_of(letter_of(event.key, event.code) else event.code) else return
   event.prevent_default()
   @keys[event.code] = control
 }
