@@ -97,10 +97,16 @@ class Game:
     def shown(self):
         return self.run(SHOWN)
 
+    def click(self, selector):
+        self.run(f"document.querySelector('{selector}')?.click()")
+
     def start_over(self):
         """Leaves him rigid at 4.0 s, with the sound on and the report card shut."""
-        self.run("""document.querySelector("[aria-label=Restart]").click();
-                    document.querySelector("[aria-label=Mute][aria-pressed=true]")?.click()""")
+        self.click("[aria-label=Mute][aria-pressed=true]")
+        self.click(".report-card header button")
+        if self.shown() == AT_REST:
+            return
+        self.click("[aria-label=Restart]")
         self.down("ArrowRight", "ArrowRight")
         self.wait(40)
         self.up("ArrowRight", "ArrowRight")
@@ -168,11 +174,12 @@ LAYOUTS = {
 
 CODES = {";": "Semicolon", ",": "Comma", ".": "Period", "/": "Slash"}
 
-
-def keys_of(layout):
-    """Each key's character and code, and what's in its place on a US keyboard."""
-    return [(key, CODES.get(place, f"Key{place.upper()}"), place)
-            for key, place in zip(layout, LAYOUTS["US"], strict=True) if place != " "]
+# Each key's character and code, and what's in its place on a US keyboard.
+EVERY_KEY = sorted({
+    (key, CODES.get(place, f"Key{place.upper()}"), place)
+    for layout in LAYOUTS.values()
+    for key, place in zip(layout, LAYOUTS["US"], strict=True) if place != " "
+})
 
 
 def letter_for(key, place):
@@ -183,16 +190,15 @@ def letter_for(key, place):
 
 
 def test_every_key_of_every_layout(game):
-    for layout in LAYOUTS.values():
-        for key, code, place in keys_of(layout):
-            letter = letter_for(key, place)
-            expect_to_act_as(game, letter, key, code)
-            if letter in EFFECTS:
-                # Without Shift, a capital is what Caps Lock types.
-                for modifiers in [0, SHIFT]:
-                    expect_to_act_as(game, letter, key.upper(), code, modifiers)
-                for modifiers in [ALT, CTRL, META]:
-                    expect_to_act_as(game, None, key, code, modifiers)
+    for key, code, place in EVERY_KEY:
+        letter = letter_for(key, place)
+        expect_to_act_as(game, letter, key, code)
+        if letter in EFFECTS:
+            # Without Shift, a capital is what Caps Lock types.
+            for modifiers in [0, SHIFT]:
+                expect_to_act_as(game, letter, key.upper(), code, modifiers)
+            for modifiers in [ALT, CTRL, META]:
+                expect_to_act_as(game, None, key, code, modifiers)
 
 
 def test_keys_that_type_no_letter(game):
@@ -202,11 +208,9 @@ def test_keys_that_type_no_letter(game):
 
 
 def test_layout_changes_while_a_key_is_down(game):
-    for layout in LAYOUTS.values():
-        for index, (key, code, place) in enumerate(keys_of(layout)):
-            if letter_for(key, place) not in ["a", "s", "d"]:
-                continue
-            for other in {keys_of(later)[index][0] for later in LAYOUTS.values()}:
+    for key, code, place in EVERY_KEY:
+        if letter_for(key, place) in ["a", "s", "d"]:
+            for other in [other for other, its_code, _ in EVERY_KEY if its_code == code]:
                 game.down(key, code)
                 game.down(other, code, repeat=True)
                 game.up(other.upper(), code, SHIFT)
