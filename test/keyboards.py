@@ -217,6 +217,18 @@ def test_layout_changes_while_a_key_is_down(game):
                 expect(f"{key} ({code}), let go as {other}", game.shown(), AT_REST)
 
 
+def test_keys_that_are_let_go_under_meta(game):
+    """A Mac doesn't report these, so none may outlast Meta there. Elsewhere they're still down."""
+    for platform, is_still_down in [("MacIntel", False), ("Win32", True)]:
+        game.call("Emulation.setUserAgentOverride", userAgent="", platform=platform)
+        for key, code in [("a", "KeyA"), ("ы", "KeyS"), (" ", "Space"), ("ArrowRight", "ArrowRight")]:
+            game.down(key, code)
+            game.down("Meta", "MetaLeft", META)
+            game.up("Meta", "MetaLeft")
+            expect(f"holding {code} on {platform}", game.shown()["held"] != [], is_still_down)
+            game.up(key, code)
+
+
 class Site(http.server.SimpleHTTPRequestHandler):
     def log_message(self, *_):
         pass
