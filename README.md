@@ -16,6 +16,8 @@ One rule covers A, S, D, Z, R, C and M, on any keyboard layout:
   That includes a letter with an accent, such as ç, and a mark, such as one of Hindi's vowel signs.
 - A key that types anything else isn't a letter key.
 - Letting go of a key always ends what pressing it began, even if Shift or the layout has changed.
+  A Mac hides releases while Command is down, so there letting go of Command lets go of every key.
+  That has only been tried by pretending to be a Mac.
 
 It's written in Stet, whose pages are experimental, and has only been tried in Chromium.
 

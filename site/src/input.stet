@@ -1,4 +1,5 @@
 // What the player is holding down.
+import browser
 import ./rules/lean { Lean }
 import ./rules/lesson { Controls }
 import ./rules/letters { letter_of }
@@ -9,7 +10,7 @@ table control_of(letter_or_code: Str) -> Control? {
   "ArrowLeft" or "a"            => :left
   "ArrowRight" or "d"           => :right
   "Space" or "ArrowDown" or "s" => :melt
-  else                             => none
+  else                          => none
 }
 
 table lean_of(is_left: Bool, is_right: Bool) -> Lean {
@@ -38,7 +39,12 @@ pub fn press_key(event: KeyEvent) {
   @keys[event.code] = control
 }
 
-pub fn release_key(event: KeyEvent) { _ = @keys.swap_remove(event.code) }
+pub fn release_key(event: KeyEvent) {
+  _ = @keys.swap_remove(event.code)
+
+  // A Mac never reports a key that's let go while Command is down.
+  if event.key == "Meta" and navigator.platform.starts_with("Mac") { @keys = Map() }
+}
 
 pub fn press_pad(event: PointerEvent, control: Control) {
   if event.button == 0 { @pointers[event.id] = control }
