@@ -35,9 +35,9 @@ advice while the chart is on the floor, which is taken to mean up by under 4, to
 Above that he's just as stuck, and isn't told why. To try it in the Final Exam, ooze into the chart,
 ooze left for a fifth of a second, and then push.
 
-Only the thin end of a rigid wedge lifts the chart. While his thick end is against it and it's on the
-floor, the advice is "Wrong end!", and says how to turn him round. Being told off or caught comes
-first, and a wedge that's lifting it is never told that.
+A rigid wedge lifts the chart while all of him that touches it is low, as his thin end is. While his
+thick end is against it and it's on the floor, the advice is "Wrong end!", and says how to turn him
+round. Being told off or caught comes first, and a wedge that's lifting it is never told that.
 
 ## The eraser
 
@@ -186,4 +186,5 @@ repeat some of the game's numbers on purpose, so that a slip in the code can't c
 
 It uses the look, icons, dialog and shortcuts, and data_table for the report card. The rooms aren't
 tabs, which would take the arrow keys. Advice isn't in toasts, since it has to last as long as it
-applies. Held keys aren't shortcuts, which don't report a release.
+applies. Held keys aren't shortcuts, which don't report a release. The shortcuts are handed the letter
+that a key acts as, so that both kinds follow one rule.

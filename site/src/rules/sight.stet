@@ -57,6 +57,7 @@ fn View.depth(self, direction: Vector) -> F64 {
 
   var nearest = farthest
   for index, screen in @screens {
+    // The claim, for the screens that have been looked at so far.
     invariant (nearest >= 1.0)
       == every earlier in @screens[..index] { not stops_short(earlier, @eye, direction) }
 
