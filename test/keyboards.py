@@ -72,8 +72,8 @@ class Game:
         assert "exceptionDetails" not in answer, answer
         return answer["result"].get("value")
 
-    def open(self):
-        self.call("Page.navigate", url=os.environ["URL"])
+    def open(self, url):
+        self.call("Page.navigate", url=url)
         while not self.run("document.querySelector('.room') != null && waiting.length > 0"):
             pass
         # Starting halfway through a tick, rounding can't gain or lose one.
@@ -243,11 +243,11 @@ def main():
     # If this ends the script, Chromium stops too, since its pipe closes.
     signal.alarm(300)
     site = functools.partial(Site, directory=os.environ["SITE"])
-    server = http.server.ThreadingHTTPServer(("127.0.0.1", int(os.environ["PORT"])), site)
+    server = http.server.ThreadingHTTPServer(("127.0.0.1", 0), site)
     threading.Thread(target=server.serve_forever, daemon=True).start()
     with tempfile.TemporaryDirectory(ignore_cleanup_errors=True) as profile:
         game = Game(chromium, profile)
-        game.open()
+        game.open(f"http://127.0.0.1:{server.server_port}")
         for name, test in globals().items():
             if name.startswith("test_"):
                 game.start_over()
