@@ -29,12 +29,6 @@ test/keyboards.py tries the built page on ten layouts, and needs Python 3.10 and
 
 ## The chart
 
-**A question for the owner: should "Wrong end!" also be said of a chart that's stuck partway up?** A
-thick end sometimes nudges it before it sticks, by up to about 20 units. The ticket asks for the
-advice while the chart is on the floor, which is taken to mean up by under 4, too little to see.
-Above that he's just as stuck, and isn't told why. To try it in the Final Exam, ooze into the chart,
-ooze left for a fifth of a second, and then push.
-
 A rigid wedge lifts the chart while all of him that touches it is low, as his thin end is. While his
 thick end is against it and it's on the floor, the advice is "Wrong end!", and says how to turn him
 round. Being told off or caught comes first, and a wedge that's lifting it is never told that.
@@ -181,6 +175,13 @@ repeat some of the game's numbers on purpose, so that a slip in the code can't c
 - A tap outside the report card doesn't close it, since that may have been meant for a pad.
 - The star in Projectiles is the hardest. He has to melt within a few tenths of a second, and
   sometimes within one tenth.
+
+## Limits
+
+- "Wrong end!" is said only while the chart is up by under 4 units. A thick end can nudge it up by as
+  much as 20 and then stick, and the advice doesn't say why he's stuck then.
+- On a touch screen, the sounds of the very first hold all come when the finger lifts.
+- On a very short phone, a double tap on a gallery button can start the next lesson's clock.
 
 ## Stet's parts
 
