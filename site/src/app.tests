@@ -5,7 +5,7 @@ import ./rules/lesson { Controls, Lesson }
 import ./rules/marks { Mark, Report }
 import ./rules/plane { Bounds }
 import ./rules/playing {
-  Move, hook_and_barge, hook_and_sneak, hook_twice, melt, rest, roll, roll_back_first,
+  Move, hook_and_barge, hook_and_sneak, hook_twice, melt, played, rest, roll, roll_back_first,
   roll_straight_out, until_out, wedge_and_hang,
 }
 import ./rules/timetable { rooms }
@@ -724,9 +724,7 @@ test "each room shows its star, under a label, and the bar says what it needs" {
 }
 
 fn wears_star(tab: BrowserTab, moves: [Move]) -> Bool {
-  var model = Lesson(rooms[0])
-  for move in moves { playing.hold(edit model, move.controls, move.ticks) }
-  chest = model.pupil.drops()[anatomy.chest]
+  chest = played(Lesson(rooms[0]), moves).pupil.drops()[anatomy.chest]
   color_at(tab, chest.x, chest.y) == gold
 }
 

@@ -2,16 +2,18 @@ import random
 import ./lean { Lean }
 import ./lesson { Controls }
 import ./plane { Bounds }
-import ./playing { Move, hold, hook_and_barge, hook_twice, melt, oozing, rest, roll, unsupervised }
+import ./playing {
+  Move, hold, hook_and_barge, hook_twice, melt, oozing, lift, play_and_watch, played, rest, roll,
+}
 import ./room { Room }
-import ./teacher { Look, Spell, Teacher }
+import ./samples { always_watched, unsupervised }
 import ./timetable { rooms }
 
 // Each new thing that's said while he oozes to the right, until `last` is.
 fn told_in(room: Room, last: Str) -> List<Text> {
   var now = Lesson(room), told: List<Text> = [advice(now)]
   while told.last() != last and now.phase is :waiting | :playing and now.ticks < 2400 {
-    now.advance(Controls { lean: :right, is_softening: true })
+    now.advance(oozing(:right))
     words = advice(now)
     if words.starts_with("That's a hook!") { expect now.pupil.form() == :hook }
     if told.last() != words { told.push(words) }
@@ -35,12 +37,9 @@ test "he's told when he's a hook on the line" {
 // Each new thing that's said about a notice in Long Division.
 fn scoldings(moves: [Move]) -> List<Text> {
   var now = Lesson(rooms[0]), told = List<Text>()
-  for move in moves {
-    for _ in 0..move.ticks {
-      now.advance(move.controls)
-      if now.attention.busy > 0 and told.last() != advice(now) { told.push(advice(now)) }
-    }
-  }
+  play_and_watch(edit now, moves, later => {
+    if later.attention.busy > 0 and told.last() != advice(later) { told.push(advice(later)) }
+  })
 
   told
 }
@@ -54,8 +53,7 @@ test "he's told that she took the star, but not at the next notice, or once he h
 }
 
 test "he's told so at the third notice too, if he had it then" {
-  routine: List<Spell> = [Spell { seconds: 60, look: Look { from: -180.0, to: 180.0 } }]
-  var now = Lesson(Room { ..rooms[0], teacher: Teacher { x: 800.0, routine } })
+  var now = Lesson(always_watched(rooms[0]))
   hold(edit now, oozing(:left), 280)
   expect now.attention.notices == 2
   var with_star = copy now
@@ -70,12 +68,6 @@ test "he's told so at the third notice too, if he had it then" {
 const wrong_end_words =
   "Wrong end! Melt him leftward into the lockers, so that his thin end points at the chart."
 
-fn played(take start: Lesson, moves: [Move]) -> Lesson {
-  var now = start
-  for move in moves { hold(edit now, move.controls, move.ticks) }
-  now
-}
-
 const to_the_triangles_chart: List<Move> = [melt(:right, 1400)]
 const to_the_exam_chart: List<Move> = [melt(:right, 800), rest(250), roll(:right, 400)]
 
@@ -83,12 +75,9 @@ test "he's told when his thick end is against the chart, and no more once he fol
   var now = played(Lesson(rooms[5]), to_the_exam_chart + [melt(:right, 120), roll(:right, 120)])
   expect now.pupil.state is :rigid(_, :wedge) and now.props.chart?.lift == 0.0
   expect advice(now) == wrong_end_words
-  for move in [melt(:left, 240), roll(:right, 240)] {
-    for _ in 0..move.ticks {
-      now.advance(move.controls)
-      expect advice(now) != wrong_end_words
-    }
-  }
+  play_and_watch(edit now, [melt(:left, 240), roll(:right, 240)], later => {
+    expect advice(later) != wrong_end_words
+  })
 
   expect now.props.chart?.lift == 470.0 and advice(now) == "Question three: get over the lockers."
 }
@@ -106,13 +95,11 @@ test "a chart that his thick end has nudged too little to see is still on the fl
   expect advice(now) == wrong_end_words
 }
 
-fn lift_in(now: Lesson) -> F64 { now.props.chart?.lift else panic("this room has a chart") }
-
 // This goes by what a player sees happen, and not by how the chart decides what touches it.
 test "however a wedge was made, he's told just when it's the wrong end that the chart stops" {
   set_time_limit(120s)
   (room, run_up) = each((rooms[3], to_the_triangles_chart), (rooms[5], to_the_exam_chart))
-  start = played(unsupervised(room), run_up)
+  start = played(Lesson(unsupervised(room)), run_up)
   chart_x = room.props.chart?.x else panic("this room has a chart")
   var dice = random.new(1), stopped = 0, lifted = 0
   for _ in 0..60 {
@@ -134,12 +121,12 @@ test "however a wedge was made, he's told just when it's the wrong end that the 
       now.advance(Controls { lean: :right })
       if not is_told { continue }
       bounds = Bounds.around(before.pupil.drops())
-      expect not before.pupil.is_soft() and lift_in(now) == lift_in(before) and lift_in(now) < 4.0
+      expect not before.pupil.is_soft() and lift(now) == lift(before) and lift(now) < 4.0
       expect before.pupil.center().x > bounds.center().x and bounds.right > chart_x - 35.0
     }
 
-    if lift_in(now) < 4.0 { stopped += 1 } else { lifted += 1 }
-    expect (advice(now) == wrong_end_words) == (lift_in(now) < 4.0)
+    if lift(now) < 4.0 { stopped += 1 } else { lifted += 1 }
+    expect (advice(now) == wrong_end_words) == (lift(now) < 4.0)
   }
 
   expect stopped > 0 and lifted > 0

@@ -1,36 +1,18 @@
 import random
 import ./advice { advice }
 import ./clock
-import ./form { Form }
 import ./lean { Lean }
 import ./lesson { Custody }
 import ./marks { Mark }
-import ./playing { Move, hook_twice, is_out, melt, ooze, oozing, rest, roll, until_out }
+import ./playing {
+  Move, forms, hook_twice, is_out, mark, melt, ooze, oozing, play, played, rest, roll, until_out,
+}
 import ./timetable { rooms }
-
-fn play(edit now: Attempt, moves: [Move]) {
-  for move in moves {
-    for _ in 0..move.ticks { now.advance(move.controls) }
-  }
-}
-
-fn played(room_index: Int, moves: [Move]) -> Attempt {
-  var now = Attempt(rooms[room_index])
-  play(edit now, moves)
-  now
-}
 
 fn state(now: Attempt) -> Text {
   boy = now.lesson.pupil
   "{clock.shown(now.lesson.ticks)}, {if boy.is_soft() { "runny" } else { "rigid" }} {boy.form().name}"
 }
-
-fn mark(now: Attempt) -> Text {
-  expect is_out(now.lesson)
-  "{Mark.earned_by(now.lesson).grade()} in {clock.shown(now.lesson.ticks)}"
-}
-
-fn forms(now: Attempt) -> List<Form> { now.lesson.gallery.map(exhibit => exhibit.form) }
 
 fn expect_no_rubbing_out(edit now: Attempt) {
   before = copy now.lesson
@@ -39,27 +21,27 @@ fn expect_no_rubbing_out(edit now: Attempt) {
 }
 
 test "he waits where he's put back, and the gallery has his roller just once" {
-  var now = played(1, [melt(:right, 800), rest(360)])
+  var now = played(Attempt(rooms[1]), [melt(:right, 800), rest(360)])
   now.rub_out()
-  expect state(now) == "6.7 s, runny roller" and forms(now) == [:boy]
+  expect state(now) == "6.7 s, runny roller" and forms(now.lesson) == [:boy]
   expect now.lesson.props.bowl(now.lesson.pupil) is not none
 
   waiting = copy now.lesson
   play(edit now, [rest(600)])
   expect now.lesson == waiting
   play(edit now, [roll(:right, until_out)])
-  expect mark(now) == "A+ in 9.6 s" and forms(now) == [:boy, :roller]
+  expect mark(now.lesson) == "A+ in 9.6 s" and forms(now.lesson) == [:boy, :roller]
   expect_no_rubbing_out(edit now)
 }
 
 test "each press goes back another three seconds" {
-  var now = played(2, [melt(:right, 830), rest(430)])
+  var now = played(Attempt(rooms[2]), [melt(:right, 830), rest(430)])
   now.rub_out()
   expect state(now).starts_with("7.5 s, rigid") and now.lesson.pupil.center().y > -60.0
   now.rub_out()
   expect state(now) == "4.5 s, runny hook"
   play(edit now, [roll(:right, until_out)])
-  expect mark(now) == "A+ in 16.9 s" and forms(now) == [:boy, :hook]
+  expect mark(now.lesson) == "A+ in 16.9 s" and forms(now.lesson) == [:boy, :hook]
 }
 
 const sneak_out: List<Move> = [
@@ -72,34 +54,34 @@ const sneak_out: List<Move> = [
 ]
 
 test "a star that he took in those seconds goes back, and its hook leaves the gallery" {
-  var now = played(0, [melt(:left, 140), rest(10), melt(:right, 250)])
+  var now = played(Attempt(rooms[0]), [melt(:left, 140), rest(10), melt(:right, 250)])
   expect now.lesson.wears_star()
   now.rub_out()
   expect clock.shown(now.lesson.ticks) == "0.4 s" and now.lesson.star == :in_place
   play(edit now, [melt(:right, 560)] + sneak_out)
-  expect mark(now) == "A+ in 21.4 s" and now.lesson.winner() is none
-  expect forms(now) == [:boy, :squiggle, :puddle, :wedge]
+  expect mark(now.lesson) == "A+ in 21.4 s" and now.lesson.winner() is none
+  expect forms(now.lesson) == [:boy, :squiggle, :puddle, :wedge]
 }
 
 test "he keeps a star that he took before then" {
-  var now = played(0, [melt(:left, 140), rest(10), melt(:right, 90), rest(360)])
+  var now = played(Attempt(rooms[0]), [melt(:left, 140), rest(10), melt(:right, 90), rest(360)])
   now.rub_out()
   expect clock.shown(now.lesson.ticks) == "2.0 s" and now.lesson.wears_star()
   play(edit now, [melt(:right, 360)] + sneak_out)
-  expect mark(now) == "A+ in 22.9 s" and now.lesson.winner() == now.lesson.gallery[1]
-  expect forms(now) == [:boy, :hook, :puddle, :puddle, :squiggle]
+  expect mark(now.lesson) == "A+ in 22.9 s" and now.lesson.winner() == now.lesson.gallery[1]
+  expect forms(now.lesson) == [:boy, :hook, :puddle, :puddle, :squiggle]
 }
 
 test "a star that's taken in tick 141 is kept by going back to that tick, and not to the one before" {
   ticks = each(140, 141)
-  var now = played(0, [melt(:left, 140), rest(10), melt(:right, ticks + 210)])
+  var now = played(Attempt(rooms[0]), [melt(:left, 140), rest(10), melt(:right, ticks + 210)])
   now.rub_out()
   expect now.lesson.ticks == ticks and now.lesson.wears_star() == (ticks == 141)
-  expect forms(now).has(:hook) == (ticks == 141)
+  expect forms(now.lesson).has(:hook) == (ticks == 141)
 }
 
 test "the chart comes back down" {
-  var now = played(3, [
+  var now = played(Attempt(rooms[3]), [
     melt(:left, 280), melt(:right, 266), roll(:right, 1), melt(:right, 300), rest(353),
     melt(:right, 514), melt(:left, 123), roll(:right, 360),
   ])
@@ -107,12 +89,12 @@ test "the chart comes back down" {
   now.rub_out()
   expect state(now) == "15.4 s, runny wedge" and now.lesson.props.chart?.lift == 0.0
   play(edit now, [roll(:right, until_out)])
-  expect mark(now) == "A+ in 19.7 s" and now.lesson.winner() is not none
-  expect forms(now) == [:boy, :hook, :lump, :wedge]
+  expect mark(now.lesson) == "A+ in 19.7 s" and now.lesson.winner() is not none
+  expect forms(now.lesson) == [:boy, :hook, :lump, :wedge]
 }
 
 test "he gets another try at the jump in Projectiles, at the speed that he had" {
-  var now = played(4, [
+  var now = played(Attempt(rooms[4]), [
     melt(:right, 499), rest(203), melt(:right, 484), roll(:right, 270), melt(:right, 60), rest(144),
   ])
   now.rub_out()
@@ -122,11 +104,12 @@ test "he gets another try at the jump in Projectiles, at the speed that he had" 
   play(edit now, [roll(:right, 1)])
   expect now.lesson.wears_star()
   play(edit now, [roll(:right, until_out)])
-  expect mark(now) == "A+ in 16.1 s" and forms(now) == [:boy, :squiggle, :roller, :wedge]
+  expect mark(now.lesson) == "A+ in 16.1 s"
+    and forms(now.lesson) == [:boy, :squiggle, :roller, :wedge]
 }
 
 test "it stops at the start of the lesson" {
-  var now = played(1, [melt(:right, each(1, 200, 360))])
+  var now = played(Attempt(rooms[1]), [melt(:right, each(1, 200, 360))])
   for _ in 0..2 {
     now.rub_out()
     expect now.lesson == Lesson(rooms[1])
@@ -137,7 +120,7 @@ test "it stops at the start of the lesson" {
 const noticed_with_star = hook_twice[..3] + [melt(:right, 100)]
 
 test "a notice still costs a grade and the star, however far back he goes" {
-  var now = played(0, noticed_with_star)
+  var now = played(Attempt(rooms[0]), noticed_with_star)
   expect now.lesson.attention.notices == 1
 
   // With one press, he's still behind his chair, which makes him late as well.
@@ -151,7 +134,7 @@ test "a notice still costs a grade and the star, however far back he goes" {
 }
 
 test "a star that he took again goes back, though he also wore it before the notice" {
-  var now = played(0, hook_twice[..5])
+  var now = played(Attempt(rooms[0]), hook_twice[..5])
   expect now.lesson.wears_star() and now.lesson.attention.notices == 1
   now.rub_out()
   expect now.lesson.ticks == 480 and now.lesson.star == :confiscated
@@ -206,24 +189,25 @@ test "an ooze with every rest rubbed out is noticed like an unbroken one" {
   }
 
   times += noticed_in(edit now, until_out)
-  expect times == [639, 1359] and mark(now) == "B in 14.5 s"
+  expect times == [639, 1359] and mark(now.lesson) == "B in 14.5 s"
 }
 
 test "suspicion that faded in the rubbed-out seconds is back" {
-  var now = played(0, [melt(:right, 630), rest(360)])
+  var now = played(Attempt(rooms[0]), [melt(:right, 630), rest(360)])
   now.rub_out()
   expect now.lesson.attention.notices == 0 and noticed_in(edit now, 9) == [639]
 }
 
 test "oozing that's rubbed out doesn't count toward a notice" {
-  var now = played(1, [melt(:right, 800), roll(:right, 150), melt(:right, 30), rest(330)])
+  var now =
+    played(Attempt(rooms[1]), [melt(:right, 800), roll(:right, 150), melt(:right, 30), rest(330)])
   now.rub_out()
   expect now.lesson.ticks == 950 and now.lesson.attention.notices == 0
   expect noticed_in(edit now, 40) == [990]
 }
 
 test "a telling-off that began in those seconds is over, but its notice counts toward the three" {
-  var now = played(0, [melt(:right, 660)])
+  var now = played(Attempt(rooms[0]), [melt(:right, 660)])
   now.rub_out()
   expect clock.shown(now.lesson.ticks) == "2.5 s"
   expect now.lesson.attention.notices == 1 and now.lesson.attention.busy == 0
@@ -231,17 +215,17 @@ test "a telling-off that began in those seconds is over, but its notice counts t
 }
 
 test "a telling-off that was under way goes on from that point" {
-  var now = played(0, [melt(:right, 660), rest(360)])
+  var now = played(Attempt(rooms[0]), [melt(:right, 660), rest(360)])
   now.rub_out()
   expect_no_silent_wait(now.lesson)
   expect clock.shown(now.lesson.ticks) == "5.5 s"
   expect now.lesson.attention.notices == 1 and now.lesson.attention.busy == 159
-  expect noticed_in(edit now, until_out) == [1359] and mark(now) == "B in 14.5 s"
+  expect noticed_in(edit now, until_out) == [1359] and mark(now.lesson) == "B in 14.5 s"
 }
 
 test "if that telling-off was for the star, the advice says so again" {
   // He has taken the star back by the time that he rubs out.
-  var now = played(0, hook_twice[..5] + [rest(200)])
+  var now = played(Attempt(rooms[0]), hook_twice[..5] + [rest(200)])
   expect now.lesson.wears_star()
   now.rub_out()
   now.advance(oozing(:right))

@@ -4,7 +4,7 @@ import ./samples { floor }
 
 const everywhere: View = View { eye: xy(0.0, -300.0), from: -180.0, to: 180.0, screens: [] }
 
-fn oozing(lean: Lean, ticks: Int) -> Pupil {
+fn melted(lean: Lean, ticks: Int) -> Pupil {
   var boy = Pupil.seated(xy(0.0, -64.0))
   boy.soften()
   for _ in 0..ticks { boy.advance(lean, [floor]) }
@@ -12,7 +12,7 @@ fn oozing(lean: Lean, ticks: Int) -> Pupil {
 }
 
 test "she sees him ooze, unless her back is turned or he's hidden" {
-  boy = oozing(:right, 240)
+  boy = melted(:right, 240)
   expect is_exposed(boy, everywhere)
   expect not is_exposed(boy, none)
   expect not is_exposed(boy, View { ..everywhere, to: 0.0 })
@@ -21,22 +21,22 @@ test "she sees him ooze, unless her back is turned or he's hidden" {
 }
 
 test "his tail alone gives him away" {
-  boy = oozing(:right, 240)
+  boy = melted(:right, 240)
   tail = Bounds.around(boy.drops()).left
   expect is_exposed(boy, View { ..everywhere, eye: xy(tail + 1.0, -300.0), to: 0.0 })
   expect not is_exposed(boy, View { ..everywhere, eye: xy(tail - 1.0, -300.0), to: 0.0 })
 }
 
 test "she overlooks a puddle that lies still, and a rigid boy who's falling" {
-  expect not is_exposed(oozing(:upright, 480), everywhere)
-  var falling = oozing(:right, 20)
+  expect not is_exposed(melted(:upright, 480), everywhere)
+  var falling = melted(:right, 20)
   expect is_exposed(falling, everywhere)
   falling.stiffen()
   expect not is_exposed(falling, everywhere)
 }
 
 test "as he slumps, she sees him until no drop goes faster than 25 units a second" {
-  var boy = oozing(:upright, 0)
+  var boy = melted(:upright, 0)
   var just_under = 0, just_over = 0
   for _ in 0..480 {
     before = boy.drops()

@@ -1,25 +1,12 @@
 import ./chart { Chart }
 import ./furniture { Piece, books, cart, chair, cupboard, desk, ramp_down, ramp_up }
 import ./plane { xy }
-import ./samples { distant_star }
-import ./teacher { Look, Spell, Teacher }
+import ./playing { hold, oozing }
+import ./samples { always_watched, bare_room, supervised }
+import ./teacher { Look, Spell }
 
-const oozing: Controls = Controls { lean: :right, is_softening: true }
-
-fn bare_room(look: Look?) -> Room {
-  Room {
-    title: "",
-    teacher: Teacher { x: 800.0, routine: [Spell { seconds: 1, look }] },
-    star: distant_star,
-  }
-}
-
-const unwatched: Room = bare_room(none)
-const watched: Room = bare_room(Look { from: -180.0, to: 180.0 })
-
-fn hold(edit lesson: Lesson, controls: Controls, ticks: Int) {
-  for _ in 0..ticks { lesson.advance(controls) }
-}
+const unwatched: Room = supervised(bare_room, [Spell { seconds: 1 }])
+const watched: Room = always_watched(bare_room)
 
 test "nothing happens until the player moves" {
   var lesson = Lesson(watched)
@@ -29,9 +16,9 @@ test "nothing happens until the player moves" {
 
 test "three notices send him back to his desk, with the room reset" {
   var lesson = Lesson(watched)
-  hold(edit lesson, oozing, 470)
+  hold(edit lesson, oozing(:right), 470)
   expect lesson.attention.notices == 2 and lesson.phase == :playing
-  hold(edit lesson, oozing, 30)
+  hold(edit lesson, oozing(:right), 30)
   expect lesson.attention.notices == 3 and lesson.phase is :caught(_)
   hold(edit lesson, Controls {}, 240)
   expect lesson == Lesson(watched)
@@ -65,11 +52,11 @@ fn watched_past_chart(lift: F64) -> Room {
 
 test "he can ooze unnoticed behind the chart, but not once it's rolled up" {
   var hidden = Lesson(watched_past_chart(0.0))
-  hold(edit hidden, oozing, 300)
+  hold(edit hidden, oozing(:right), 300)
   expect hidden.attention == Attention()
 
   var exposed = Lesson(watched_past_chart(470.0))
-  hold(edit exposed, oozing, 300)
+  hold(edit exposed, oozing(:right), 300)
   expect exposed.attention.notices == 2
 }
 
@@ -78,7 +65,7 @@ test "a second before she turns, the warning shows just the view that she'll hav
     Spell { seconds: 2 },
     Spell { seconds: 2, look: Look { from: -90.0, to: 0.0 } },
   ]
-  var lesson = Lesson(Room { ..watched_past(cart(400.0)), teacher: Teacher { x: 800.0, routine } })
+  var lesson = Lesson(supervised(watched_past(cart(400.0)), routine))
   hold(edit lesson, Controls { lean: :left }, 119)
   expect lesson.coming_view() is none
   hold(edit lesson, Controls {}, 1)
@@ -91,7 +78,7 @@ test "a second before she turns, the warning shows just the view that she'll hav
 
 test "the door ends the lesson, and stops the clock" {
   var lesson = Lesson(unwatched)
-  hold(edit lesson, oozing, 2400)
+  hold(edit lesson, oozing(:right), 2400)
   expect lesson.phase == :escaped and lesson.attention.notices == 0
   expect 1470.0 <= lesson.pupil.center().x < 1475.0 and lesson.ticks < 2400
 }
@@ -100,7 +87,7 @@ test "the gallery has the shape that he sat in, and then each one that he held f
   var lesson = Lesson(unwatched)
   var expected: List<List<Vector>> = [lesson.pupil.drops()]
   for _ in 0..3 {
-    hold(edit lesson, oozing, 30)
+    hold(edit lesson, oozing(:right), 30)
     expected.push(lesson.pupil.drops())
     hold(edit lesson, Controls { lean: :right }, 130)
   }

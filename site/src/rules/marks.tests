@@ -1,24 +1,15 @@
-import ./lesson { Controls }
+import ./playing { is_out, melt, played, until_out }
 import ./room { Room }
-import ./samples { distant_star }
-import ./teacher { Look, Spell, Teacher }
+import ./samples { bare_room, supervised, watching }
+import ./teacher { Spell }
 
 // She watches the whole room for the first few seconds, and then writes until he has gone.
 fn escape_from(watched_seconds: Int, par_seconds: Int) -> Lesson {
   var routine: List<Spell> = [Spell { seconds: 60 }]
-  if watched_seconds > 0 {
-    routine.insert(0, Spell { seconds: watched_seconds, look: Look { from: -180.0, to: 180.0 } })
-  }
-
-  var now = Lesson(Room {
-    title: "",
-    teacher: Teacher { x: 800.0, routine },
-    star: distant_star,
-    par_seconds,
-  })
-
-  for _ in 0..2400 { now.advance(Controls { lean: :right, is_softening: true }) }
-  expect now.phase == :escaped
+  if watched_seconds > 0 { routine.insert(0, watching(watched_seconds)) }
+  classroom = supervised(Room { ..bare_room, par_seconds }, routine)
+  now = played(Lesson(classroom), [melt(:right, until_out)])
+  expect is_out(now)
   now
 }
 

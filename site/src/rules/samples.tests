@@ -1,8 +1,10 @@
 // Things that the rules' tests share.
 import math { tau }
 import ./plane { Bounds, Vector, heading, xy }
+import ./room { Room }
 import ./solid { Solid, block }
 import ./star { Star }
+import ./teacher { Look, Spell, Teacher }
 
 pub const floor: Solid = block(Bounds { left: -5000.0, top: 0.0, right: 5000.0, bottom: 200.0 })
 
@@ -33,3 +35,20 @@ pub fn ball(center: Vector) -> List<Vector> {
 
 // Nothing can take it, since it's over the ceiling.
 pub const distant_star: Star = Star { wants: :hook, place: xy(800.0, -900.0) }
+
+const absent_teacher: Teacher = Teacher { x: 0.0, routine: [] }
+
+// It has only his own chair and desk.
+pub const bare_room: Room = Room { title: "", teacher: absent_teacher, star: distant_star }
+
+pub fn unsupervised(classroom: Room) -> Room { Room { ..classroom, teacher: absent_teacher } }
+
+// She stands in the middle of the room.
+pub fn supervised(classroom: Room, routine: List<Spell>) -> Room {
+  Room { ..classroom, teacher: Teacher { x: 800.0, routine } }
+}
+
+// She looks in every direction at once.
+pub fn watching(seconds: Int) -> Spell { Spell { seconds, look: Look { from: -180.0, to: 180.0 } } }
+
+pub fn always_watched(classroom: Room) -> Room { supervised(classroom, [watching(60)]) }

@@ -7,9 +7,10 @@ import ./lesson { Controls, Exhibit, Lesson }
 import ./marks { Mark }
 import ./plane { Bounds }
 import ./playing {
-  answer_two_questions, become, become_wedge, go_rigid, hold, is_out, ooze, oozing, shown, step,
-  unsupervised,
+  answer_two_questions, become, become_wedge, go_rigid, hold, is_out, lift, ooze, oozing, shown,
+  step,
 }
+import ./samples { unsupervised }
 
 // He has followed the advice, which takes no star.
 fn expect_full_marks(now: Lesson) {
@@ -110,8 +111,6 @@ test "the shape that he leaves in is in the gallery, unless he oozes out" {
   expect is_out(runny) and shown(runny) == [(:boy, 0)]
 }
 
-fn lift(now: Lesson) -> F64 { now.props.chart?.lift else panic("this room has no chart") }
-
 // He's a rigid wedge, and is about to reach the chart.
 fn near_chart(take now: Lesson) -> Lesson {
   become_wedge(edit now, 636.0)
@@ -141,7 +140,7 @@ test "being rigid while the spring rolls the chart up earns no place in the gall
 // This model keeps every freeze, and judges each one afterward by what happened during it.
 test "however he's played from the chart to the door, the gallery has just the shapes he used" {
   set_time_limit(120s)
-  var now = near_chart(unsupervised(triangles)), dice = random.new(each(0..24))
+  var now = near_chart(Lesson(unsupervised(triangles))), dice = random.new(each(0..24))
   var expected = copy now.gallery
   while not is_out(now) {
     hold(edit now, oozing(:right), 1 + dice.below(if lift(now) < 470.0 { 2 } else { 60 }))
@@ -159,7 +158,7 @@ test "however he's played from the chart to the door, the gallery has just the s
 
 // Presses keys at random, more often toward the door.
 fn fidget(classroom: Room, seed: Int, presses: Int) -> Lesson {
-  var now = unsupervised(classroom)
+  var now = Lesson(unsupervised(classroom))
   var dice = random.new(seed)
   for _ in 0..presses {
     lean = [Lean.left, Lean.upright, Lean.right, Lean.right, Lean.right][dice.below(5)]
@@ -206,7 +205,7 @@ test "a shape that's jammed under his desk doesn't lever itself into the floor" 
 }
 
 test "a peg that catches his tail doesn't lever him into the chair" {
-  var now = unsupervised(final_exam)
+  var now = Lesson(unsupervised(final_exam))
   answer_two_questions(edit now)
   hold(edit now, oozing(:right), 498)
   wait_for_pegs(now)
@@ -215,7 +214,7 @@ test "a peg that catches his tail doesn't lever him into the chair" {
 // He's about to ooze over a chair that has a line of pegs, if he leans this way.
 fn near_chair() -> (Lesson, Lean) {
   (classroom, beyond) = each((parabolas, 800.0), (final_exam, 1300.0))
-  var now = unsupervised(classroom)
+  var now = Lesson(unsupervised(classroom))
   if classroom == final_exam { answer_two_questions(edit now) }
   lean = each(Lean.right, Lean.left)
   if lean == :left {
@@ -259,7 +258,7 @@ fn is_over_a_chair_back(now: Lesson) -> Bool {
 
 test "however he sloshes about on the floor, he's a hook only when he's over a chair back too" {
   set_time_limit(120s)
-  var now = unsupervised(rooms[each(0..rooms.size)]), dice = random.new(each(0..6))
+  var now = Lesson(unsupervised(rooms[each(0..rooms.size)])), dice = random.new(each(0..6))
   for _ in 0..30 {
     lean = [Lean.left, Lean.upright, Lean.right, Lean.right, Lean.right][dice.below(5)]
     for _ in 0..dice.below(200) {
@@ -289,7 +288,7 @@ test "draped over a chair back he's a hook, and a peg carries him over the locke
 }
 
 test "he isn't told to wait for a peg once he has slid back off the chair" {
-  var now = unsupervised(parabolas)
+  var now = Lesson(unsupervised(parabolas))
   hold(edit now, oozing(:right), 430)
   hold(edit now, oozing(:left), 70)
   expect now.pupil.drops().all(drop => drop.x < 488.0)
@@ -297,7 +296,7 @@ test "he isn't told to wait for a peg once he has slid back off the chair" {
 }
 
 test "nor when he's a hook on his own chair, which has no pegs" {
-  var now = unsupervised(parabolas)
+  var now = Lesson(unsupervised(parabolas))
   become(edit now, :hook, :left)
   expect advice(now) == parabolas.tips[0].words
 }
@@ -335,7 +334,7 @@ test "whenever he's told to wait for a peg, one carries him off" {
 
 test "wherever a peg drops him, he's told to go back just if he can't go on" {
   set_time_limit(120s)
-  var now = unsupervised(parabolas)
+  var now = Lesson(unsupervised(parabolas))
   become(edit now, :hook, :right)
   drop_x = F64(each(0..14)) * 40.0 + 700.0
   go_rigid(edit now, :upright, later => later.pupil.center().x > drop_x)
@@ -353,7 +352,7 @@ test "if he overshoots the chair in Parabolas, he can ooze back and hang on it" 
 }
 
 test "if he falls short in Projectiles, he can climb back to the basket" {
-  var now = unsupervised(projectiles)
+  var now = Lesson(unsupervised(projectiles))
   become(edit now, :roller, :right)
   go_rigid(edit now, :right, later => later.pupil.center().x > 700.0)
   ooze(edit now, :right, later => later.pupil.drops().all(drop => drop.x > 1180.0))
@@ -362,7 +361,7 @@ test "if he falls short in Projectiles, he can climb back to the basket" {
 }
 
 test "he settles into a roller though he paused on the way to the basket" {
-  var now = unsupervised(projectiles)
+  var now = Lesson(unsupervised(projectiles))
   hold(edit now, oozing(:right), 60)
   hold(edit now, oozing(:upright), 60)
   hold(edit now, oozing(:right), 1500)
@@ -373,7 +372,7 @@ test "he settles into a roller though he paused on the way to the basket" {
 test "however he gets into a wastebasket, he becomes a roller, stays one and clears the ramp" {
   set_time_limit(120s)
   (classroom, past_ramp) = each((circles, 1300.0), (projectiles, 1350.0), (final_exam, 890.0))
-  var now = unsupervised(classroom), dice = random.new(each(0..48))
+  var now = Lesson(unsupervised(classroom)), dice = random.new(each(0..48))
   for _ in 0..4 {
     hold(edit now, oozing(Lean.all[dice.below(3)]), dice.below(150))
   }
@@ -458,7 +457,7 @@ test "wherever he freezes on the advised way, he takes none of the harder stars"
   set_time_limit(120s)
   (classroom, shape) =
     each((triangles, Form.wedge), (projectiles, Form.roller), (final_exam, Form.roller))
-  var now = unsupervised(classroom), has_had_shape = false
+  var now = Lesson(unsupervised(classroom)), has_had_shape = false
   for _ in 0..240 {
     hold(edit now, oozing(:right), 5)
     has_had_shape = has_had_shape or now.pupil.form() == shape
