@@ -4,11 +4,12 @@ import ./rules/anatomy { Part }
 import ./rules/lesson { Controls, Lesson }
 import ./rules/marks { Mark, Report }
 import ./rules/plane { Bounds }
-import ./rules/playing {
-  Move, hook_and_barge, hook_and_sneak, hook_twice, melt, played, rest, roll, roll_back_first,
-  roll_straight_out, until_out, wedge_and_hang,
+import ./rules/playing { Move, melt, rest, roll, until_out }
+import ./rules/routes {
+  hook_and_barge, hook_and_sneak, hook_the_star, hook_twice, roll_back_first, roll_straight_out,
+  to_the_exam_chart, wedge_and_hang, wedge_the_star,
 }
-import ./rules/timetable { rooms }
+import ./rules/timetable { circles, long_division, rooms }
 import ./rules/trophies { Drop, Picture, Trophies }
 
 with test_tabs
@@ -66,7 +67,7 @@ test "a frozen shape is drawn where it has rolled to, and turned with it" {
   wait(1200ms)
   expect timer(tab) == "8.2 s"
 
-  var model = Lesson(rooms[1])
+  var model = Lesson(circles)
   for ticks in 0..984 {
     model.advance(Controls { lean: :right, is_softening: ticks < 840 })
   }
@@ -267,7 +268,7 @@ test "every freeze has its snap, but only a used one has a figure in the gallery
   tab = open_game()
   tab.click("Circles")
   tab.key_down("right")
-  var model = Lesson(rooms[1])
+  var model = Lesson(circles)
   for tenths in [3, 3, 3, 3, 67] {
     tab.key_down("space")
     wait(100ms * tenths)
@@ -723,25 +724,31 @@ test "each room shows its star, under a label, and the bar says what it needs" {
   }
 }
 
-fn wears_star(tab: BrowserTab, moves: [Move]) -> Bool {
-  chest = played(Lesson(rooms[0]), moves).pupil.drops()[anatomy.chest]
+// The model says where on the page to look for him.
+fn play_both(tab: BrowserTab, edit model: Lesson, move: Move) {
+  play(tab, [move])
+  playing.play(edit model, [move])
+}
+
+fn wears_star(tab: BrowserTab, model: Lesson) -> Bool {
+  chest = model.pupil.drops()[anatomy.chest]
   color_at(tab, chest.x, chest.y) == gold
 }
 
 test "he wears the star, rigid or soft, until a notice puts it back" {
   set_time_limit(120s)
   tab = open_mid_tick()
-  moves: List<Move> = [melt(:left, 140), rest(10), melt(:right, 450), melt(:right, 200)]
-  play(tab, moves[..1])
-  expect star_status(tab) == "Star: needs a hook" and not wears_star(tab, moves[..1])
-  for count in 2..=3 {
-    play(tab, moves[count - 1..count])
-    expect star_status(tab) == "Star: got it" and wears_star(tab, moves[..count])
+  var model = Lesson(long_division)
+  play_both(tab, edit model, melt(:left, 140))
+  expect star_status(tab) == "Star: needs a hook" and not wears_star(tab, model)
+  for move in [rest(10), melt(:right, 450)] {
+    play_both(tab, edit model, move)
+    expect star_status(tab) == "Star: got it" and wears_star(tab, model)
     expect color_at(tab, 50.0, -150.0) != gold
   }
 
-  play(tab, moves[3..])
-  expect star_status(tab) == "Star: needs a hook" and not wears_star(tab, moves)
+  play_both(tab, edit model, melt(:right, 200))
+  expect star_status(tab) == "Star: needs a hook" and not wears_star(tab, model)
   expect color_at(tab, 50.0, -150.0) == gold
   expect tab.is_visible("She saw him ooze, and took his star! It's back in its place.")
 }
@@ -769,7 +776,7 @@ test "on a phone, a pointer shows the way to a star that's in its place but out 
   tab.click("Long Division")
   wait(200ms)
   expect pointers(tab, -150.0) == (false, false)
-  play(tab, [melt(:left, 140), rest(10), melt(:right, 450)])
+  play(tab, hook_the_star + [melt(:right, 450)])
   expect star_status(tab) == "Star: got it" and pointers(tab, -150.0) == (false, false)
   play(tab, [melt(:right, 200)])
   expect notices(tab) == 1 and pointers(tab, -150.0) == (true, false)
@@ -873,7 +880,7 @@ test "a restart puts the star back, and saves nothing" {
   set_time_limit(120s)
   tab = open_mid_tick()
   tab.click("Parabolas")
-  play(tab, wedge_and_hang[..4])
+  play(tab, wedge_the_star)
   expect star_status(tab) == "Star: got it" and timer(tab) == "14.6 s"
   tab.press("r")
   wait(100ms)
@@ -896,7 +903,7 @@ test "saved stars that can't be read don't stop the game, or lose a mark" {
 // Saves an A+ in the first `marks` rooms and a B in the rest, and a star in the first `stars`.
 fn save_results(tab: BrowserTab, marks: Int, stars: Int) {
   var report = Report {}, won = Trophies {}
-  seated = Lesson(rooms[0]).pupil.drops().map(drop => Drop { x: drop.x, y: drop.y })
+  seated = Lesson(long_division).pupil.drops().map(drop => Drop { x: drop.x, y: drop.y })
   for index, room in rooms {
     report.record(room.title, Mark { faults: if index < marks { 0 } else { 2 }, ticks: 1400 })
     if index < stars { won.pictures[room.title] = Picture { drops: seated } }
@@ -1121,7 +1128,7 @@ test "while he waits, he's drawn as he was then, and not as he is at the start" 
 test "the star goes back to its place, unless he took it over three seconds ago" {
   set_time_limit(120s)
   tab = open_mid_tick()
-  play(tab, [melt(:left, 140), rest(10), melt(:right, 90), rest(360)])
+  play(tab, hook_the_star + [melt(:right, 90), rest(360)])
   tab.press("z")
   expect timer(tab) == "2.0 s" and star_status(tab) == "Star: got it"
   play(tab, [melt(:right, 160)])
@@ -1191,7 +1198,7 @@ test "he's told that his wedge is the wrong way round, in words that fit on ever
   set_time_limit(120s)
   tab = open_mid_tick()
   tab.click("Final Exam")
-  play(tab, [melt(:right, 800), rest(250), roll(:right, 400), melt(:right, 120), roll(:right, 120)])
+  play(tab, to_the_exam_chart + [melt(:right, 120), roll(:right, 120)])
   expect state(tab) == "Rigid wedge"
   expect advice(tab)
     == "Wrong end! Melt him leftward into the lockers, so that his thin end points at the chart."

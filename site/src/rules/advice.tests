@@ -2,12 +2,11 @@ import random
 import ./lean { Lean }
 import ./lesson { Controls }
 import ./plane { Bounds }
-import ./playing {
-  Move, hold, hook_and_barge, hook_twice, melt, oozing, lift, play_and_watch, played, rest, roll,
-}
+import ./playing { Move, hold, lift, melt, oozing, play_and_watch, played, roll }
 import ./room { Room }
+import ./routes { hook_and_barge, hook_it_again, to_the_exam_chart, to_the_triangles_chart }
 import ./samples { always_watched, unsupervised }
-import ./timetable { rooms }
+import ./timetable { final_exam, long_division, parabolas, triangles }
 
 // Each new thing that's said while he oozes to the right, until `last` is.
 fn told_in(room: Room, last: Str) -> List<Text> {
@@ -23,20 +22,20 @@ fn told_in(room: Room, last: Str) -> List<Text> {
 }
 
 test "the tips follow him across the room, and give way to a telling-off" {
-  tips = rooms[0].tips.map(tip => tip.words)
+  tips = long_division.tips.map(tip => tip.words)
   seen = "She saw him ooze! She never notices him while he's rigid."
-  expect told_in(rooms[0], "He's out!")
+  expect told_in(long_division, "He's out!")
     == [tips[0], tips[1], tips[2], seen, tips[2], tips[3], seen, tips[3], "He's out!"]
 }
 
 test "he's told when he's a hook on the line" {
   hooked = "That's a hook! Let go, and wait for a peg."
-  expect told_in(rooms[2], hooked) == [rooms[2].tips[0].words, hooked]
+  expect told_in(parabolas, hooked) == [parabolas.tips[0].words, hooked]
 }
 
 // Each new thing that's said about a notice in Long Division.
 fn scoldings(moves: [Move]) -> List<Text> {
-  var now = Lesson(rooms[0]), told = List<Text>()
+  var now = Lesson(long_division), told = List<Text>()
   play_and_watch(edit now, moves, later => {
     if later.attention.busy > 0 and told.last() != advice(later) { told.push(advice(later)) }
   })
@@ -49,11 +48,11 @@ const saw_him = "She saw him ooze! She never notices him while he's rigid."
 
 test "he's told that she took the star, but not at the next notice, or once he has it back" {
   expect scoldings(hook_and_barge) == [took_it, saw_him]
-  expect scoldings(hook_twice[..5]) == [took_it, saw_him]
+  expect scoldings(hook_it_again) == [took_it, saw_him]
 }
 
 test "he's told so at the third notice too, if he had it then" {
-  var now = Lesson(always_watched(rooms[0]))
+  var now = Lesson(always_watched(long_division))
   hold(edit now, oozing(:left), 280)
   expect now.attention.notices == 2
   var with_star = copy now
@@ -68,11 +67,8 @@ test "he's told so at the third notice too, if he had it then" {
 const wrong_end_words =
   "Wrong end! Melt him leftward into the lockers, so that his thin end points at the chart."
 
-const to_the_triangles_chart: List<Move> = [melt(:right, 1400)]
-const to_the_exam_chart: List<Move> = [melt(:right, 800), rest(250), roll(:right, 400)]
-
 test "he's told when his thick end is against the chart, and no more once he follows the advice" {
-  var now = played(Lesson(rooms[5]), to_the_exam_chart + [melt(:right, 120), roll(:right, 120)])
+  var now = played(Lesson(final_exam), to_the_exam_chart + [melt(:right, 120), roll(:right, 120)])
   expect now.pupil.state is :rigid(_, :wedge) and now.props.chart?.lift == 0.0
   expect advice(now) == wrong_end_words
   play_and_watch(edit now, [melt(:left, 240), roll(:right, 240)], later => {
@@ -83,14 +79,14 @@ test "he's told when his thick end is against the chart, and no more once he fol
 }
 
 test "he's told so in Triangles too, once she has finished telling him off" {
-  var now = played(Lesson(rooms[3]), [melt(:right, 1240), roll(:right, 38)])
+  var now = played(Lesson(triangles), [melt(:right, 1240), roll(:right, 38)])
   expect now.pupil.state is :rigid(_, :wedge) and advice(now) == saw_him
   hold(edit now, Controls {}, 1)
   expect advice(now) == wrong_end_words
 }
 
 test "a chart that his thick end has nudged too little to see is still on the floor" {
-  now = played(Lesson(rooms[3]), to_the_triangles_chart + [melt(:left, 13), roll(:right, 120)])
+  now = played(Lesson(triangles), to_the_triangles_chart + [melt(:left, 13), roll(:right, 120)])
   expect now.props.chart is some(chart) and 0.0 < chart.lift < 1.0
   expect advice(now) == wrong_end_words
 }
@@ -98,7 +94,7 @@ test "a chart that his thick end has nudged too little to see is still on the fl
 // This goes by what a player sees happen, and not by how the chart decides what touches it.
 test "however a wedge was made, he's told just when it's the wrong end that the chart stops" {
   set_time_limit(120s)
-  (room, run_up) = each((rooms[3], to_the_triangles_chart), (rooms[5], to_the_exam_chart))
+  (room, run_up) = each((triangles, to_the_triangles_chart), (final_exam, to_the_exam_chart))
   start = played(Lesson(unsupervised(room)), run_up)
   chart_x = room.props.chart?.x else panic("this room has a chart")
   var dice = random.new(1), stopped = 0, lifted = 0

@@ -1,13 +1,11 @@
 import random
 import ./advice { advice }
-import ./clock
 import ./lean { Lean }
 import ./lesson { Custody }
 import ./marks { Mark }
-import ./playing {
-  Move, forms, hook_twice, is_out, mark, melt, ooze, oozing, play, played, rest, roll, until_out,
-}
-import ./timetable { rooms }
+import ./playing { forms, is_out, mark, melt, ooze, oozing, play, played, rest, roll, until_out }
+import ./routes { hook_it_again, hook_the_star, lose_the_star, sneak_out }
+import ./timetable { circles, long_division, parabolas, projectiles, rooms, triangles }
 
 fn state(now: Attempt) -> Text {
   boy = now.lesson.pupil
@@ -21,7 +19,7 @@ fn expect_no_rubbing_out(edit now: Attempt) {
 }
 
 test "he waits where he's put back, and the gallery has his roller just once" {
-  var now = played(Attempt(rooms[1]), [melt(:right, 800), rest(360)])
+  var now = played(Attempt(circles), [melt(:right, 800), rest(360)])
   now.rub_out()
   expect state(now) == "6.7 s, runny roller" and forms(now.lesson) == [:boy]
   expect now.lesson.props.bowl(now.lesson.pupil) is not none
@@ -35,7 +33,7 @@ test "he waits where he's put back, and the gallery has his roller just once" {
 }
 
 test "each press goes back another three seconds" {
-  var now = played(Attempt(rooms[2]), [melt(:right, 830), rest(430)])
+  var now = played(Attempt(parabolas), [melt(:right, 830), rest(430)])
   now.rub_out()
   expect state(now).starts_with("7.5 s, rigid") and now.lesson.pupil.center().y > -60.0
   now.rub_out()
@@ -44,17 +42,8 @@ test "each press goes back another three seconds" {
   expect mark(now.lesson) == "A+ in 16.9 s" and forms(now.lesson) == [:boy, :hook]
 }
 
-const sneak_out: List<Move> = [
-  rest(240),
-  melt(:right, 480),
-  rest(240),
-  melt(:right, 600),
-  rest(240),
-  melt(:right, until_out),
-]
-
 test "a star that he took in those seconds goes back, and its hook leaves the gallery" {
-  var now = played(Attempt(rooms[0]), [melt(:left, 140), rest(10), melt(:right, 250)])
+  var now = played(Attempt(long_division), hook_the_star + [melt(:right, 250)])
   expect now.lesson.wears_star()
   now.rub_out()
   expect clock.shown(now.lesson.ticks) == "0.4 s" and now.lesson.star == :in_place
@@ -64,7 +53,7 @@ test "a star that he took in those seconds goes back, and its hook leaves the ga
 }
 
 test "he keeps a star that he took before then" {
-  var now = played(Attempt(rooms[0]), [melt(:left, 140), rest(10), melt(:right, 90), rest(360)])
+  var now = played(Attempt(long_division), hook_the_star + [melt(:right, 90), rest(360)])
   now.rub_out()
   expect clock.shown(now.lesson.ticks) == "2.0 s" and now.lesson.wears_star()
   play(edit now, [melt(:right, 360)] + sneak_out)
@@ -74,14 +63,14 @@ test "he keeps a star that he took before then" {
 
 test "a star that's taken in tick 141 is kept by going back to that tick, and not to the one before" {
   ticks = each(140, 141)
-  var now = played(Attempt(rooms[0]), [melt(:left, 140), rest(10), melt(:right, ticks + 210)])
+  var now = played(Attempt(long_division), hook_the_star + [melt(:right, ticks + 210)])
   now.rub_out()
   expect now.lesson.ticks == ticks and now.lesson.wears_star() == (ticks == 141)
   expect forms(now.lesson).has(:hook) == (ticks == 141)
 }
 
 test "the chart comes back down" {
-  var now = played(Attempt(rooms[3]), [
+  var now = played(Attempt(triangles), [
     melt(:left, 280), melt(:right, 266), roll(:right, 1), melt(:right, 300), rest(353),
     melt(:right, 514), melt(:left, 123), roll(:right, 360),
   ])
@@ -94,7 +83,7 @@ test "the chart comes back down" {
 }
 
 test "he gets another try at the jump in Projectiles, at the speed that he had" {
-  var now = played(Attempt(rooms[4]), [
+  var now = played(Attempt(projectiles), [
     melt(:right, 499), rest(203), melt(:right, 484), roll(:right, 270), melt(:right, 60), rest(144),
   ])
   now.rub_out()
@@ -109,18 +98,15 @@ test "he gets another try at the jump in Projectiles, at the speed that he had" 
 }
 
 test "it stops at the start of the lesson" {
-  var now = played(Attempt(rooms[1]), [melt(:right, each(1, 200, 360))])
+  var now = played(Attempt(circles), [melt(:right, each(1, 200, 360))])
   for _ in 0..2 {
     now.rub_out()
-    expect now.lesson == Lesson(rooms[1])
+    expect now.lesson == Lesson(circles)
   }
 }
 
-// She notices him in tick 640, and confiscates the star.
-const noticed_with_star = hook_twice[..3] + [melt(:right, 100)]
-
 test "a notice still costs a grade and the star, however far back he goes" {
-  var now = played(Attempt(rooms[0]), noticed_with_star)
+  var now = played(Attempt(long_division), lose_the_star)
   expect now.lesson.attention.notices == 1
 
   // With one press, he's still behind his chair, which makes him late as well.
@@ -134,14 +120,14 @@ test "a notice still costs a grade and the star, however far back he goes" {
 }
 
 test "a star that he took again goes back, though he also wore it before the notice" {
-  var now = played(Attempt(rooms[0]), hook_twice[..5])
+  var now = played(Attempt(long_division), hook_it_again)
   expect now.lesson.wears_star() and now.lesson.attention.notices == 1
   now.rub_out()
   expect now.lesson.ticks == 480 and now.lesson.star == :confiscated
 }
 
 test "rubbing out each slip doesn't put off the third notice" {
-  var now = Attempt(rooms[0])
+  var now = Attempt(long_division)
   for count in 1..=3 {
     while now.lesson.attention.notices < count { now.advance(oozing(:right)) }
     now.rub_out()
@@ -154,11 +140,11 @@ test "rubbing out each slip doesn't put off the third notice" {
     now.advance(Controls {})
   }
 
-  expect now.lesson == Lesson(rooms[0]) and now.past.is_empty()
+  expect now.lesson == Lesson(long_division) and now.past.is_empty()
 }
 
 test "a notice that she was about to give comes at the same time, if he makes the same moves" {
-  var now = Attempt(rooms[0])
+  var now = Attempt(long_division)
   while now.lesson.attention.suspicion < 39 { now.advance(oozing(:right)) }
   now.rub_out()
   expect now.lesson.attention.suspicion == 0 and noticed_in(edit now, 361) == [639]
@@ -178,7 +164,7 @@ fn noticed_in(edit now: Attempt, ticks: Int) -> List<Int> {
 }
 
 test "an ooze with every rest rubbed out is noticed like an unbroken one" {
-  var now = Attempt(rooms[0]), times = List<Int>()
+  var now = Attempt(long_division), times = List<Int>()
   for run_up in [600, 480] {
     times += noticed_in(edit now, run_up)
     for _ in 0..8 {
@@ -193,21 +179,21 @@ test "an ooze with every rest rubbed out is noticed like an unbroken one" {
 }
 
 test "suspicion that faded in the rubbed-out seconds is back" {
-  var now = played(Attempt(rooms[0]), [melt(:right, 630), rest(360)])
+  var now = played(Attempt(long_division), [melt(:right, 630), rest(360)])
   now.rub_out()
   expect now.lesson.attention.notices == 0 and noticed_in(edit now, 9) == [639]
 }
 
 test "oozing that's rubbed out doesn't count toward a notice" {
   var now =
-    played(Attempt(rooms[1]), [melt(:right, 800), roll(:right, 150), melt(:right, 30), rest(330)])
+    played(Attempt(circles), [melt(:right, 800), roll(:right, 150), melt(:right, 30), rest(330)])
   now.rub_out()
   expect now.lesson.ticks == 950 and now.lesson.attention.notices == 0
   expect noticed_in(edit now, 40) == [990]
 }
 
 test "a telling-off that began in those seconds is over, but its notice counts toward the three" {
-  var now = played(Attempt(rooms[0]), [melt(:right, 660)])
+  var now = played(Attempt(long_division), [melt(:right, 660)])
   now.rub_out()
   expect clock.shown(now.lesson.ticks) == "2.5 s"
   expect now.lesson.attention.notices == 1 and now.lesson.attention.busy == 0
@@ -215,7 +201,7 @@ test "a telling-off that began in those seconds is over, but its notice counts t
 }
 
 test "a telling-off that was under way goes on from that point" {
-  var now = played(Attempt(rooms[0]), [melt(:right, 660), rest(360)])
+  var now = played(Attempt(long_division), [melt(:right, 660), rest(360)])
   now.rub_out()
   expect_no_silent_wait(now.lesson)
   expect clock.shown(now.lesson.ticks) == "5.5 s"
@@ -225,7 +211,7 @@ test "a telling-off that was under way goes on from that point" {
 
 test "if that telling-off was for the star, the advice says so again" {
   // He has taken the star back by the time that he rubs out.
-  var now = played(Attempt(rooms[0]), hook_twice[..5] + [rest(200)])
+  var now = played(Attempt(long_division), hook_it_again + [rest(200)])
   expect now.lesson.wears_star()
   now.rub_out()
   now.advance(oozing(:right))

@@ -112,38 +112,3 @@ pub fn forms(now: Lesson) -> List<Form> { now.gallery.map(exhibit => exhibit.for
 pub fn shown(now: Lesson) -> List<(Form, Int)> {
   now.gallery.map(exhibit => (exhibit.form, Int(exhibit.ticks)))
 }
-
-// Wins the star in Long Division, with an A+.
-pub const hook_and_sneak: List<Move> = [
-  melt(:left, 140), rest(10), melt(:right, 450), rest(240), melt(:right, 480), rest(240),
-  melt(:right, 600), rest(240), melt(:right, until_out),
-]
-
-// Takes that star and has it confiscated, and then leaves without it.
-pub const hook_and_barge: List<Move> = [melt(:left, 140), rest(10), melt(:right, until_out)]
-
-// Has it confiscated too, but takes it again and wins it.
-pub const hook_twice: List<Move> = [
-  melt(:left, 140), rest(10), melt(:left, 450), melt(:right, 200), rest(40), melt(:right, 480),
-  rest(240), melt(:right, 600), rest(240), melt(:right, 480), rest(240), melt(:right, until_out),
-]
-
-// These leave Circles without its star, and with it.
-pub const roll_straight_out: List<Move> = [melt(:right, 800), roll(:right, until_out)]
-
-pub const roll_back_first: List<Move> = [
-  melt(:right, 800),
-  rest(600),
-  roll(:left, 120),
-  roll(:right, until_out),
-]
-
-// Wins the star in Parabolas.
-pub const wedge_and_hang: List<Move> = [
-  melt(:right, 840),
-  rest(600),
-  melt(:right, 300),
-  rest(10),
-  melt(:left, 530),
-  rest(until_out),
-]

@@ -18,7 +18,7 @@ pub const rooms: List<Room> = [
   final_exam,
 ]
 
-const long_division: Room = Room {
+pub const long_division: Room = Room {
   title: "Long Division",
   par_seconds: 24,
   sums: ["9,184 ÷ 7 = 1,312", "9,191 ÷ 7 = 1,313", "9,198 ÷ 7 = …"],
@@ -36,7 +36,7 @@ const long_division: Room = Room {
   ],
 }
 
-const circles: Room = Room {
+pub const circles: Room = Room {
   title: "Circles",
   par_seconds: 12,
   sums: ["C = 2πr     A = πr²", "Copy out π", "until it ends."],
@@ -50,7 +50,7 @@ const circles: Room = Room {
   ],
 }
 
-const parabolas: Room = Room {
+pub const parabolas: Room = Room {
   title: "Parabolas",
   par_seconds: 22,
   sums: ["y = −x²", "What goes up", "is on the test."],
@@ -68,7 +68,7 @@ const parabolas: Room = Room {
   ],
 }
 
-const triangles: Room = Room {
+pub const triangles: Room = Room {
   title: "Triangles",
   par_seconds: 22,
   sums: ["a² + b² = c²", "Find x.", "No, don't just circle it."],
@@ -89,7 +89,7 @@ const triangles: Room = Room {
   ],
 }
 
-const projectiles: Room = Room {
+pub const projectiles: Room = Room {
   title: "Projectiles",
   par_seconds: 18,
   sums: ["A boy leaves a ramp", "at 5 meters a second.", "Why?"],
@@ -114,7 +114,7 @@ const projectiles: Room = Room {
   ],
 }
 
-const final_exam: Room = Room {
+pub const final_exam: Room = Room {
   title: "Final Exam",
   par_seconds: 36,
   sums: ["FINAL EXAM", "No talking. No melting.", "Show your work."],
