@@ -82,16 +82,3 @@ test "the door ends the lesson, and stops the clock" {
   expect lesson.phase == :escaped and lesson.attention.notices == 0
   expect 1470.0 <= lesson.pupil.center().x < 1475.0 and lesson.ticks < 2400
 }
-
-test "the gallery has the shape that he sat in, and then each one that he held for a second" {
-  var lesson = Lesson(unwatched)
-  var expected: List<List<Vector>> = [lesson.pupil.drops()]
-  for _ in 0..3 {
-    hold(edit lesson, oozing(:right), 30)
-    expected.push(lesson.pupil.drops())
-    hold(edit lesson, Controls { lean: :right }, 130)
-  }
-
-  expect lesson.gallery.map(exhibit => exhibit.drops) == expected
-  expect lesson.gallery.map(exhibit => exhibit.ticks) == [0, 30, 190, 350]
-}

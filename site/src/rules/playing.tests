@@ -66,6 +66,11 @@ pub fn ooze(edit now: Lesson, lean: Lean, is_done: fn(Lesson) -> Bool) {
   }
 }
 
+pub fn ooze_for(edit now: Lesson, lean: Lean, ticks: Int) {
+  until = now.ticks + ticks
+  ooze(edit now, lean, later => later.ticks >= until)
+}
+
 pub fn go_rigid(edit now: Lesson, lean: Lean, is_done: fn(Lesson) -> Bool) {
   while not is_done(now) { step(edit now, Controls { lean }) }
 }

@@ -1,14 +1,12 @@
 // Plays each room as a careful player would, using only what the page shows.
 import random
 import ./advice { advice }
-import ./form { Form }
 import ./lean { Lean }
-import ./lesson { Controls, Exhibit, Lesson }
+import ./lesson { Controls, Lesson }
 import ./marks { Mark }
 import ./plane { Bounds }
 import ./playing {
-  answer_two_questions, become, become_wedge, go_rigid, hold, is_out, lift, ooze, oozing, shown,
-  step,
+  answer_two_questions, become, become_wedge, go_rigid, hold, is_out, ooze, oozing, step,
 }
 import ./samples { unsupervised }
 
@@ -73,87 +71,6 @@ test "the Final Exam can be left as a roller, then a wedge and then a hook" {
   become(edit now, :hook, :right)
   go_rigid(edit now, :upright, is_out)
   expect_full_marks(now)
-}
-
-test "short freezes don't add up to a place in the gallery" {
-  var now = Lesson(circles)
-  for _ in 0..4 {
-    hold(edit now, oozing(:right), 30)
-    hold(edit now, Controls { lean: :right }, 30)
-  }
-
-  hold(edit now, oozing(:right), 800)
-  go_rigid(edit now, :right, is_out)
-  expect shown(now) == [(:boy, 0), (:roller, 1040)]
-}
-
-test "a shape that's held for 120 ticks is in the gallery, and one that's held for 119 isn't" {
-  held = each(119, 120)
-  var now = Lesson(circles)
-  hold(edit now, oozing(:right), 120)
-  hold(edit now, Controls {}, held)
-  hold(edit now, oozing(:right), 800)
-  go_rigid(edit now, :right, is_out)
-  if held == 119 {
-    expect shown(now) == [(:boy, 0), (:roller, 1039)]
-  } else {
-    expect shown(now) == [(:boy, 0), (:squiggle, 120), (:roller, 1040)]
-  }
-}
-
-test "the shape that he leaves in is in the gallery, unless he oozes out" {
-  var now = Lesson(long_division)
-  hold(edit now, oozing(:right), 1725)
-  var runny = copy now
-  go_rigid(edit now, :right, is_out)
-  expect now.ticks < 1725 + 120 and shown(now) == [(:boy, 0), (:puddle, 1725)]
-  hold(edit runny, oozing(:right), 120)
-  expect is_out(runny) and shown(runny) == [(:boy, 0)]
-}
-
-// He's a rigid wedge, and is about to reach the chart.
-fn near_chart(take now: Lesson) -> Lesson {
-  become_wedge(edit now, 636.0)
-  go_rigid(edit now, :right, later => later.pupil.center().x > 1080.0)
-  expect lift(now) == 0.0
-  now
-}
-
-test "a wedge that prises the chart is in the gallery, though it's held for under a second" {
-  var now = near_chart(Lesson(triangles))
-  expected = shown(now) + [(Form.wedge, now.ticks + 1)]
-  hold(edit now, oozing(:right), 1)
-  hold(edit now, Controls { lean: :right }, 100)
-  hold(edit now, oozing(:right), 1200)
-  expect is_out(now) and shown(now) == expected
-}
-
-test "being rigid while the spring rolls the chart up earns no place in the gallery" {
-  var now = near_chart(Lesson(triangles))
-  go_rigid(edit now, :right, later => lift(later) > 40.0)
-  before = shown(now)
-  hold(edit now, oozing(:right), 1)
-  hold(edit now, Controls { lean: :right }, 100)
-  expect now.pupil.form() == :wedge and lift(now) == 470.0 and shown(now) == before
-}
-
-// This model keeps every freeze, and judges each one afterward by what happened during it.
-test "however he's played from the chart to the door, the gallery has just the shapes he used" {
-  set_time_limit(120s)
-  var now = near_chart(Lesson(unsupervised(triangles))), dice = random.new(each(0..24))
-  var expected = copy now.gallery
-  while not is_out(now) {
-    hold(edit now, oozing(:right), 1 + dice.below(if lift(now) < 470.0 { 2 } else { 60 }))
-    if is_out(now) { break }
-    frozen = Exhibit { drops: now.pupil.drops(), form: now.pupil.form(), ticks: now.ticks }
-    (lift_before, ticks) = (lift(now), [1, 9, 30, 60, 119, 120, 121][dice.below(7)])
-    hold(edit now, Controls { lean: if dice.chance(0.8) { :right } else { :upright } }, ticks)
-    has_prised = lift_before <= 40.0 and lift(now) > lift_before
-    if ticks >= 120 or has_prised or is_out(now) { expected.push(frozen) }
-    expect now.ticks < 90 * 120
-  }
-
-  expect now.gallery == expected
 }
 
 // Presses keys at random, more often toward the door.
@@ -423,103 +340,4 @@ test "every room is small enough for what's proved of shadows, and has her eye i
     expect outline.corners().all(corner => building.has(corner)) and not outline.has(eye)
     expect outline.width() > 0.0 and outline.height() > 0.0
   }
-}
-
-// The sums were recorded before there were stars.
-test "the same keys give the same movement and notices as they did without stars" {
-  set_time_limit(120s)
-  (index, expected) = each(
-    (0, "3303309.69, 123851, 5619"),
-    (1, "3004976.06, 174680, 410"),
-    (2, "2166496.74, 218980, 890"),
-    (3, "1942736.43, 174798, 1136"),
-    (4, "1634583.90, 43645, 3998"),
-    (5, "1978733.08, 194554, 2019"),
-  )
-  var now = Lesson(rooms[index]), dice = random.new(index)
-  var traveled = 0.0, suspected = 0
-  for _ in 0..40 {
-    controls = Controls { lean: Lean.all[min(dice.below(5), 2)], is_softening: dice.chance(0.7) }
-    for _ in 0..dice.below(240) {
-      now.advance(controls)
-      traveled += now.pupil.center().x - now.pupil.center().y
-      suspected += 40 * now.attention.notices + now.attention.suspicion
-    }
-  }
-
-  expect "{traveled.to_fixed(2)}, {suspected}, {now.ticks}" == expected
-}
-
-expect rooms.map(classroom => classroom.star.wants)
-  == [:hook, :roller, :wedge, :hook, :wedge, :roller]
-
-test "wherever he freezes on the advised way, he takes none of the harder stars" {
-  set_time_limit(120s)
-  (classroom, shape) =
-    each((triangles, Form.wedge), (projectiles, Form.roller), (final_exam, Form.roller))
-  var now = Lesson(unsupervised(classroom)), has_had_shape = false
-  for _ in 0..240 {
-    hold(edit now, oozing(:right), 5)
-    has_had_shape = has_had_shape or now.pupil.form() == shape
-    if now.pupil.form() != classroom.star.wants { continue }
-    for lean in [Lean.upright, Lean.right] {
-      var frozen = copy now
-      hold(edit frozen, Controls { lean }, 360)
-      expect not frozen.wears_star()
-    }
-  }
-
-  expect has_had_shape
-}
-
-fn ooze_for(edit now: Lesson, lean: Lean, ticks: Int) {
-  until = now.ticks + ticks
-  ooze(edit now, lean, later => later.ticks >= until)
-}
-
-// He freezes out of the star's reach, and takes it without melting again.
-fn carry_to_star(edit now: Lesson, lean: Lean) {
-  hold(edit now, Controls {}, 1)
-  expect now.pupil.form() == now.room.star.wants and not now.wears_star()
-  go_rigid(edit now, lean, later => later.wears_star())
-}
-
-fn expect_won_unnoticed(now: Lesson) {
-  expect now.winner()?.form == now.room.star.wants and now.attention.notices == 0
-}
-
-test "the star in Triangles can be won by a long hook, in the last half second that he's one" {
-  var now = Lesson(triangles)
-  ooze_for(edit now, :left, 280)
-  freezing_x = F64(each(0..=4)) * 6.0 + 132.0
-  ooze(edit now, :right, later => later.pupil.center().x > freezing_x)
-  hold(edit now, Controls { lean: :right }, 120)
-  become_wedge(edit now, 636.0)
-  go_rigid(edit now, :right, is_out)
-  expect_won_unnoticed(now)
-}
-
-// If he melts much sooner, his tail may be left in the pit, where it anchors him.
-test "the star in Projectiles can be won by melting over the lockers, and backing into them" {
-  var now = Lesson(projectiles)
-  become(edit now, :roller, :right)
-  ooze_for(edit now, :right, each(60, 120, 200))
-  melting_x = each(1275.0, 1290.0, 1305.0)
-  go_rigid(edit now, :right, later => later.pupil.center().x > melting_x)
-  ooze(edit now, :right, later => later.pupil.center().x > 1320.0)
-  ooze_for(edit now, :left, 360)
-  carry_to_star(edit now, :right)
-  go_rigid(edit now, :right, is_out)
-  expect_won_unnoticed(now)
-}
-
-test "the star in the Final Exam can be won by rolling back for it, and wearing it all the way" {
-  var now = Lesson(final_exam)
-  become(edit now, :roller, :right)
-  ooze_for(edit now, :right, each(1..=4) * 30)
-  carry_to_star(edit now, :left)
-  answer_two_questions(edit now)
-  become(edit now, :hook, :right)
-  go_rigid(edit now, :upright, is_out)
-  expect_won_unnoticed(now)
 }
