@@ -2,7 +2,10 @@ import random
 import ./lean { Lean }
 import ./lesson { Controls }
 import ./plane { Bounds }
-import ./playing { Move, hold, lift, melt, oozing, play_and_watch, played, roll }
+import ./playing {
+  Move, become, go_rigid, hold, is_out, lift, melt, near_chair, oozing, play_and_watch, played,
+  roll,
+}
 import ./room { Room }
 import ./routes { hook_and_barge, hook_it_again, to_the_exam_chart, to_the_triangles_chart }
 import ./samples { always_watched, unsupervised }
@@ -28,10 +31,7 @@ test "the tips follow him across the room, and give way to a telling-off" {
     == [tips[0], tips[1], tips[2], seen, tips[2], tips[3], seen, tips[3], "He's out!"]
 }
 
-test "he's told when he's a hook on the line" {
-  hooked = "That's a hook! Let go, and wait for a peg."
-  expect told_in(parabolas, hooked) == [parabolas.tips[0].words, hooked]
-}
+// Tellings-off
 
 // Each new thing that's said about a notice in Long Division.
 fn scoldings(moves: [Move]) -> List<Text> {
@@ -63,6 +63,72 @@ test "he's told so at the third notice too, if he had it then" {
   hold(edit now, oozing(:right), 300)
   expect advice(now) == "That's three notices. Back to his desk he goes."
 }
+
+// The pegs
+
+test "he's told when he's a hook on the line" {
+  hooked = "That's a hook! Let go, and wait for a peg."
+  expect told_in(parabolas, hooked) == [parabolas.tips[0].words, hooked]
+}
+
+test "he isn't told to wait for a peg once he has slid back off the chair" {
+  var now = Lesson(unsupervised(parabolas))
+  hold(edit now, oozing(:right), 430)
+  hold(edit now, oozing(:left), 70)
+  expect now.pupil.drops().all(drop => drop.x < 488.0)
+  expect advice(now) == parabolas.tips[0].words
+}
+
+test "nor when he's a hook on his own chair, which has no pegs" {
+  var now = Lesson(unsupervised(parabolas))
+  become(edit now, :hook, :left)
+  expect advice(now) == parabolas.tips[0].words
+}
+
+test "whenever he's told to wait for a peg, one carries him off" {
+  set_time_limit(120s)
+  (start, lean) = near_chair()
+  back = if lean == :right { Lean.left } else { Lean.right }
+  var now = start, promises = 0
+  for _ in 0..75 {
+    hold(edit now, oozing(lean), 10)
+    var wavering = copy now
+    for _ in 0..10 {
+      if advice(wavering).contains("peg") {
+        var hanging = copy wavering
+        go_rigid(edit hanging, :upright, later => later.pupil.center().y < -400.0)
+        promises += 1
+      }
+
+      hold(edit wavering, oozing(back), 10)
+    }
+  }
+
+  expect promises > 10
+}
+
+test "he isn't told to go back once a peg has dropped him on top of the lockers" {
+  var now = Lesson(parabolas)
+  become(edit now, :hook, :right)
+  go_rigid(edit now, :upright, later => later.pupil.center().x > 940.0)
+  hold(edit now, oozing(:upright), 240)
+  expect 960.0 < now.pupil.center().x < 1180.0 and now.pupil.center().y < -230.0
+  expect advice(now) == "Now for the door."
+}
+
+test "wherever a peg drops him, he's told to go back just if he can't go on" {
+  set_time_limit(120s)
+  var now = Lesson(unsupervised(parabolas))
+  become(edit now, :hook, :right)
+  drop_x = F64(each(0..14)) * 40.0 + 700.0
+  go_rigid(edit now, :upright, later => later.pupil.center().x > drop_x)
+  hold(edit now, oozing(:upright), 360)
+  is_sent_back = advice(now).contains("Ooze back")
+  hold(edit now, oozing(:right), 1200)
+  expect is_sent_back == not is_out(now)
+}
+
+// The chart
 
 const wrong_end_words =
   "Wrong end! Melt him leftward into the lockers, so that his thin end points at the chart."

@@ -1,4 +1,8 @@
-import ./samples { floor }
+import random
+import ./lesson { Lesson }
+import ./playing { become, go_rigid, hold, oozing }
+import ./samples { floor, unsupervised }
+import ./timetable { circles, final_exam, projectiles }
 
 data Corner { boy: Pupil, bin: Basket }
 
@@ -43,4 +47,35 @@ test "it doesn't stand up through him" {
   corner.boy.soften()
   corner.run(:upright, 600)
   expect corner.bin.fallen == :right
+}
+
+test "he settles into a roller though he paused on the way to the basket" {
+  var now = Lesson(unsupervised(projectiles))
+  hold(edit now, oozing(:right), 60)
+  hold(edit now, oozing(:upright), 60)
+  hold(edit now, oozing(:right), 1500)
+  expect now.pupil.form() == :roller
+}
+
+// How he dithers on the way decides how his drops are packed, so no two of these balls are alike.
+test "however he gets into a wastebasket, he becomes a roller, stays one and clears the ramp" {
+  set_time_limit(120s)
+  (classroom, past_ramp) = each((circles, 1300.0), (projectiles, 1350.0), (final_exam, 890.0))
+  var now = Lesson(unsupervised(classroom)), dice = random.new(each(0..48))
+  for _ in 0..4 {
+    hold(edit now, oozing(Lean.all[dice.below(3)]), dice.below(150))
+  }
+
+  become(edit now, :roller, :right)
+
+  // This is about as soon as a player could let go.
+  hold(edit now, oozing(:right), 24)
+  var hasty = copy now
+  go_rigid(edit hasty, :right, later => later.pupil.center().x > past_ramp)
+  for _ in 0..240 {
+    expect now.pupil.form() == :roller
+    now.advance(oozing(:right))
+  }
+
+  go_rigid(edit now, :right, later => later.pupil.center().x > past_ramp)
 }

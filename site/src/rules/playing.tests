@@ -5,6 +5,8 @@ import ./form { Form }
 import ./lean { Lean }
 import ./lesson { Controls, Lesson }
 import ./marks { Mark }
+import ./samples { unsupervised }
+import ./timetable { final_exam, parabolas }
 
 pub fn oozing(lean: Lean) -> Controls { Controls { lean, is_softening: true } }
 
@@ -98,6 +100,19 @@ pub fn answer_two_questions(edit now: Lesson) {
   go_rigid(edit now, :right, later => later.pupil.center().x > 1000.0)
   become_wedge(edit now, 890.0)
   go_rigid(edit now, :right, later => later.pupil.center().x > 1090.0)
+}
+
+// He's about to ooze over a chair that has a line of pegs, if he leans this way.
+pub fn near_chair() -> (Lesson, Lean) {
+  (classroom, beyond) = each((parabolas, 800.0), (final_exam, 1300.0))
+  var now = Lesson(unsupervised(classroom))
+  if classroom == final_exam { answer_two_questions(edit now) }
+  lean = each(Lean.right, Lean.left)
+  if lean == :left {
+    ooze(edit now, :right, later => later.pupil.center().x > beyond)
+  }
+
+  (now, lean)
 }
 
 pub fn is_out(now: Lesson) -> Bool { now.phase == :escaped }
