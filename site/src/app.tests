@@ -1,8 +1,11 @@
-import json
-import test_tabs { BoundingBox, BrowserTab, TestColor, becomes_true, css, open_tab, role, wait }
+import test_tabs { BoundingBox, BrowserTab, TestColor, becomes_true, css, wait }
+import ./driving { ooze_right, open_game, play, roll_out, save_results, screens }
+import ./reading {
+  advice, captions, color_at, colors_in, column, earned, gold, ink, is_card_open, is_in_his_chair,
+  is_muted, notices, paper, star_status, state, timer, totals, trophy,
+}
 import ./rules/anatomy { Part }
 import ./rules/lesson { Controls, Lesson }
-import ./rules/marks { Mark, Report }
 import ./rules/plane { Bounds }
 import ./rules/playing { Move, melt, rest, roll, until_out }
 import ./rules/routes {
@@ -10,43 +13,8 @@ import ./rules/routes {
   to_the_exam_chart, wedge_and_hang, wedge_the_star,
 }
 import ./rules/timetable { circles, long_division, rooms }
-import ./rules/trophies { Drop, Picture, Trophies }
 
 with test_tabs
-
-const ink = TestColor { r: 51, g: 38, b: 46, a: 255 }
-
-fn open_game() -> BrowserTab {
-  tab = open_tab("/")
-  tab.set_frame_rate(10)
-  tab
-}
-
-fn ooze_right(tab: BrowserTab) {
-  tab.key_down("space")
-  tab.key_down("right")
-}
-
-fn state(tab: BrowserTab) -> Text { tab.texts(css(".state")).join("") }
-fn timer(tab: BrowserTab) -> Text { tab.texts(role(:timer)).join("") }
-
-fn advice(tab: BrowserTab) -> Text { tab.texts(css(".advice")).join("") }
-
-fn is_muted(tab: BrowserTab) -> Bool {
-  tab.attribute(css("[aria-label=Mute]"), "aria-pressed") == "true"
-}
-
-fn notices(tab: BrowserTab) -> Int { tab.count(css(".notices .given")) }
-
-// The color at a point of the room.
-fn color_at(tab: BrowserTab, x: F64, y: F64) -> TestColor {
-  scale = tab.bounding_box(css(".room")).width / 1600.0
-  tab.color_at(css(".room"), x * scale, (y + 620.0) * scale)
-}
-
-fn is_in_his_chair(tab: BrowserTab) -> Bool {
-  color_at(tab, 103.0, -112.0) == TestColor { r: 232, g: 80, b: 58, a: 255 }
-}
 
 test "he's drawn in his chair until he melts off it" {
   tab = open_game()
@@ -225,18 +193,6 @@ test "leaving the tab stops the clock, and lets go of the keys" {
   expect state(tab).starts_with("Rigid") and timer(tab).starts_with("0.")
 }
 
-// He sits for `dawdle`, and then leaves Circles as a roller.
-fn roll_out(tab: BrowserTab, dawdle: Duration = 0s) {
-  tab.click("Circles")
-  ooze_right(tab)
-  wait(6800ms)
-  tab.key_up("right")
-  tab.key_up("space")
-  wait(dawdle)
-  tab.key_down("right")
-  expect becomes_true(5s, () => tab.is_visible("Out of Circles!"))
-}
-
 test "the door opens a gallery of his shapes, which a stray Space doesn't close" {
   set_time_limit(120s)
   tab = open_game()
@@ -395,29 +351,16 @@ test "on a phone that's on its side, the pads don't cover him" {
   expect tab.bounding_boxes(css(".pads button")).all(pad => not pad.overlaps(picture))
 }
 
-// Phones both ways up, tablets, laptops and large monitors, less the browser's own bars.
-const screens: List<(Int, Int, F64)> = [
-  (320, 480, 2.0),
-  (375, 560, 2.0),
-  (390, 700, 3.0),
-  (568, 280, 2.0),
-  (667, 330, 2.0),
-  (844, 340, 3.0),
-  (650, 590, 1.0),
-  (768, 950, 2.0),
-  (1024, 600, 1.0),
-  (1280, 560, 1.5),
-  (1920, 950, 1.0),
-  (2560, 1340, 2.0),
-  (5120, 2700, 1.0),
-]
+fn window_of(width: Int, height: Int) -> BoundingBox {
+  BoundingBox { x: 0.0, y: 0.0, width: F64(width), height: F64(height) }
+}
 
 fn open_on_each_screen() -> (BrowserTab, BoundingBox) {
   (width, height, pixel_ratio) = screens[each(0..screens.size)]
   tab = open_game()
   tab.resize(width, height, pixel_ratio: pixel_ratio)
   wait(200ms)
-  (tab, BoundingBox { x: 0.0, y: 0.0, width: F64(width), height: F64(height) })
+  (tab, window_of(width, height))
 }
 
 fn pixels(tab: BrowserTab, side: Str) -> F64 {
@@ -472,23 +415,8 @@ test "on a small screen, so are the gallery's mark and buttons" {
   roll_out(tab)
   wait(1s)
   sheet = tab.bounding_box(css(".gallery"))
-  expect is_inside(sheet, BoundingBox { x: 0.0, y: 0.0, width: F64(width), height: F64(height) })
+  expect is_inside(sheet, window_of(width, height))
   expect tab.bounding_boxes(css(".grade, .gallery button")).all(part => is_inside(part, sheet))
-}
-
-// He holds a new shape for a second until he has enough, and then leaves Circles as a roller.
-fn roll_out_with(tab: BrowserTab, pictures: Int) {
-  tab.click("Circles")
-  for _ in 2..pictures {
-    tab.key_down("space")
-    wait(100ms)
-    tab.key_up("space")
-    wait(1100ms)
-  }
-
-  hold_until(tab, ["space", "right"], "Nice and round")
-  hold_until(tab, ["right"], "Out of Circles!")
-  expect tab.count(css(".gallery li")) == pictures
 }
 
 // Taps a point of the window, whatever is there.
@@ -504,7 +432,7 @@ test "a last tap on a pad doesn't throw the gallery away" {
   tab = open_game()
   tab.resize(width, height)
   pads = tab.bounding_boxes(css(".pads button"))
-  roll_out_with(tab, 3)
+  roll_out(tab, extra_shapes: 1)
   wait(300ms)
   for pad in pads {
     for across in [0.1, 0.5, 0.9] {
@@ -524,8 +452,8 @@ test "a last tap on a pad doesn't throw the gallery away" {
 test "on every screen, no gallery button takes a tap for a second, but Enter works at once" {
   set_time_limit(120s)
   tab = open_game()
-  (pictures, pause) = each((2, 0ms), (3, 900ms), (8, 400ms))
-  roll_out_with(tab, pictures)
+  (extra_shapes, pause) = each((0, 0ms), (1, 900ms), (6, 400ms))
+  roll_out(tab, extra_shapes: extra_shapes)
   wait(pause)
   for (width, height, _) in screens {
     tab.resize(width, height)
@@ -577,13 +505,12 @@ test "it fits a phone, where two thumbs play it and an interrupted touch lets go
 fn bubble_span(tab: BrowserTab) -> (Int, Int)? {
   picture = tab.bounding_box(css(".room"))
   y = picture.height * (620.0 - 420.0) / 700.0
-  (blank, filled) =
-    (TestColor { r: 255, g: 250, b: 240, a: 255 }, TestColor { r: 255, g: 179, b: 163, a: 255 })
+  filled = TestColor { r: 255, g: 179, b: 163, a: 255 }
   var inside = List<Int>()
 
   // It's looked for from the right, since the wall has paper on it too.
   for x in reverse 0..picture.width.to_int_clamped(0, 4096) {
-    if [blank, filled].has(tab.color_at(css(".room"), F64(x), y)) {
+    if [paper, filled].has(tab.color_at(css(".room"), F64(x), y)) {
       inside.push(x)
     } else if not inside.is_empty() {
       break
@@ -683,38 +610,9 @@ test "a shortcut that's still held as the gallery opens doesn't act again" {
   expect tab.is_visible("Out of Circles!") and is_muted(tab) == was_muted and not is_card_open(tab)
 }
 
-const gold = TestColor { r: 255, g: 183, b: 0, a: 255 }
-
-fn star_status(tab: BrowserTab) -> Text { tab.texts(css(".figures .star")).join("") }
-
-// A wait is in whole milliseconds, so this starts halfway through a tick, where rounding can't gain
-// or lose one.
-fn open_mid_tick() -> BrowserTab {
-  tab = open_game()
-  wait(4ms)
-  tab
-}
-
-// Plays the moves to the tick, and stops early if he gets out.
-fn play(tab: BrowserTab, moves: [Move]) {
-  for move in moves {
-    var keys = List<Str>()
-    if move.controls.is_softening { keys.push("space") }
-    if move.controls.lean != :upright { keys.push(move.controls.lean.name) }
-    for key in keys { tab.key_down(key) }
-    milliseconds = (move.ticks * 1000 + 60) / 120
-    for passed in 0..milliseconds by 500 {
-      if tab.count(css(".gallery")) == 0 { wait(1ms * min(milliseconds - passed, 500)) }
-    }
-
-    for key in keys { tab.key_up(key) }
-  }
-}
-
 test "each room shows its star, under a label, and the bar says what it needs" {
   set_time_limit(120s)
   tab = open_game()
-  paper = TestColor { r: 255, g: 250, b: 240, a: 255 }
   for index, shape in ["hook", "roller", "wedge", "hook", "wedge", "roller"] {
     tab.click(rooms[index].title)
     wait(200ms)
@@ -737,7 +635,7 @@ fn wears_star(tab: BrowserTab, model: Lesson) -> Bool {
 
 test "he wears the star, rigid or soft, until a notice puts it back" {
   set_time_limit(120s)
-  tab = open_mid_tick()
+  tab = open_game()
   var model = Lesson(long_division)
   play_both(tab, edit model, melt(:left, 140))
   expect star_status(tab) == "Star: needs a hook" and not wears_star(tab, model)
@@ -767,7 +665,7 @@ fn pointers(tab: BrowserTab, y: F64) -> (Bool, Bool) {
 
 test "on a phone, a pointer shows the way to a star that's in its place but out of the picture" {
   set_time_limit(120s)
-  tab = open_mid_tick()
+  tab = open_game()
   tab.resize(390, 800)
   tab.click("Parabolas")
   wait(200ms)
@@ -782,18 +680,9 @@ test "on a phone, a pointer shows the way to a star that's in its place but out 
   expect notices(tab) == 1 and pointers(tab, -150.0) == (true, false)
 }
 
-// What's written under each picture in the gallery.
-fn captions(tab: BrowserTab) -> List<Text> {
-  List.filled_by(tab.count(css(".gallery li")), index => {
-    tab.texts(css(".gallery li:nth-child({index + 1}) > :not(canvas)")).join(", ")
-  })
-}
-
-fn earned(tab: BrowserTab) -> Text { "{tab.texts(css(".grade")).join("")} in {timer(tab)}" }
-
 test "the gallery says which shape won the star" {
   set_time_limit(120s)
-  tab = open_mid_tick()
+  tab = open_game()
   play(tab, hook_and_sneak)
   expect earned(tab) == "A+ in 22.9 s" and not tab.is_visible("The star needs a hook.")
   expect captions(tab) == [
@@ -807,7 +696,7 @@ test "the gallery says which shape won the star" {
 
 test "if it was confiscated, the gallery keeps the hook, and says what the star needs" {
   set_time_limit(120s)
-  tab = open_mid_tick()
+  tab = open_game()
   play(tab, hook_and_barge)
   expect earned(tab) == "B in 16.5 s" and tab.is_visible("The star needs a hook.")
   expect captions(tab) == ["Fig. 1: Model pupil, at 0.0 s", "Fig. 2: Hook, at 1.2 s"]
@@ -815,31 +704,10 @@ test "if it was confiscated, the gallery keeps the hook, and says what the star 
 
 test "of two hooks that took the star, only the last one won it" {
   set_time_limit(120s)
-  tab = open_mid_tick()
+  tab = open_game()
   play(tab, hook_twice)
   expect earned(tab) == "B in 28.8 s" and tab.count(css(".gallery .star")) == 1
   expect captions(tab)[1..3] == ["Fig. 2: Hook, at 1.2 s", "Fig. 3: Hook, at 6.7 s, Won the star"]
-}
-
-fn is_card_open(tab: BrowserTab) -> Bool { tab.count(css(".report-card")) == 1 }
-fn totals(tab: BrowserTab) -> List<Text> { tab.texts(css(".totals > *")) }
-
-fn column(tab: BrowserTab, number: Int) -> List<Text> {
-  tab.texts(css(".report-card td:nth-child({number})"))
-}
-
-fn trophy(row: Int) -> Text { ".report-card tbody tr:nth-child({row}) canvas" }
-
-// Samples a portrait at the same few pixels, whatever size it's shown at.
-fn colors_in(tab: BrowserTab, canvas: Str) -> List<TestColor> {
-  pixel = tab.bounding_box(css(canvas)).width / 260.0
-  List.filled_by(25, index => {
-    tab.color_at(
-      css(canvas),
-      (F64(index % 5 * 40) + 50.5) * pixel,
-      (F64(index / 5 * 40) + 50.5) * pixel,
-    )
-  })
 }
 
 fn starred_rooms(tab: BrowserTab) -> List<Text> {
@@ -850,7 +718,7 @@ fn starred_rooms(tab: BrowserTab) -> List<Text> {
 
 test "a star is saved whatever the mark, and outlasts a better one and a reload" {
   set_time_limit(120s)
-  tab = open_mid_tick()
+  tab = open_game()
   tab.click("Circles")
   play(tab, roll_straight_out)
   expect earned(tab) == "A+ in 9.6 s" and starred_rooms(tab).is_empty()
@@ -878,7 +746,7 @@ test "a star is saved whatever the mark, and outlasts a better one and a reload"
 
 test "a restart puts the star back, and saves nothing" {
   set_time_limit(120s)
-  tab = open_mid_tick()
+  tab = open_game()
   tab.click("Parabolas")
   play(tab, wedge_the_star)
   expect star_status(tab) == "Star: got it" and timer(tab) == "14.6 s"
@@ -898,19 +766,6 @@ test "saved stars that can't be read don't stop the game, or lose a mark" {
     expect starred_rooms(tab).has("Circles") == is_readable
     expect tab.texts(css(".rooms small")) == ["A+"]
   }
-}
-
-// Saves an A+ in the first `marks` rooms and a B in the rest, and a star in the first `stars`.
-fn save_results(tab: BrowserTab, marks: Int, stars: Int) {
-  var report = Report {}, won = Trophies {}
-  seated = Lesson(long_division).pupil.drops().map(drop => Drop { x: drop.x, y: drop.y })
-  for index, room in rooms {
-    report.record(room.title, Mark { faults: if index < marks { 0 } else { 2 }, ticks: 1400 })
-    if index < stars { won.pictures[room.title] = Picture { drops: seated } }
-  }
-
-  tab.store(:local, "report", json.encode(report))
-  tab.store(:local, "stars", json.encode(won))
 }
 
 test "the report card starts empty, with each room's par" {
@@ -941,7 +796,7 @@ test "it takes all twelve to be top of the class" {
 
 test "the card's picture is the shape that won the star, and not the one that he left in" {
   set_time_limit(120s)
-  tab = open_mid_tick()
+  tab = open_game()
   save_results(tab, 0, 3)
   tab.click("Parabolas")
   play(tab, wedge_and_hang)
@@ -959,7 +814,7 @@ test "the card's picture is the shape that won the star, and not the one that he
 
 test "the card stops the clock and lets go of the keys, and R does nothing there" {
   set_time_limit(120s)
-  tab = open_mid_tick()
+  tab = open_game()
   tab.resize(390, 800)
   tab.click("Parabolas")
   ooze_right(tab)
@@ -1047,7 +902,7 @@ test "however the card is closed, and however long that key is held, the gallery
 
 test "on a small screen, the star's caption shows, and the card fits and scrolls to every room" {
   set_time_limit(120s)
-  tab = open_mid_tick()
+  tab = open_game()
   save_results(tab, 6, 6)
   tab.click("Circles")
   play(tab, roll_back_first)
@@ -1058,7 +913,7 @@ test "on a small screen, the star's caption shows, and the card fits and scrolls
     tab.press("c")
     wait(500ms)
     sheet = tab.bounding_box(css(".report-card"))
-    expect is_inside(sheet, BoundingBox { x: 0.0, y: 0.0, width: F64(width), height: F64(height) })
+    expect is_inside(sheet, window_of(width, height))
     for index, room in rooms {
       tab.focus("Play {room.title}")
       shown =
@@ -1076,7 +931,7 @@ fn saved(tab: BrowserTab) -> List<Text?> {
 
 test "Z puts him back in the basket, where he waits, and it does nothing in the gallery" {
   set_time_limit(120s)
-  tab = open_mid_tick()
+  tab = open_game()
   save_results(tab, 0, 6)
   before = saved(tab)
   tab.click("Circles")
@@ -1092,7 +947,7 @@ test "Z puts him back in the basket, where he waits, and it does nothing in the 
 
 test "while he waits after Z, the advice says how to carry on, and at 0.0 s it starts over" {
   set_time_limit(120s)
-  tab = open_mid_tick()
+  tab = open_game()
   tab.click("Circles")
   play(tab, [melt(:right, 800), rest(360)])
   tab.press("z")
@@ -1115,7 +970,7 @@ fn colors_of_room(tab: BrowserTab) -> List<TestColor> {
 
 test "while he waits, he's drawn as he was then, and not as he is at the start" {
   set_time_limit(120s)
-  tab = open_mid_tick()
+  tab = open_game()
   play(tab, [melt(:right, 120), rest(60)])
   before = colors_of_room(tab)
   play(tab, [melt(:right, 360)])
@@ -1127,7 +982,7 @@ test "while he waits, he's drawn as he was then, and not as he is at the start" 
 
 test "the star goes back to its place, unless he took it over three seconds ago" {
   set_time_limit(120s)
-  tab = open_mid_tick()
+  tab = open_game()
   play(tab, hook_the_star + [melt(:right, 90), rest(360)])
   tab.press("z")
   expect timer(tab) == "2.0 s" and star_status(tab) == "Star: got it"
@@ -1140,7 +995,7 @@ test "the star goes back to its place, unless he took it over three seconds ago"
 
 test "Z stops at the start, counts once when it's held, and can't reach past the card or a restart" {
   set_time_limit(120s)
-  tab = open_mid_tick()
+  tab = open_game()
   tab.click("Circles")
   play(tab, [melt(:right, 200)])
   for _ in 0..2 {
@@ -1168,7 +1023,7 @@ test "Z stops at the start, counts once when it's held, and can't reach past the
 
 test "with keys held he goes on at once, and a notice is still on the bar" {
   set_time_limit(120s)
-  tab = open_mid_tick()
+  tab = open_game()
   ooze_right(tab)
   wait(5500ms)
   expect notices(tab) == 1
@@ -1184,7 +1039,7 @@ fn colors_of_speech(tab: BrowserTab) -> List<TestColor> {
 
 test "back in her first telling-off, she says what she said then, though he has two notices" {
   set_time_limit(120s)
-  tab = open_mid_tick()
+  tab = open_game()
   play(tab, [melt(:right, 720)])
   first_words = colors_of_speech(tab)
   play(tab, [melt(:right, 720)])
@@ -1196,7 +1051,7 @@ test "back in her first telling-off, she says what she said then, though he has 
 
 test "he's told that his wedge is the wrong way round, in words that fit on every screen" {
   set_time_limit(120s)
-  tab = open_mid_tick()
+  tab = open_game()
   tab.click("Final Exam")
   play(tab, to_the_exam_chart + [melt(:right, 120), roll(:right, 120)])
   expect state(tab) == "Rigid wedge"
@@ -1204,7 +1059,7 @@ test "he's told that his wedge is the wrong way round, in words that fit on ever
     == "Wrong end! Melt him leftward into the lockers, so that his thin end points at the chart."
   for (width, height, _) in screens {
     tab.resize(width, height)
-    window = BoundingBox { x: 0.0, y: 0.0, width: F64(width), height: F64(height) }
+    window = window_of(width, height)
     words = tab.bounding_box(css(".advice"))
     expect is_inside(words, window)
     for pad in tab.bounding_boxes(css(".pads button")) {
@@ -1219,7 +1074,7 @@ test "he's told that his wedge is the wrong way round, in words that fit on ever
 test "on a small screen, a third finger rubs out while two pads are held" {
   set_time_limit(120s)
   (width, height) = each((320, 480), (568, 280))
-  tab = open_mid_tick()
+  tab = open_game()
   tab.resize(width, height)
   tab.click("Circles")
   tab.finger_down(css(".pad-melt"), 20.0, 20.0)
@@ -1238,7 +1093,7 @@ test "on a small screen, a third finger rubs out while two pads are held" {
 
 test "the button names its key, and rubs out once for a click, a tap or Enter, however long" {
   set_time_limit(120s)
-  tab = open_mid_tick()
+  tab = open_game()
   expect tab.texts(css(".eraser")) == ["Rub out (Z)"]
   play(tab, [roll(:left, 1560)])
   tab.click("Rub out")
@@ -1258,7 +1113,7 @@ test "the button names its key, and rubs out once for a click, a tap or Enter, h
 
 test "Space with Alt, Ctrl or Meta down doesn't press the room's button, and Shift+Space melts him" {
   set_time_limit(120s)
-  tab = open_mid_tick()
+  tab = open_game()
   tab.click("Circles")
   play(tab, [melt(:right, 800), rest(4)])
   for (modifier, time) in [("alt", "7.2 s"), ("ctrl", "7.7 s"), ("meta", "8.2 s")] {
@@ -1276,7 +1131,7 @@ test "Space with Alt, Ctrl or Meta down doesn't press the room's button, and Shi
 
 test "in play, Space presses no button, whatever else is down and whichever is let go first" {
   set_time_limit(120s)
-  tab = open_mid_tick()
+  tab = open_game()
   play(tab, [roll(:left, 480)])
 
   // Every button would change something from here, where the clock waits at 1.0 s.
