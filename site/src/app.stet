@@ -10,9 +10,9 @@ import ./rules/letters { letter_of }
 import ./sound
 import ./stage { Stage }
 
-type Shortcut = rub_out | restart | mute | card
+pub type Shortcut = rub_out | restart | mute | card
 
-const commands = [
+pub const commands = [
   Command { id: Shortcut.rub_out, label: "Rub out", keys: "z" },
   Command { id: Shortcut.restart, label: "Restart", keys: "r" },
   Command { id: Shortcut.mute, label: "Mute", keys: "m" },
