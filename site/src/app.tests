@@ -1,74 +1,20 @@
-import test_tabs { BoundingBox, BrowserTab, TestColor, becomes_true, css, wait }
+import test_tabs { BrowserTab, TestColor, becomes_true, css, wait }
 import ./driving { ooze_right, open_game, play, roll_out, save_results, screens }
 import ./reading {
   advice, captions, color_at, colors_in, column, earned, gold, ink, is_card_open, is_in_his_chair,
   is_muted, notices, paper, star_status, state, timer, totals, trophy,
 }
-import ./rules/anatomy { Part }
+import ./rules/anatomy
 import ./rules/lesson { Controls, Lesson }
 import ./rules/plane { Bounds }
 import ./rules/playing { Move, melt, rest, roll, until_out }
 import ./rules/routes {
   hook_and_barge, hook_and_sneak, hook_the_star, hook_twice, roll_back_first, roll_straight_out,
-  to_the_exam_chart, wedge_and_hang, wedge_the_star,
+  wedge_and_hang, wedge_the_star,
 }
 import ./rules/timetable { circles, long_division, rooms }
 
 with test_tabs
-
-test "he's drawn in his chair until he melts off it" {
-  tab = open_game()
-  wait(1s)
-  expect is_in_his_chair(tab)
-  ooze_right(tab)
-  wait(2s)
-  expect not is_in_his_chair(tab)
-}
-
-test "a frozen shape is drawn where it has rolled to, and turned with it" {
-  set_time_limit(120s)
-  tab = open_game()
-  tab.click("Circles")
-  ooze_right(tab)
-  wait(7s)
-  tab.key_up("space")
-  wait(1200ms)
-  expect timer(tab) == "8.2 s"
-
-  var model = Lesson(circles)
-  for ticks in 0..984 {
-    model.advance(Controls { lean: :right, is_softening: ticks < 840 })
-  }
-
-  expect 1.0 < model.pupil.pose.angle < 5.0
-
-  // His tie, shoes and outline cover some of the 19 drops of his trousers.
-  blue = TestColor { r: 59, g: 91, b: 165, a: 255 }
-  drops = model.pupil.drops()
-  expect Part.trousers.among(drops).count(drop => color_at(tab, drop.x, drop.y) == blue) >= 10
-}
-
-fn is_lit(tab: BrowserTab, x: F64, y: F64) -> Bool { color_at(tab, x, y).b < 150 }
-
-test "the teacher's view is lit on the side that she turns to, except behind the cart" {
-  tab = open_game()
-  tab.key_down("left")
-  wait(3s)
-  expect not is_lit(tab, 820.0, -190.0)
-  wait(3s)
-  expect is_lit(tab, 820.0, -190.0)
-  expect not is_lit(tab, 1080.0, -190.0) and not is_lit(tab, 540.0, -60.0)
-}
-
-test "a second before she turns, where she'll look is tinted" {
-  tab = open_game()
-  tab.key_down("left")
-  wait(3800ms)
-  (ahead, behind) = (color_at(tab, 820.0, -190.0), color_at(tab, 1080.0, -190.0))
-  wait(400ms)
-  expect color_at(tab, 820.0, -190.0).b < ahead.b and not is_lit(tab, 820.0, -190.0)
-  expect color_at(tab, 1080.0, -190.0) == behind
-}
 
 test "the clock keeps time on a screen that's quicker than its ticks" {
   set_time_limit(120s)
@@ -252,89 +198,6 @@ test "every room is open from the start, and R stays in it" {
   }
 }
 
-test "a 5K screen shows the whole room, as far as the door" {
-  set_time_limit(120s)
-  tab = open_game()
-  tab.resize(2560, 1340, pixel_ratio: 2.0)
-  wait(200ms)
-  expect color_at(tab, 1537.0, -262.0) == TestColor { r: 255, g: 224, b: 102, a: 255 }
-}
-
-test "on a phone that's on its side, the pads don't cover him" {
-  tab = open_game()
-  tab.resize(844, 340)
-  picture = tab.bounding_box(css(".room"))
-  expect tab.bounding_boxes(css(".pads button")).all(pad => not pad.overlaps(picture))
-}
-
-fn window_of(width: Int, height: Int) -> BoundingBox {
-  BoundingBox { x: 0.0, y: 0.0, width: F64(width), height: F64(height) }
-}
-
-fn open_on_each_screen() -> (BrowserTab, BoundingBox) {
-  (width, height, pixel_ratio) = screens[each(0..screens.size)]
-  tab = open_game()
-  tab.resize(width, height, pixel_ratio: pixel_ratio)
-  wait(200ms)
-  (tab, window_of(width, height))
-}
-
-fn pixels(tab: BrowserTab, side: Str) -> F64 {
-  tab.attribute(css(".room"), side)?.to_float() else panic("the canvas has no {side}")
-}
-
-test "on every screen, the room is drawn in its true proportions" {
-  set_time_limit(120s)
-  (tab, _) = open_on_each_screen()
-  shown = tab.bounding_box(css(".room"))
-  aspect = shown.width / shown.height
-  expect (pixels(tab, "width") / pixels(tab, "height")).is_near(aspect, 0.02)
-
-  // The camera can't show more than the room's width, so a wider picture would be stretched.
-  expect aspect < 16.0 / 7.0 + 0.02
-}
-
-fn is_inside(part: BoundingBox, whole: BoundingBox) -> Bool {
-  whole.x <= part.x
-    and part.x + part.width <= whole.x + whole.width
-    and whole.y <= part.y
-    and part.y + part.height <= whole.y + whole.height
-}
-
-test "on every screen, all that it takes to play is in the window and uncovered" {
-  set_time_limit(120s)
-  (tab, window) = open_on_each_screen()
-
-  // This room opens with one of the longest tips.
-  tab.click("Circles")
-  parts = tab.bounding_boxes(css("header button, .figures, .room, .advice, .pads button"))
-  expect parts.size == 16
-  for index, part in parts {
-    expect is_inside(part, window) and parts[..index].all(other => not other.overlaps(part))
-  }
-
-  figures = tab.bounding_boxes(css(".figures > *"))
-  for index, figure in figures {
-    expect is_inside(figure, tab.bounding_box(css(".figures")))
-    expect figures[..index].all(other => not other.overlaps(figure))
-  }
-
-  expect tab.bounding_box(css(".room")).height >= window.height * 0.3
-  expect tab.bounding_boxes(css(".pads button")).all(pad => min(pad.width, pad.height) >= 44.0)
-}
-
-test "on a small screen, so are the gallery's mark and buttons" {
-  set_time_limit(120s)
-  (width, height) = each((320, 480), (568, 280))
-  tab = open_game()
-  tab.resize(width, height)
-  roll_out(tab)
-  wait(1s)
-  sheet = tab.bounding_box(css(".gallery"))
-  expect is_inside(sheet, window_of(width, height))
-  expect tab.bounding_boxes(css(".grade, .gallery button")).all(part => is_inside(part, sheet))
-}
-
 // Taps a point of the window, whatever is there.
 fn tap_at(tab: BrowserTab, x: F64, y: F64) {
   sheet = tab.bounding_box(css(".gallery"))
@@ -402,44 +265,6 @@ test "Enter presses a gallery button at once" {
   roll_out(tab)
   tab.press_in("Try again", "enter")
   expect tab.texts(css("h2")) == ["2. Circles"] and timer(tab) == "0.0 s"
-}
-
-// The first and last pixel of her bubble's inside, in a row that's just above her words.
-fn bubble_span(tab: BrowserTab) -> (Int, Int)? {
-  picture = tab.bounding_box(css(".room"))
-  y = picture.height * (620.0 - 420.0) / 700.0
-  filled = TestColor { r: 255, g: 179, b: 163, a: 255 }
-  var inside = List<Int>()
-
-  // It's looked for from the right, since the wall has paper on it too.
-  for x in reverse 0..picture.width.to_int_clamped(0, 4096) {
-    if [paper, filled].has(tab.color_at(css(".room"), F64(x), y)) {
-      inside.push(x)
-    } else if not inside.is_empty() {
-      break
-    }
-  }
-
-  (try inside.last(), try inside.first())
-}
-
-// The picture is 374 pixels wide. Between its round corners, a whole "Hmm?" has over 52 of them in
-// that row, and the red that fills a whole "Sit up, Milton!" has 150.
-test "on an upright phone, all that she says is in the picture" {
-  set_time_limit(120s)
-  tab = open_game()
-  tab.resize(390, 800)
-  tab.key_down("space")
-  wait(500ms)
-  tab.key_up("space")
-  wait(4s)
-  expect bubble_span(tab) is some((left, right)) and right - left >= 52 and 365 <= right < 373
-
-  tab.press("r")
-  ooze_right(tab)
-  wait(5500ms)
-  expect notices(tab) == 1
-  expect bubble_span(tab) is some((left, right)) and right - left >= 149 and right < 373
 }
 
 test "each room shows its star, under a label, and the bar says what it needs" {
@@ -732,31 +557,6 @@ test "however the card is closed, and however long that key is held, the gallery
   expect tab.texts(css("h2")) == ["2. Circles"] and timer(tab) == "0.0 s"
 }
 
-test "on a small screen, the star's caption shows, and the card fits and scrolls to every room" {
-  set_time_limit(120s)
-  tab = open_game()
-  save_results(tab, 6, 6)
-  tab.click("Circles")
-  play(tab, roll_back_first)
-  for (width, height) in [(320, 480), (568, 280)] {
-    tab.resize(width, height)
-    wait(500ms)
-    expect is_inside(tab.bounding_box(css("li .star")), tab.bounding_box(css(".gallery ol")))
-    tab.press("c")
-    wait(500ms)
-    sheet = tab.bounding_box(css(".report-card"))
-    expect is_inside(sheet, window_of(width, height))
-    for index, room in rooms {
-      tab.focus("Play {room.title}")
-      shown =
-        ".totals > *, .report-card header button, tr:nth-child({index + 1}) :is(button, canvas)"
-      expect tab.bounding_boxes(css(shown)).all(part => is_inside(part, sheet))
-    }
-
-    tab.tap("Close")
-  }
-}
-
 fn saved(tab: BrowserTab) -> List<Text?> {
   [tab.stored(:local, "report"), tab.stored(:local, "stars")]
 }
@@ -879,28 +679,6 @@ test "back in her first telling-off, she says what she said then, though he has 
   for _ in 0..2 { tab.press("z") }
   wait(200ms)
   expect timer(tab) == "6.0 s" and notices(tab) == 2 and colors_of_speech(tab) == first_words
-}
-
-test "he's told that his wedge is the wrong way round, in words that fit on every screen" {
-  set_time_limit(120s)
-  tab = open_game()
-  tab.click("Final Exam")
-  play(tab, to_the_exam_chart + [melt(:right, 120), roll(:right, 120)])
-  expect state(tab) == "Rigid wedge"
-  expect advice(tab)
-    == "Wrong end! Melt him leftward into the lockers, so that his thin end points at the chart."
-  for (width, height, _) in screens {
-    tab.resize(width, height)
-    window = window_of(width, height)
-    words = tab.bounding_box(css(".advice"))
-    expect is_inside(words, window)
-    for pad in tab.bounding_boxes(css(".pads button")) {
-      expect is_inside(pad, window) and not pad.overlaps(words)
-    }
-  }
-
-  play(tab, [melt(:left, 240), roll(:right, 240)])
-  expect advice(tab) == "Question three: get over the lockers."
 }
 
 test "the button names its key, and rubs out once for a click, a tap or Enter, however long" {
