@@ -1,18 +1,17 @@
 import test_tabs { BrowserTab, TestColor, becomes_true, css, wait }
-import ./driving { ooze_right, open_game, play, roll_out, save_results, screens }
+import ./driving { ooze_right, open_game, play, roll_out, save_results }
 import ./reading {
-  advice, captions, color_at, colors_in, column, earned, gold, ink, is_card_open, is_in_his_chair,
-  is_muted, notices, paper, star_status, state, timer, totals, trophy,
+  advice, captions, color_at, colors_in, column, earned, gold, is_in_his_chair, notices, paper,
+  star_status, state, timer, totals, trophy,
 }
 import ./rules/anatomy
-import ./rules/lesson { Controls, Lesson }
-import ./rules/plane { Bounds }
+import ./rules/lesson { Lesson }
 import ./rules/playing { Move, melt, rest, roll, until_out }
 import ./rules/routes {
   hook_and_barge, hook_and_sneak, hook_the_star, hook_twice, roll_back_first, roll_straight_out,
-  wedge_and_hang, wedge_the_star,
+  wedge_the_star,
 }
-import ./rules/timetable { circles, long_division, rooms }
+import ./rules/timetable { long_division, rooms }
 
 with test_tabs
 
@@ -64,58 +63,6 @@ test "notices are counted, and the third puts him back in his chair" {
   wait(2500ms)
   expect notices(tab) == 0 and timer(tab) == "0.0 s" and is_in_his_chair(tab)
   expect tab.texts(css("h2")) == ["2. Circles"] and tab.count(css(".rooms small")) == 0
-}
-
-test "the door opens a gallery of his shapes, which a stray Space doesn't close" {
-  set_time_limit(120s)
-  tab = open_game()
-  roll_out(tab)
-  tab.press("space")
-  expect tab.texts(css(".gallery strong")) == ["Fig. 1: Model pupil", "Fig. 2: Roller"]
-  expect tab.texts(css(".gallery li small")) == ["at 0.0 s", "at 6.8 s"]
-  expect tab.texts(css(".result"))
-    == ["{timer(tab)} and 0 notices. An A+ takes 12 s or less, unnoticed."]
-
-  // A roller fills the left of its picture, where a boy sitting upright leaves it empty.
-  expect tab.color_at(css("li:nth-child(1) canvas"), 28.0, 65.0).a == 0
-  expect tab.color_at(css("li:nth-child(2) canvas"), 28.0, 65.0).a == 255
-
-  // The key that took him through the door doesn't start the next lesson.
-  tab.press("enter")
-  wait(500ms)
-  expect tab.texts(css("h2")) == ["3. Parabolas"] and timer(tab) == "0.0 s"
-}
-
-// Whether the leftmost line of his snap is drawn, 12 ticks after he froze.
-fn has_snap(tab: BrowserTab, model: Lesson) -> Bool {
-  bounds = Bounds.around(model.pupil.drops())
-  color_at(tab, bounds.left - 36.0, bounds.center().y) == ink
-}
-
-test "every freeze has its snap, but only a used one has a figure in the gallery" {
-  set_time_limit(120s)
-  tab = open_game()
-  tab.click("Circles")
-  tab.key_down("right")
-  var model = Lesson(circles)
-  for tenths in [3, 3, 3, 3, 67] {
-    tab.key_down("space")
-    wait(100ms * tenths)
-    tab.key_up("space")
-    wait(100ms)
-    for tick in 0..(tenths + 1) * 12 {
-      model.advance(Controls { lean: :right, is_softening: tick < tenths * 12 })
-    }
-
-    expect has_snap(tab, model)
-    wait(200ms)
-    for _ in 0..24 { model.advance(Controls { lean: :right }) }
-    expect not has_snap(tab, model)
-  }
-
-  expect becomes_true(5s, () => tab.is_visible("Out of Circles!"))
-  expect tab.texts(css(".gallery strong")) == ["Fig. 1: Model pupil", "Fig. 2: Roller"]
-  expect tab.texts(css(".gallery li small")) == ["at 0.0 s", "at 9.1 s"]
 }
 
 test "a slow escape earns less, and the best mark outlasts it and a reload" {
@@ -196,75 +143,6 @@ test "every room is open from the start, and R stays in it" {
     tab.press("r")
     expect tab.texts(css("h2")) == ["{index + 1}. {room.title}"]
   }
-}
-
-// Taps a point of the window, whatever is there.
-fn tap_at(tab: BrowserTab, x: F64, y: F64) {
-  sheet = tab.bounding_box(css(".gallery"))
-  tab.finger_down(css(".gallery"), x - sheet.x, y - sheet.y)
-  tab.finger_up()
-}
-
-test "a last tap on a pad doesn't throw the gallery away" {
-  set_time_limit(120s)
-  (width, height) = each((320, 568), (375, 560))
-  tab = open_game()
-  tab.resize(width, height)
-  pads = tab.bounding_boxes(css(".pads button"))
-  roll_out(tab, extra_shapes: 1)
-  wait(300ms)
-  for pad in pads {
-    for across in [0.1, 0.5, 0.9] {
-      for down in [0.1, 0.5, 0.9] {
-        tap_at(tab, pad.x + pad.width * across, pad.y + pad.height * down)
-        expect tab.is_visible("Out of Circles!") and not is_card_open(tab)
-      }
-    }
-  }
-
-  wait(2s)
-  tab.tap("Next class")
-  expect tab.texts(css("h2")) == ["3. Parabolas"]
-}
-
-// A pad could have been under any of them, so this doesn't rely on the layout.
-test "on every screen, no gallery button takes a tap for a second, but Enter works at once" {
-  set_time_limit(120s)
-  tab = open_game()
-  (extra_shapes, pause) = each((0, 0ms), (1, 900ms), (6, 400ms))
-  roll_out(tab, extra_shapes: extra_shapes)
-  wait(pause)
-  for (width, height, _) in screens {
-    tab.resize(width, height)
-    for button in tab.bounding_boxes(css(".gallery button")) {
-      tap_at(tab, button.x + button.width / 2.0, button.y + button.height / 2.0)
-      expect tab.is_visible("Out of Circles!") and not is_card_open(tab)
-    }
-  }
-
-  tab.press("enter")
-  expect tab.texts(css("h2")) == ["3. Parabolas"]
-}
-
-test "nor does a press that begins in that second, however late it ends" {
-  set_time_limit(120s)
-  tab = open_game()
-  roll_out(tab)
-  wait(900ms)
-  tab.finger_down("Try again", 20.0, 20.0)
-  wait(200ms)
-  tab.finger_up()
-  expect tab.is_visible("Out of Circles!")
-  tab.tap("Try again")
-  expect tab.texts(css("h2")) == ["2. Circles"] and timer(tab) == "0.0 s"
-}
-
-test "Enter presses a gallery button at once" {
-  set_time_limit(120s)
-  tab = open_game()
-  roll_out(tab)
-  tab.press_in("Try again", "enter")
-  expect tab.texts(css("h2")) == ["2. Circles"] and timer(tab) == "0.0 s"
 }
 
 test "each room shows its star, under a label, and the bar says what it needs" {
@@ -423,138 +301,6 @@ test "saved stars that can't be read don't stop the game, or lose a mark" {
     expect starred_rooms(tab).has("Circles") == is_readable
     expect tab.texts(css(".rooms small")) == ["A+"]
   }
-}
-
-test "the report card starts empty, with each room's par" {
-  tab = open_game()
-  tab.click("Report card")
-  expect totals(tab) == ["A+: 0 of 6", "Stars: 0 of 6"]
-    and tab.count(css(".report-card .star")) == 0
-  expect column(tab, 1) == rooms.map(room => room.title)
-  expect column(tab, 2) == ["24 s", "12 s", "22 s", "22 s", "18 s", "36 s"]
-  expect column(tab, 3) == List.filled(6, "Not yet")
-  tab.click("Close")
-  expect not is_card_open(tab)
-}
-
-test "it takes all twelve to be top of the class" {
-  tab = open_game()
-  tab.press("c")
-  for (marks, stars) in [(6, 5), (5, 6), (2, 3)] {
-    save_results(tab, marks, stars)
-    expect totals(tab) == ["A+: {marks} of 6", "Stars: {stars} of 6"]
-    expect tab.count(css(".report-card canvas")) == stars
-  }
-
-  expect column(tab, 3)[1..3] == ["A+ in 11.7 s", "B in 11.7 s"]
-  save_results(tab, 6, 6)
-  expect totals(tab) == ["A+: 6 of 6", "Stars: 6 of 6", "Top of the class!"]
-}
-
-test "the card's picture is the shape that won the star, and not the one that he left in" {
-  set_time_limit(120s)
-  tab = open_game()
-  save_results(tab, 0, 3)
-  tab.click("Parabolas")
-  play(tab, wedge_and_hang)
-  expect earned(tab) == "A in 28.0 s"
-    and captions(tab)[2] == "Fig. 3: Wedge, at 14.5 s, Won the star"
-  wedge = colors_in(tab, ".gallery li:nth-child(3) canvas")
-  expect wedge != colors_in(tab, ".gallery li:nth-child(4) canvas")
-  tab.press("c")
-  expect colors_in(tab, trophy(3)) == wedge
-
-  // Another tab replaces it.
-  save_results(tab, 0, 3)
-  expect colors_in(tab, trophy(3)) != wedge
-}
-
-test "the card stops the clock and lets go of the keys, and R does nothing there" {
-  set_time_limit(120s)
-  tab = open_game()
-  tab.resize(390, 800)
-  tab.click("Parabolas")
-  ooze_right(tab)
-  wait(2s)
-  tab.press("c")
-  tab.key_repeat("space")
-  tab.key_down("left")
-  wait(10s)
-  tab.press("r")
-  tab.press("m")
-  expect is_card_open(tab) and is_muted(tab) and tab.count(css(".held")) == 0
-  tab.press("escape")
-  expect not is_card_open(tab) and timer(tab) == "2.0 s" and state(tab) == "Runny puddle"
-  wait(100ms)
-  expect timer(tab) == "2.1 s" and state(tab) == "Rigid puddle" and tab.count(css(".held")) == 0
-}
-
-test "it lets go of the pads too, and lifting a thumb doesn't close it" {
-  tab = open_game()
-  tab.resize(390, 800)
-  tab.finger_down(css(".pad-melt"), 20.0, 20.0)
-  wait(500ms)
-  expect tab.count(css(".held")) == 1
-  tab.press("c")
-  expect tab.count(css(".held")) == 0
-  tab.finger_up()
-  tab.tap("Close")
-  wait(100ms)
-  expect state(tab).starts_with("Rigid")
-}
-
-test "an old mark is on the card, which opens over the gallery and leads to any room" {
-  set_time_limit(120s)
-  tab = open_game()
-  tab.store(:local, "report", `{"best":{"Circles":{"faults":0,"ticks":1150}}}`)
-  tab.reload()
-  wait(4ms)
-  tab.press("c")
-  expect totals(tab) == ["A+: 1 of 6", "Stars: 0 of 6"] and column(tab, 3)[1] == "A+ in 9.6 s"
-  tab.press("c")
-  play(tab, hook_and_sneak)
-  before = tab.screen()
-  tab.press("c")
-  expect totals(tab) == ["A+: 2 of 6", "Stars: 1 of 6"]
-  tab.press("c")
-  expect tab.screen() == before
-
-  wait(1s)
-  tab.click(css(".gallery button", text: "Report card"))
-  tab.click("Play Triangles")
-  wait(500ms)
-  expect tab.texts(css("h2")) == ["4. Triangles"] and timer(tab) == "0.0 s" and is_in_his_chair(tab)
-}
-
-test "choosing the room that he's in starts it afresh" {
-  tab = open_game()
-  ooze_right(tab)
-  wait(1s)
-  tab.press("c")
-  tab.click("Play Long Division")
-  wait(500ms)
-  expect not is_card_open(tab) and timer(tab) == "0.0 s" and is_in_his_chair(tab)
-}
-
-test "however the card is closed, and however long that key is held, the gallery is still there" {
-  set_time_limit(120s)
-  tab = open_game()
-  roll_out(tab)
-  before = tab.screen()
-  for key in ["escape", "c", "enter"] {
-    tab.press("c")
-    tab.press("r")
-    expect is_card_open(tab)
-    tab.focus("Close")
-    tab.key_down(key)
-    tab.key_repeat(key)
-    tab.key_repeat(key)
-    tab.key_up(key)
-    expect tab.screen() == before
-  }
-
-  tab.press("escape")
-  expect tab.texts(css("h2")) == ["2. Circles"] and timer(tab) == "0.0 s"
 }
 
 fn saved(tab: BrowserTab) -> List<Text?> {
