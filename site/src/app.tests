@@ -1,7 +1,8 @@
 // The game as a whole. The page's other tests are in a file for each subject.
 import test_tabs { BrowserTab, becomes_true, css, wait }
-import ./driving { ooze_right, open_game, roll_out }
+import ./driving { ooze_right, open_game, play, roll_out }
 import ./reading { is_in_his_chair, notices, state, timer }
+import ./rules/playing { melt, rest, roll, until_out }
 import ./rules/timetable { rooms }
 
 with test_tabs
@@ -106,6 +107,16 @@ test "oozing on regardless is noticed twice, which costs two grades" {
   expect becomes_true(16s, () => tab.is_visible("Out of Long Division!"))
   expect tab.texts(css(".result")) == ["14.5 s and 2 notices. An A+ takes 24 s or less, unnoticed."]
   expect tab.texts(css(".grade")) == ["B"] and tab.texts(css(".rooms small")) == ["B"]
+}
+
+test "being late as well costs a third, and that C is his best so far" {
+  set_time_limit(120s)
+  tab = open_game()
+  play(tab, [roll(:right, 1), rest(1559), melt(:right, until_out)])
+  expect tab.texts(css(".result")) == ["27.4 s and 2 notices. An A+ takes 24 s or less, unnoticed."]
+  expect tab.texts(css(".grade")) == ["C"] and tab.is_visible("Your best: C in 27.4 s")
+  expect tab.texts(css(".gallery strong")) == ["Fig. 1: Model pupil"]
+  expect tab.texts(css("[aria-label='Long Division'] small")) == ["C"]
 }
 
 test "an escape that's only just late doesn't show a time that earns an A+" {

@@ -59,6 +59,15 @@ test "he stays soft until the last melting key is let go" {
   expect state(tab).starts_with("Rigid")
 }
 
+test "keys that are held through R start the fresh lesson at once" {
+  tab = open_game()
+  ooze_right(tab)
+  wait(1s)
+  tab.press("r")
+  wait(500ms)
+  expect timer(tab) == "0.5 s" and state(tab) == "Runny lump"
+}
+
 test "leaving the tab stops the clock, and lets go of the keys" {
   tab = open_game()
   ooze_right(tab)

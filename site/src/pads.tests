@@ -18,6 +18,19 @@ test "it fits a phone, where two thumbs play it and an interrupted touch lets go
   expect state(tab) == "Rigid puddle" and tab.count(css(".held")) == 0
 }
 
+test "with Space and the pad both held, he stays soft until the finger lifts too" {
+  tab = open_game()
+  tab.key_down("space")
+  tab.finger_down(css(".pad-melt"), 20.0, 20.0)
+  wait(500ms)
+  tab.key_up("space")
+  wait(500ms)
+  expect state(tab).starts_with("Runny")
+  tab.finger_up()
+  wait(100ms)
+  expect state(tab).starts_with("Rigid")
+}
+
 test "on a small screen, a third finger rubs out while two pads are held" {
   set_time_limit(120s)
   (width, height) = each((320, 480), (568, 280))

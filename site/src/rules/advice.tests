@@ -3,8 +3,8 @@ import ./lean { Lean }
 import ./lesson { Controls }
 import ./plane { Bounds }
 import ./playing {
-  Move, become, go_rigid, hold, is_out, lift, melt, near_chair, oozing, play_and_watch, played,
-  roll,
+  Move, become, go_rigid, hold, is_out, lift, melt, near_chair, oozing, play, play_and_watch,
+  played, roll,
 }
 import ./room { Room }
 import ./routes { hook_and_barge, hook_it_again, to_the_exam_chart, to_the_triangles_chart }
@@ -155,6 +155,15 @@ test "a chart that his thick end has nudged too little to see is still on the fl
   now = played(Lesson(triangles), to_the_triangles_chart + [melt(:left, 13), roll(:right, 120)])
   expect now.props.chart is some(chart) and 0.0 < chart.lift < 1.0
   expect advice(now) == wrong_end_words
+}
+
+test "he isn't told once it's stuck where he can see that it's up, but the same cure works" {
+  var now = played(Lesson(final_exam), to_the_exam_chart)
+  play(edit now, [melt(:right, 300), melt(:left, 24), roll(:right, 600)])
+  expect now.pupil.state is :rigid(_, :wedge) and lift(now).is_near(10.0, 1.0)
+  expect advice(now) == "Question two: lift the chart."
+  play(edit now, [melt(:left, 240), roll(:right, 240)])
+  expect lift(now) == 470.0 and advice(now) == "Question three: get over the lockers."
 }
 
 // This goes by what a player sees happen, and not by how the chart decides what touches it.

@@ -4,8 +4,8 @@ import ./lean { Lean }
 import ./lesson { Custody }
 import ./marks { Mark }
 import ./playing { forms, is_out, mark, melt, ooze, oozing, play, played, rest, roll, until_out }
-import ./routes { hook_it_again, hook_the_star, lose_the_star, sneak_out }
-import ./timetable { circles, long_division, parabolas, projectiles, rooms, triangles }
+import ./routes { hook_it_again, hook_the_star, lose_the_star, sneak_out, to_the_exam_chart }
+import ./timetable { circles, final_exam, long_division, parabolas, projectiles, rooms, triangles }
 
 fn state(now: Attempt) -> Text {
   boy = now.lesson.pupil
@@ -67,6 +67,31 @@ test "a star that's taken in tick 141 is kept by going back to that tick, and no
   now.rub_out()
   expect now.lesson.ticks == ticks and now.lesson.wears_star() == (ticks == 141)
   expect forms(now.lesson).has(:hook) == (ticks == 141)
+}
+
+test "a basket that he tipped stands up again, with him in it" {
+  var now = played(Attempt(circles), [melt(:right, 800), rest(300), roll(:right, 200)])
+  expect now.lesson.props.basket?.fallen == Lean.right
+  now.rub_out()
+  expect now.lesson.ticks == 940 and state(now) == "7.9 s, rigid roller"
+  expect now.lesson.props.basket?.fallen == Lean.upright
+  expect now.lesson.props.bowl(now.lesson.pupil) is not none
+  play(edit now, [melt(:upright, 60)])
+  expect advice(now.lesson) == "Nice and round. Now let go."
+  play(edit now, [roll(:right, until_out)])
+  expect now.lesson.ticks == 1337 and mark(now.lesson) == "A+ in 11.2 s"
+}
+
+test "a peg carries him on just as it would have without the eraser" {
+  var now = played(Attempt(parabolas), [melt(:right, 540), rest(700)])
+  now.rub_out()
+  expect now.lesson.ticks == 880
+  play(edit now, [roll(:right, 1)])
+  expect advice(now.lesson) == "Stay rigid, and a peg will carry him. Melt to drop off."
+  play(edit now, [roll(:right, until_out)])
+  expect now.lesson.ticks == 1682 and mark(now.lesson) == "A+ in 14.1 s"
+  expect now.lesson
+    == played(Lesson(parabolas), [melt(:right, 540), rest(340), roll(:right, until_out)])
 }
 
 test "the chart comes back down" {
@@ -216,6 +241,15 @@ test "if that telling-off was for the star, the advice says so again" {
   now.rub_out()
   now.advance(oozing(:right))
   expect advice(now.lesson) == "She saw him ooze, and took his star! It's back in its place."
+}
+
+test "how to carry on comes ahead of the wrong end, until he moves" {
+  var now = played(Attempt(final_exam), to_the_exam_chart + [melt(:right, 120), roll(:right, 600)])
+  expect advice(now.lesson).starts_with("Wrong end!")
+  now.rub_out()
+  expect now.lesson.ticks == 1810 and advice(now.lesson) == "Rubbed out. Lean or melt to carry on."
+  play(edit now, [roll(:right, 1)])
+  expect advice(now.lesson).starts_with("Wrong end!")
 }
 
 // All of her attention but the notices.

@@ -1,7 +1,8 @@
-import ./playing { is_out, melt, played, until_out }
+import ./playing { is_out, mark, melt, played, rest, roll, until_out }
 import ./room { Room }
 import ./samples { bare_room, supervised, watching }
 import ./teacher { Spell }
+import ./timetable { circles, long_division }
 
 // She watches the whole room for the first few seconds, and then writes until he has gone.
 fn escape_from(watched_seconds: Int, par_seconds: Int) -> Lesson {
@@ -19,6 +20,17 @@ test "each notice costs a grade, and so does being late" {
   escape = escape_from(watched_seconds, 30)
   expect escape.attention.notices == notices and Mark.earned_by(escape).grade() == on_time
   expect Mark.earned_by(escape_from(watched_seconds, 5)).grade() == late
+}
+
+test "two notices and a late finish earn the worst mark" {
+  now = played(Lesson(long_division), [roll(:right, 1), rest(1559), melt(:right, until_out)])
+  expect now.ticks == 3288 and now.attention.notices == 2 and mark(now) == "C in 27.4 s"
+}
+
+test "he's on time at par exactly, and late one tick after it" {
+  (pause, ticks, earned) = each((299, 1440, "A+ in 12.0 s"), (300, 1441, "A in 12.1 s"))
+  now = played(Lesson(circles), [melt(:right, 800), rest(pause), roll(:right, until_out)])
+  expect now.ticks == ticks and mark(now) == earned
 }
 
 expect [0, 1, 2, 3, 4].map(faults => Mark { faults, ticks: 0 }.grade()).join(" ") == "A+ A B C D"
