@@ -271,39 +271,57 @@ pub fn Lesson.go_back_to(edit self, take earlier: Lesson) {
 fn Lesson.play(edit self, controls: Controls) {
   require @phase is not :caught(_)
 
+  has_prised = @move(controls)
+  is_noticed = @face_teacher()
+  @settle_star(is_noticed)
+  if @uses_latest(has_prised) { @show_latest() }
+}
+
+// Moves him, the props and the clock. Returns whether he prised the chart.
+fn Lesson.move(edit self, controls: Controls) -> Bool {
   if controls.is_softening { @pupil.soften() } else { @stiffen() }
   is_prising = @props.chart is some(chart) and chart.is_prised_by(@pupil)
   @props.advance(@pupil, controls.lean)
   (solids, bowl) = (@room.solids() + @props.solids(@pupil), @props.bowl(@pupil))
   @pupil.advance(controls.lean, solids, bowl: bowl)
   @ticks += 1
-
-  glimpse = Glimpse.of_pupil(@pupil, @view())
-  (had_star, notices) = (@wears_star(), @attention.notices)
-  @attention.observe(glimpse)
-  @phase = if @attention.notices == notice_limit {
-    :caught(disgrace)
-  } else if doorway.has(@pupil.center()) {
-    :escaped
-  } else {
-    :playing
-  }
-
-  if @attention.notices > notices {
-    @star = if had_star { :confiscated } else { :in_place }
-  } else if not had_star and @room.star.yields_to(@pupil) {
-    @show_latest()
-    @star = :worn(@latest)
-  }
-
-  is_held = @ticks - @latest.ticks >= ticks_a_second
-  if not @pupil.is_soft() and (is_held or is_prising or @phase == :escaped) { @show_latest() }
+  is_prising
 }
 
 fn Lesson.stiffen(edit self) {
   if not @pupil.is_soft() { return }
   @pupil.stiffen()
   @latest = exhibit_of(@pupil, @ticks)
+}
+
+// She takes in what she sees, and the lesson goes on or ends. Returns whether she gave a notice.
+fn Lesson.face_teacher(edit self) -> Bool {
+  require @phase is not :caught(_)
+
+  notices = @attention.notices
+  @attention.observe(Glimpse.of_pupil(@pupil, @view()))
+  @phase = phase_after(@attention.notices, @pupil)
+  @attention.notices > notices
+}
+
+fn phase_after(notices: Int, boy: Pupil) -> Phase {
+  if notices == notice_limit { return :caught(disgrace) }
+  if doorway.has(boy.center()) { :escaped } else { :playing }
+}
+
+fn Lesson.settle_star(edit self, is_noticed: Bool) {
+  if is_noticed {
+    @star = if @wears_star() { :confiscated } else { :in_place }
+  } else if not @wears_star() and @room.star.yields_to(@pupil) {
+    @show_latest()
+    @star = :worn(@latest)
+  }
+}
+
+// Whether this tick earns his latest shape a place in the gallery, other than by taking the star.
+fn Lesson.uses_latest(self, has_prised: Bool) -> Bool {
+  is_held = @ticks - @latest.ticks >= ticks_a_second
+  not @pupil.is_soft() and (is_held or has_prised or @phase == :escaped)
 }
 
 fn Lesson.show_latest(edit self) {
