@@ -24,7 +24,7 @@ pub spec fn without_eraser(room: Room, ticks: [Tick]) -> Lesson? {
 // These two are optional because a proof reads a call that doesn't return as none.
 fn begun(room: Room) -> Lesson? { Lesson(room) }
 
-fn one_tick_on(before: Lesson, controls: Controls) -> Lesson? {
+pub fn one_tick_on(before: Lesson, controls: Controls) -> Lesson? {
   var next = before
   next.advance(controls)
   next

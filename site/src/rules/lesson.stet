@@ -14,6 +14,8 @@ import ./sight { View }
 import ./solid { Solid }
 import ./star { is_taken_by }
 
+part promises
+
 // After the third notice, he's held in disgrace for this many ticks before the room is reset.
 pub const disgrace = 240
 
@@ -100,23 +102,51 @@ fn Lesson.screens(self) -> List<Bounds> {
   all
 }
 
-// Moves the lesson on by one tick.
+// Moves the lesson on by one tick. The claims here are the rules, in the order that they apply.
+// What follows from them is in promises.stet.
 pub fn Lesson.advance(edit self, controls: Controls) {
-  spec is_played = old @phase == :playing or (old @phase == :waiting and controls != Controls {})
+  spec is_played = is_played_with(old self, controls)
   spec had_star = (old @star) is :worn(_)
 
-  // A notice is only ever for being seen to ooze, so a player who has let go is safe.
-  claim if @attention.notices > old @attention.notices {
-    controls.is_softening and is_exposed(@pupil, @view())
+  // Play leaves no mark on the room that he's sent back to.
+  claim identical(@room, old @room)
+
+  // While he's waiting, in disgrace or out of the door, nothing moves at all. Whatever the player
+  // does, being caught counts down to a fresh room.
+  claim if not is_played {
+    match old @phase {
+      :caught(0) => identical(self, Lesson(old @room))
+      :caught(left) => @phase is :caught(now)
+        and now == left - 1
+        and identical(self, Lesson { ..old self, phase: @phase })
+      else => identical(self, old self)
+    }
   }
 
-  // She holds nothing against him unless a part of him that's in her view has really moved.
-  claim if @attention.notices > old @attention.notices
-      or @attention.suspicion > old @attention.suspicion {
-    may_be_seen_oozing(self) and @pupil.has_flowed_from(old @pupil.drops())
+  // He's soft just while the key is down. He and the props move by the keys and the furniture, and
+  // the star has no say in it.
+  claim if is_played {
+    @ticks == old @ticks + 1
+      and @pupil.is_soft() == controls.is_softening
+      and identical((@pupil, @props), moved(old @pupil, old @props, @room.solids(), controls))
   }
 
-  // She takes in every tick that's played, and doesn't miss what's in plain sight.
+  // Letting go records the shape that he had, which is then the latest until he freezes again.
+  claim if is_played {
+    if old @pupil.is_soft() and not controls.is_softening {
+      is_portrait(@latest, old @pupil, old @ticks) and @pupil.form() == old @pupil.form()
+    } else {
+      identical(@latest, old @latest)
+    }
+  }
+
+  // She takes in every tick that's played, and goes by nothing but how things stand at its end.
+  claim if is_played {
+    is_next(old @attention, Glimpse.of_pupil(@pupil, @view()), @attention)
+  }
+
+  // That glimpse is true to the room itself. The speeds that she goes by are real, she sees nothing
+  // that's hidden, and she doesn't miss what's in plain sight.
   claim if is_played {
     @pupil.has_flowed_from(old @pupil.drops())
       and ((may_be_seen_oozing(self) and is_next(old @attention, :oozing, @attention))
@@ -126,90 +156,13 @@ pub fn Lesson.advance(edit self, controls: Controls) {
         or (not is_plainly_in_view(self) and is_next(old @attention, :unseen, @attention)))
   }
 
-  // What she makes of a tick goes by nothing but how things stand at its end.
-  claim if is_played {
-    is_next(old @attention, Glimpse.of_pupil(@pupil, @view()), @attention)
-  }
-
-  // However the player times the key, oozing adds up for as long as she has him in sight.
-  claim if is_played and is_plainly_in_view(self) and old @attention.busy == 0 {
-    held_against(@attention)
-      >= held_against(old @attention) + (if is_plainly_oozing(self) { 1 } else { 0 })
-  }
-
-  // Whatever the player does, being caught counts down to a fresh room. Nothing else resets it.
-  claim if (old @phase) is :caught(left) {
-    if left == 0 {
-      identical(self, Lesson(old @room))
-    } else {
-      @phase is :caught(now) and now == left - 1
-    }
-  } else {
-    @ticks >= old @ticks and @attention.notices >= old @attention.notices
-  }
-
-  // Play leaves no mark on the room that he's sent back to. While he's waiting, in disgrace or out
-  // of the door, nothing moves at all.
-  claim identical(@room, old @room)
-  claim is_played
-    or old @phase == :caught(0)
-    or identical(self, Lesson { ..old self, phase: @phase })
-  claim is_played or (old @phase) is :caught(_) or @phase == old @phase
-
   // The door is the only way out, and it doesn't save him from a third notice.
   claim if is_played {
-    @ticks == old @ticks + 1
-      and if @attention.notices == 3 {
-        @phase == :caught(240)
-      } else {
-        @phase == if is_in_doorway(@pupil.center()) { :escaped } else { :playing }
-      }
-  }
-
-  // From the tick that the key is let go, his shape doesn't change.
-  claim if not controls.is_softening and old @phase != :caught(0) {
-    identical(@pupil.shape, old @pupil.shape)
-  }
-
-  // He's soft just while the key is down. Letting go records the shape that he had, which is
-  // then the latest until he freezes again or the room is reset.
-  claim if is_played { @pupil.is_soft() == controls.is_softening }
-  claim if is_played and old @pupil.is_soft() and not controls.is_softening {
-    is_portrait(@latest, old @pupil, old @ticks) and @pupil.form() == old @pupil.form()
-  } else {
-    old @phase == :caught(0) or identical(@latest, old @latest)
-  }
-
-  // That shape goes on the end of the gallery when he first uses it. Nothing else changes the
-  // gallery, until the room is reset.
-  claim if is_played
-      and not controls.is_softening
-      and (@ticks - @latest.ticks >= 120
-        or was_prised(old @props, @props)
-        or @phase == :escaped
-        or (not had_star and @star is :worn(_)))
-      and (every shown in old @gallery { shown.ticks != @latest.ticks }) {
-    @gallery.size == old @gallery.size + 1
-      and identical(@gallery[..old @gallery.size], old @gallery[..])
-      and identical(@gallery[old @gallery.size], @latest)
-  } else {
-    old @phase == :caught(0) or identical(@gallery, old @gallery)
-  }
-
-  // The wedge that got the chart off the floor is never missing from the gallery, and nor is a
-  // rigid shape that has left the room.
-  claim if is_played and old @props.chart is some(before) and before.lift == 0.0 {
-    @props.chart is some(chart) and (chart.lift == 0.0 or @gallery.last()?.form == Form.wedge)
-  }
-
-  claim if is_played and @phase == :escaped and not @pupil.is_soft() {
-    @gallery.last()?.form == @pupil.form()
-  }
-
-  // Only a rigid wedge gets the chart off the floor.
-  claim if is_played and old @props.chart is some(before) and before.lift == 0.0 {
-    @props.chart is some(chart)
-      and (chart.lift == 0.0 or (not @pupil.is_soft() and @pupil.form() == :wedge))
+    if @attention.notices == 3 {
+      @phase == :caught(240)
+    } else {
+      @phase == if is_in_doorway(@pupil.center()) { :escaped } else { :playing }
+    }
   }
 
   // A notice puts the star back, even at the door. Otherwise he keeps it if he has it, and takes it
@@ -224,19 +177,20 @@ pub fn Lesson.advance(edit self, controls: Controls) {
     }
   }
 
-  // He never gets a star while melting, or keeps one past a notice or a reset.
-  claim if @star is :worn(_) {
-    @attention.notices == old @attention.notices and (had_star or not controls.is_softening)
-  }
-
-  // A player who has let go of the key can't lose it.
-  claim if had_star and not controls.is_softening and old @phase != :caught(0) {
-    identical(@star, old @star)
-  }
-
-  // The star has no say in how he or the props move.
+  // His latest shape goes on the end of the gallery when he first uses it.
   claim if is_played {
-    identical((@pupil, @props), moved(old @pupil, old @props, @room.solids(), controls))
+    if not controls.is_softening
+        and (@ticks - @latest.ticks >= 120
+          or was_prised(old @props, @props)
+          or @phase == :escaped
+          or (not had_star and @star is :worn(_)))
+        and (every shown in old @gallery { shown.ticks != @latest.ticks }) {
+      @gallery.size == old @gallery.size + 1
+        and identical(@gallery[..old @gallery.size], old @gallery[..])
+        and identical(@gallery[old @gallery.size], @latest)
+    } else {
+      identical(@gallery, old @gallery)
+    }
   }
 
   match @phase {
@@ -333,6 +287,10 @@ fn exhibit_of(boy: Pupil, ticks: Size) -> Exhibit {
   Exhibit { drops: boy.drops(), form: boy.form(), ticks }
 }
 
+spec fn is_played_with(now: Lesson, controls: Controls) -> Bool {
+  now.phase == :playing or (now.phase == :waiting and controls != Controls {})
+}
+
 spec fn is_portrait(exhibit: Exhibit, boy: Pupil, ticks: Size) -> Bool {
   identical(exhibit.drops, boy.drops()) and exhibit.form == boy.form() and exhibit.ticks == ticks
 }
@@ -358,9 +316,6 @@ spec fn was_prised(before: Props, after: Props) -> Bool {
     and low.lift <= 40.0
     and high.lift > low.lift
 }
-
-// In ticks of oozing.
-spec fn held_against(watch: Attention) -> Int { 40 * watch.notices + watch.suspicion }
 
 spec fn is_in_doorway(point: Vector) -> Bool {
   1470.0 <= point.x <= 1600.0 and -200.0 <= point.y <= 0.0
