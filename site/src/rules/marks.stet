@@ -33,13 +33,6 @@ pub data Report { best: Map<Text, Mark> = Map() }
 Report is Json
 
 pub fn Report.record(edit self, title: Str, mark: Mark) {
-  claim @best.get(title) is some(kept) and kept.faults <= mark.faults
-
-  // No room's grade is ever lost, or gets worse.
-  claim every room, before in old @best {
-    @best.get(room) is some(kept) and kept.faults <= before.faults
-  }
-
   // The better grade is kept, and of two that are the same, the quicker.
   claim if old @best.get(title) is some(before) and is_no_worse(before, mark) {
     @best.get(title) == before
@@ -49,6 +42,11 @@ pub fn Report.record(edit self, title: Str, mark: Mark) {
 
   // It gives no mark to any other room, and changes none.
   claim every other: Text { other == title or @best.get(other) == old @best.get(other) }
+
+  // It follows that no room's grade is ever lost, or gets worse.
+  claim every room, before in old @best {
+    @best.get(room) is some(kept) and kept.faults <= before.faults
+  }
 
   if @best.get(title) is some(best) and (best.faults, best.ticks) <= (mark.faults, mark.ticks) {
     return
