@@ -22,7 +22,10 @@ pub fn draw(pen: Pen, now: Lesson, leaning: Lean) {
   schoolteacher.draw(pen, now)
   gadgets.draw_back(pen, now.props)
   for piece in now.room.pieces() { furnishings.draw(pen, piece) }
-  draw_pupil(pen, now.pupil, now.pupil.is_soft() or now.ticks == 0, leaning)
+
+  // At 0.0 s he's rigid, but so bored that he droops already.
+  is_drooping = now.pupil.is_soft() or now.ticks == 0
+  draw_pupil(pen, now.pupil, is_drooping, leaning)
   gadgets.draw_front(pen, now.props)
   cues.draw(pen, now)
   backdrop.draw_floor(pen)

@@ -31,7 +31,11 @@ pub fn draw_view(pen: Pen, now: Lesson) {
 
 // This runs from 0, when she suspects nothing, to 1 when she has noticed.
 fn alarm(now: Lesson) -> F64 {
-  if now.attention.busy > 0 { 1.0 } else { F64(now.attention.suspicion) / F64(patience) }
+  if now.attention.telling_off_left > 0 {
+    1.0
+  } else {
+    F64(now.attention.suspicion) / F64(patience)
+  }
 }
 
 pub fn draw(pen: Pen, now: Lesson) {
@@ -105,7 +109,7 @@ pub table scolding(notice: Int) -> Str {
 }
 
 pub fn draw_speech(pen: Pen, now: Lesson, picture: Bounds) {
-  is_scolding = now.attention.busy > 0
+  is_scolding = now.attention.telling_off_left > 0
   if not is_scolding and now.attention.suspicion == 0 and now.coming_view() is none { return }
 
   words = if is_scolding { scolding(now.attention.telling_off_for) } else { "Hmm?" }

@@ -16,7 +16,7 @@ pub fn advice(now: Lesson) -> Text {
   }
 
   if now.phase == :escaped { return "He's out!" }
-  if now.attention.busy > 0 {
+  if now.attention.telling_off_left > 0 {
     return if is_confiscated {
       "She saw him ooze, and took his star! It's back in its place."
     } else {

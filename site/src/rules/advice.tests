@@ -37,7 +37,9 @@ test "the tips follow him across the room, and give way to a telling-off" {
 fn scoldings(moves: [Move]) -> List<Text> {
   var now = Lesson(long_division), told = List<Text>()
   play_and_watch(edit now, moves, later => {
-    if later.attention.busy > 0 and told.last() != advice(later) { told.push(advice(later)) }
+    if later.attention.telling_off_left > 0 and told.last() != advice(later) {
+      told.push(advice(later))
+    }
   })
 
   told

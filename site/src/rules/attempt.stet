@@ -19,16 +19,16 @@ pub type Attempt {
   // For the claims, the lesson as it really was at each earlier time on the clock.
   history: ProofOnly<List<Lesson>>,
   // Also for the claims, the ticks that stand, and the notices that she gave in those that don't.
-  standing: ProofOnly<List<Tick>>,
+  kept_ticks: ProofOnly<List<Tick>>,
   erased_notices: ProofOnly<Count>,
 }
-  claim @history.size == @lesson.ticks and @standing.size == @lesson.ticks
+  claim @history.size == @lesson.ticks and @kept_ticks.size == @lesson.ticks
   // The eraser is no way to cheat, and costs nothing. He has just the notices that the play which
   // stands would earn without it, plus any that she gave in rubbed-out seconds.
-  claim @lesson.attention.notices == notices_in(@standing) + @erased_notices.value
-  claim is_fair(@lesson, @standing) and @erased_notices.value >= 0
+  claim @lesson.attention.notices == notices_in(@kept_ticks) + @erased_notices.value
+  claim is_fair(@lesson, @kept_ticks) and @erased_notices.value >= 0
   claim every time, then in @history {
-    is_fair(then, @standing[..time]) and then.phase is :waiting | :playing
+    is_fair(then, @kept_ticks[..time]) and then.phase is :waiting | :playing
   }
   claim every time, then in @history { then.ticks == time and identical(then.room, @lesson.room) }
   // The stretches cover all of that time, and playing one again gives just what happened.
@@ -56,7 +56,7 @@ pub fn Attempt.new(take room: Room) -> Attempt {
     lesson: Lesson(room),
     past: [],
     history: proof_only([]),
-    standing: proof_only([]),
+    kept_ticks: proof_only([]),
     erased_notices: proof_only(Count { value: 0 }),
   }
 }
@@ -72,7 +72,7 @@ pub fn Attempt.advance(edit self, controls: Controls) {
   }
 
   spec known = @history + [@lesson]
-  proof if without_eraser(@lesson.room, @standing) is some(plain) {
+  proof if without_eraser(@lesson.room, @kept_ticks) is some(plain) {
     stays_in_step(@lesson, plain, controls)
   }
 
@@ -85,7 +85,7 @@ pub fn Attempt.advance(edit self, controls: Controls) {
   @lesson.advance(controls)
   @history = proof_only(known[..@lesson.ticks])
   spec is_noticed = @lesson.attention.notices > old @lesson.attention.notices
-  @standing = proof_only((@standing + [Tick { controls, is_noticed }])[..@lesson.ticks])
+  @kept_ticks = proof_only((@kept_ticks + [Tick { controls, is_noticed }])[..@lesson.ticks])
 }
 
 fn Attempt.starts_stretch(self, controls: Controls) -> Bool {
@@ -144,8 +144,8 @@ pub fn Attempt.rub_out(edit self) {
   @past.truncate(if stretch.start.ticks < ticks { index + 1 } else { index })
   @history = proof_only(@history[..ticks])
   @erased_notices =
-    proof_only(Count { value: @erased_notices.value + notices_in(@standing[ticks..]) })
-  @standing = proof_only(@standing[..ticks])
+    proof_only(Count { value: @erased_notices.value + notices_in(@kept_ticks[ticks..]) })
+  @kept_ticks = proof_only(@kept_ticks[..ticks])
 }
 
 spec fn leads_to(before: Lesson, controls: Controls, after: Lesson) -> Bool {

@@ -221,7 +221,7 @@ test "a telling-off that began in those seconds is over, but its notice counts t
   var now = played(Attempt(long_division), [melt(:right, 660)])
   now.rub_out()
   expect clock.shown(now.lesson.ticks) == "2.5 s"
-  expect now.lesson.attention.notices == 1 and now.lesson.attention.busy == 0
+  expect now.lesson.attention.notices == 1 and now.lesson.attention.telling_off_left == 0
   expect noticed_in(edit now, until_out) == [639, 1359] and now.lesson.phase is :caught(_)
 }
 
@@ -230,7 +230,7 @@ test "a telling-off that was under way goes on from that point" {
   now.rub_out()
   expect_no_silent_wait(now.lesson)
   expect clock.shown(now.lesson.ticks) == "5.5 s"
-  expect now.lesson.attention.notices == 1 and now.lesson.attention.busy == 159
+  expect now.lesson.attention.notices == 1 and now.lesson.attention.telling_off_left == 159
   expect noticed_in(edit now, until_out) == [1359] and mark(now.lesson) == "B in 14.5 s"
 }
 
@@ -254,7 +254,7 @@ test "how to carry on comes ahead of the wrong end, until he moves" {
 
 // All of her attention but the notices.
 fn mood(now: Lesson) -> (Int, Int, Int) {
-  (now.attention.suspicion, now.attention.busy, now.attention.telling_off_for)
+  (now.attention.suspicion, now.attention.telling_off_left, now.attention.telling_off_for)
 }
 
 // If the clock has stopped by itself on his way to the door, the player has to be told how to

@@ -10,7 +10,7 @@ pub const notice_limit = 3
 pub const patience = 40
 
 // She spends this many ticks telling him off, so that one slip doesn't cost all three notices.
-pub const telling_off = 180
+pub const telling_off_length = 180
 
 // A puddle never lies perfectly still. A drop that's slower than this isn't moving, to her eye.
 const least_movement = 25.0
@@ -49,13 +49,13 @@ pub type Attention {
   pub readonly notices: Int = 0,
   pub readonly suspicion: Int = 0,
   // The ticks that are left of telling him off.
-  pub readonly busy: Int = 0,
+  pub readonly telling_off_left: Int = 0,
   // Which notice her latest telling-off was for. The eraser can go back into an earlier one.
   pub readonly telling_off_for: Int = 0,
 }
   claim 0 <= @notices <= notice_limit
-  claim 0 <= @suspicion < patience and 0 <= @busy <= telling_off
-  claim @busy == 0 or @suspicion == 0
+  claim 0 <= @suspicion < patience and 0 <= @telling_off_left <= telling_off_length
+  claim @telling_off_left == 0 or @suspicion == 0
 
 pub fn Attention.new() -> Attention { Attention {} }
 
@@ -65,8 +65,8 @@ pub fn Attention.observe(edit self, glimpse: Glimpse) {
 
   claim is_next(old self, glimpse, self)
 
-  if @busy > 0 {
-    @busy -= 1
+  if @telling_off_left > 0 {
+    @telling_off_left -= 1
     return
   }
 
@@ -77,7 +77,7 @@ pub fn Attention.observe(edit self, glimpse: Glimpse) {
     :oozing => {
       @notices += 1
       @suspicion = 0
-      @busy = telling_off
+      @telling_off_left = telling_off_length
       @telling_off_for = @notices
     }
   }
@@ -92,16 +92,16 @@ pub fn Attention.go_back_to(edit self, earlier: Attention) {
 
 // Whether her suspicion and any telling-off are just as they were.
 pub spec fn is_as_it_was(now: Attention, then: Attention) -> Bool {
-  (now.suspicion, now.busy, now.telling_off_for)
-    == (then.suspicion, then.busy, then.telling_off_for)
+  (now.suspicion, now.telling_off_left, now.telling_off_for)
+    == (then.suspicion, then.telling_off_left, then.telling_off_for)
 }
 
 // The rule for notices, in ticks. The numbers are written out, so that a changed constant is
 // caught.
 pub spec fn is_next(before: Attention, glimpse: Glimpse, after: Attention) -> Bool {
-  (after.notices, after.suspicion, after.busy)
-    == if before.busy > 0 {
-      (before.notices, 0, before.busy - 1)
+  (after.notices, after.suspicion, after.telling_off_left)
+    == if before.telling_off_left > 0 {
+      (before.notices, 0, before.telling_off_left - 1)
     } else if glimpse == :unseen {
       (before.notices, max(before.suspicion - 1, 0), 0)
     } else if glimpse == :innocent {
@@ -122,7 +122,7 @@ pub fn is_never_hasty(glimpses: [Glimpse]) -> Bool {
   for index, glimpse in glimpses {
     invariant 40 * watch.notices + watch.suspicion
       <= glimpses[..index].count(seen => seen == :oozing)
-    invariant 220 * watch.notices - watch.busy + watch.suspicion <= index
+    invariant 220 * watch.notices - watch.telling_off_left + watch.suspicion <= index
 
     if watch.notices < notice_limit { watch.observe(glimpse) }
   }

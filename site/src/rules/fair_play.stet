@@ -5,6 +5,8 @@ import ./room { Room }
 // What was held in a tick that was played, and whether she gave him a notice in it.
 pub spec data Tick { controls: Controls, is_noticed: Bool }
 
+// A `ProofOnly<Int>` would have only 64 bits, and every sum would have to be proved to fit. A
+// number in a spec type has no limit.
 pub spec data Count { value: Int }
 
 pub spec fn notices_in(ticks: [Tick]) -> Int { ticks.count(tick => tick.is_noticed) }
@@ -35,7 +37,7 @@ spec fn is_in_step(now: Lesson, plain: Lesson) -> Bool {
   identical((now.room, now.ticks), (plain.room, plain.ticks))
     and identical((now.pupil, now.props), (plain.pupil, plain.props))
     and now.attention.suspicion == plain.attention.suspicion
-    and now.attention.busy == plain.attention.busy
+    and now.attention.telling_off_left == plain.attention.telling_off_left
     and (now.phase is :caught(_)
       or plain.phase == now.phase
       or (plain.phase == :playing and now.phase == :waiting))

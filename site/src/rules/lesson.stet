@@ -27,7 +27,10 @@ pub type Phase = waiting | playing | caught(ticks_left: Size) | escaped
 // A shape of his, as it was when he took it.
 pub data Exhibit { drops: List<Vector>, form: Form, ticks: Size }
 
-// Where the star is. It's back in its place if her latest notice confiscated it.
+// Where the star is. A confiscated one is in its place too, and differs only in that the advice
+// says she took it. That lasts until he takes it or is noticed again. The eraser puts back
+// whichever case held at the time, except that a star he wore then is confiscated if he has been
+// noticed since.
 pub type Custody = in_place | worn(taker: Exhibit) | confiscated
 
 pub type Lesson {
@@ -61,7 +64,7 @@ pub type Lesson {
 
 pub fn Lesson.new(take room: Room) -> Lesson {
   claim result.attention.notices == 0 and result.ticks == 0 and result.phase == :waiting
-  claim result.attention.suspicion == 0 and result.attention.busy == 0
+  claim result.attention.suspicion == 0 and result.attention.telling_off_left == 0
   claim identical(result.room, room) and identical(result.props, room.props)
   claim identical(result.pupil, Pupil.seated(his_chair.seat_corner()))
   claim result.gallery.size == 1 and is_portrait(result.gallery[0], result.pupil, 0)

@@ -32,7 +32,7 @@ pub proof fn she_is_not_fooled(before: Lesson, controls: Controls, after: Lesson
   // However the player times the key, oozing adds up for as long as she has him in sight.
   claim if is_played_with(before, controls)
       and is_plainly_in_view(after)
-      and before.attention.busy == 0 {
+      and before.attention.telling_off_left == 0 {
     held_against(after.attention)
       >= held_against(before.attention) + (if is_plainly_oozing(after) { 1 } else { 0 })
   }

@@ -88,7 +88,7 @@ test "a notice in the very tick that he goes out still confiscates it" {
     var now = copy waiting
     while now.phase == :playing { now.advance(oozing(:right)) }
     expect is_out(now) and (now.winner() is none) == (now.attention.notices > 0)
-    if now.attention.busy == 180 { noticed_at_the_door += 1 }
+    if now.attention.telling_off_left == 180 { noticed_at_the_door += 1 }
     if now.winner() is not none { won += 1 }
   }
 
