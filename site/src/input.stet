@@ -1,17 +1,9 @@
-// What the player is holding down.
+// What the player is holding down. keys.stet says which key works which control.
 import browser
 import ./rules/lean { Lean }
 import ./rules/lesson { Controls }
-import ./rules/letters { letter_of }
 
 pub type Control = left | right | melt
-
-table control_of(letter_or_code: Str) -> Control? {
-  "ArrowLeft" or "a"            => :left
-  "ArrowRight" or "d"           => :right
-  "Space" or "ArrowDown" or "s" => :melt
-  else                          => none
-}
 
 table lean_of(is_left: Bool, is_right: Bool) -> Lean {
   true  | false => :left
@@ -32,19 +24,11 @@ pub fn is_held(control: Control) -> Bool {
   @keys.any((_, held) => held == control) or @pointers.any((_, held) => held == control)
 }
 
-pub fn press_key(event: KeyEvent) {
-  if event.ctrl or event.alt or event.meta { return }
-  control = control_of(letter_of(event.key, event.code) else event.code) else return
-  event.prevent_default()
-  @keys[event.code] = control
-}
+pub fn press_key(code: Str, control: Control) { @keys[code] = control }
 
-pub fn release_key(event: KeyEvent) {
-  _ = @keys.swap_remove(event.code)
+pub fn release_key(code: Str) { _ = @keys.swap_remove(code) }
 
-  // A Mac never reports a key that's let go while Command is down.
-  if event.key == "Meta" and navigator.platform.starts_with("Mac") { @keys = Map() }
-}
+pub fn release_keys() { @keys = Map() }
 
 pub fn press_pad(event: PointerEvent, control: Control) {
   if event.button == 0 { @pointers[event.id] = control }
@@ -53,7 +37,7 @@ pub fn press_pad(event: PointerEvent, control: Control) {
 pub fn release_pad(event: PointerEvent) { _ = @pointers.swap_remove(event.id) }
 
 pub fn release_all() {
-  @keys = Map()
+  release_keys()
   @pointers = Map()
 }
 

@@ -1,6 +1,5 @@
 // What each key does. test/keyboards.py tries them on other layouts.
 import test_tabs { becomes_true, css, wait }
-import ./app { commands }
 import ./driving { ooze_right, open_game, play, roll_out }
 import ./reading { color_at, is_card_open, is_in_his_chair, is_muted, state, timer }
 import ./rules/playing { melt, rest, roll }
