@@ -113,6 +113,20 @@ test "on a small screen, so are the gallery's mark and buttons" {
   expect tab.bounding_boxes(css(".grade, .gallery button")).all(part => is_inside(part, sheet))
 }
 
+test "the card's headings stay in view as its rooms scroll, and never cover the one in focus" {
+  tab = open_game()
+  tab.resize(568, 280)
+  tab.press("c")
+  wait(500ms)
+  heading = css(".report-card th:first-child")
+  place = tab.bounding_box(heading)
+  for room in rooms + rooms.reversed() {
+    tab.focus("Play {room.title}")
+    expect tab.bounding_box(heading) == place
+    expect not tab.bounding_box("Play {room.title}").overlaps(place)
+  }
+}
+
 test "on a small screen, the star's caption shows, and the card fits and scrolls to every room" {
   set_time_limit(120s)
   tab = open_game()

@@ -20,6 +20,19 @@ test "the report card starts empty, with each room's par" {
   expect not is_card_open(tab)
 }
 
+test "it's a named table with column headings, and Tab goes through it from the top" {
+  tab = open_game()
+  tab.press("c")
+  expect tab.name_of(css(".report-card [role=region]")) == "Each room's results"
+  expect tab.name_of(css(".report-card table")) == "Each room's results"
+  expect tab.texts(css(".report-card th[scope=col]")) == ["Room", "Par", "Best", "Star"]
+  stops: List<Text> = ["Close", css(".report-card [role=region]")]
+  for stop in stops + rooms.map(room => "Play {room.title}") {
+    tab.press("tab")
+    expect tab.is_focused(stop)
+  }
+}
+
 test "it takes all twelve to be top of the class" {
   tab = open_game()
   tab.press("c")
