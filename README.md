@@ -185,7 +185,8 @@ repeat some of the game's numbers on purpose, so that a slip in the code can't c
 
 ## Stet's parts
 
-It uses the look, icons, dialog and shortcuts, and data_table for the report card. The rooms aren't
+It uses the look, icons, dialog and shortcuts. The report card isn't a data_table, since nothing in
+it is sorted, filtered or selected, and that part needs the opt-out `markup.attribute_text`. The rooms aren't
 tabs, which would take the arrow keys. Advice isn't in toasts, since it has to last as long as it
 applies. Held keys aren't shortcuts, which don't report a release. The shortcuts are handed the letter
 that a key acts as, so that both kinds follow one rule.

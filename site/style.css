@@ -321,10 +321,33 @@ span.star {
 
 .report-card header div { outline: none }
 .report-card h2 { margin: 0 }
-.report-card :is(th, td) { padding: 3px 5px; vertical-align: middle }
-.report-card canvas { width: clamp(44px, 10vmin, 72px); background: #f6e3a8 }
 
-.report-card td button {
+.results { margin-inline: -0.625rem; padding-inline: 0.625rem }
+.results table { font-variant-numeric: normal }
+.results :is(th, td) { padding: 3px 5px; background: white; vertical-align: middle }
+.results th { height: 2rem }
+.results td { height: 2.625rem }
+
+/* The row under the pointer is shaded, out into the margins. */
+.results tr:hover td { background: var(--muted) }
+.results tr:hover td:first-child { box-shadow: -0.625rem 0 var(--muted) }
+.results tr:hover td:last-child { box-shadow: 0.625rem 0 var(--muted) }
+
+/* The rooms scroll under the headings, whose line is a shadow since a border would scroll too. */
+@media screen {
+  .results { overflow: auto; scroll-padding-top: 3rem; isolation: isolate; white-space: nowrap }
+  .results th { position: sticky; top: 0; z-index: 1; border: none; box-shadow: 0 1px var(--input) }
+  .results td { overflow: hidden }
+}
+
+@media (pointer: coarse) {
+  .results th { height: 2.75rem }
+  .results td { height: 3.375rem }
+}
+
+.results canvas { width: clamp(44px, 10vmin, 72px); background: #f6e3a8 }
+
+.results button {
   min-height: 44px;
   font-weight: 600;
   text-align: left;

@@ -1,24 +1,14 @@
 // What the player has won in each room.
-import fields
 import icons { Icon }
 import json
-import extra/data_table
 import widgets/dialog
 import ./game
 import ./portrait { Portrait }
 import ./rules/clock
+import ./rules/room { Room }
 import ./rules/timetable { rooms }
 
-// A row of the table, whose cells are all drawn from the room.
-data Line { room_index: Size }
-Line is fields.Fields
-
 pub view ReportCard(on.key: KeyEvent) {
-  live columns =
-    ["Room", "Par", "Best", "Star"].map(name => data_table.column(name, name, has_data: false))
-  live lines = List.filled_by(rooms.size, room_index => Line { room_index })
-  live table = data_table.table(@lines, line => "{line.room_index}", @columns)
-
   // A tap outside it does nothing, since that may have been meant for a pad.
   <dialog.AlertDialog
     class="report-card light"
@@ -38,37 +28,59 @@ pub view ReportCard(on.key: KeyEvent) {
       </div>
       <button on.click={game.toggle_card()}>"Close"</button>
     </header>
-    <data_table.Table table={@table} label="Each room's results" cards={false} cell={Cell}/>
+    <Results/>
   </dialog.AlertDialog>
 }
 
-view Cell(line: Line, column: Text) {
-  room = rooms[line.room_index]
+view Results() {
+  label = "Each room's results"
 
-  match column {
-    "Room" => <button
-      class="link"
-      aria-label="Play {room.title}"
-      on.click={game.enter(line.room_index)}
-    >
-      {room.title}
-    </button>
-    "Par" => "{room.par_seconds} s"
-    "Best" => if game.best_in(room) is some(best) {
-      "{best.grade()} in {clock.shown(best.ticks)}"
-    } else {
-      "Not yet"
-    }
-    else => if game.trophy_in(room) is some(picture) {
-      <span class="star">
-        <Icon name={icons.star} role="img" aria-label="Won"/>
-        // Another tab may win it again while the card is open.
-        <Portrait
-          key={json.encode(picture)}
-          drops={picture.places()}
-          label="The {room.star.wants.title.lower_ascii()} that won it"
-        />
-      </span>
-    }
+  // It takes the focus so that the arrow keys can scroll it.
+  <div class="results" role="region" tabindex="0" aria-label={label}>
+    <table aria-label={label}>
+      <thead>
+        <tr>
+          <th scope="col">"Room"</th>
+          <th scope="col">"Par"</th>
+          <th scope="col">"Best"</th>
+          <th scope="col">"Star"</th>
+        </tr>
+      </thead>
+      <tbody>
+        for index, room in rooms key index {
+          <tr>
+            <td>
+              <button class="link" aria-label="Play {room.title}" on.click={game.enter(index)}>
+                {room.title}
+              </button>
+            </td>
+            <td>"{room.par_seconds} s"</td>
+            <td>
+              if game.best_in(room) is some(best) {
+                "{best.grade()} in {clock.shown(best.ticks)}"
+              } else {
+                "Not yet"
+              }
+            </td>
+            <td><Trophy room={room}/></td>
+          </tr>
+        }
+      </tbody>
+    </table>
+  </div>
+}
+
+// The room's star and the shape that won it, if it has been won.
+view Trophy(room: Room) {
+  if game.trophy_in(room) is some(picture) {
+    <span class="star">
+      <Icon name={icons.star} role="img" aria-label="Won"/>
+      // Another tab may win it again while the card is open.
+      <Portrait
+        key={json.encode(picture)}
+        drops={picture.places()}
+        label="The {room.star.wants.title.lower_ascii()} that won it"
+      />
+    </span>
   }
 }
