@@ -1,9 +1,12 @@
-// Plays each room as a careful player would, using only what the page shows.
+// Plays each room as a careful player would, using only what the page shows, and then checks how
+// the rooms are laid out.
 import ./lean { Lean }
 import ./lesson { Controls, Lesson }
 import ./marks { Mark }
 import ./plane { Bounds }
-import ./playing { answer_two_questions, become, become_wedge, go_rigid, is_out, ooze, step }
+import ./playing {
+  answer_two_questions, become, become_wedge, go_rigid, hold, is_out, ooze, oozing, step,
+}
 import ./samples { unsupervised }
 
 // He has followed the advice, which takes no star.
@@ -15,6 +18,21 @@ fn expect_full_marks(now: Lesson) {
 test "Long Division can be left by oozing while her back is turned" {
   var now = Lesson(long_division)
   ooze(edit now, :right, is_out)
+  expect_full_marks(now)
+}
+
+// README.md tells a new player to do this.
+test "Long Division can be left by letting go half a second after each warning" {
+  (to_let_go, to_carry_on) = (each(45, 60, 90), each(0, 30))
+  var now = Lesson(long_division)
+  while not is_out(now) {
+    ooze(edit now, :right, later => later.coming_view() is not none or is_out(later))
+    hold(edit now, oozing(:right), to_let_go)
+    go_rigid(edit now, :upright, later => later.view() is not none or is_out(later))
+    go_rigid(edit now, :upright, later => later.view() is none or is_out(later))
+    hold(edit now, Controls {}, to_carry_on)
+  }
+
   expect_full_marks(now)
 }
 
