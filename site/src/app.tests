@@ -7,6 +7,13 @@ import ./rules/timetable { rooms }
 
 with test_tabs
 
+// Holds the keys until the page shows these words.
+fn hold_until(tab: BrowserTab, keys: [Str], words: Str) {
+  for key in keys { tab.key_down(key) }
+  expect becomes_true(15s, () => tab.has_text(css("main"), words))
+  for key in keys { tab.key_up(key) }
+}
+
 // The clock and the notices
 
 test "the clock waits for the first move, and R starts the room again" {
@@ -68,13 +75,6 @@ test "every room is open from the start, and R stays in it" {
     tab.press("r")
     expect tab.texts(css("h2")) == ["{index + 1}. {room.title}"]
   }
-}
-
-// Holds the keys until the page shows these words.
-fn hold_until(tab: BrowserTab, keys: [Str], words: Str) {
-  for key in keys { tab.key_down(key) }
-  expect becomes_true(15s, () => tab.has_text(css("main"), words))
-  for key in keys { tab.key_up(key) }
 }
 
 test "the last room ends the day, and leads back to the first" {

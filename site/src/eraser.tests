@@ -13,6 +13,18 @@ fn saved(tab: BrowserTab) -> List<Text?> {
   [tab.stored(:local, "report"), tab.stored(:local, "stars")]
 }
 
+// Samples the corner of the room that has his chair and desk.
+fn colors_of_room(tab: BrowserTab) -> List<TestColor> {
+  List.filled_by(15 * 12, index => {
+    color_at(tab, F64(index % 15 * 24 + 20), F64(index / 15 * -24 - 12))
+  })
+}
+
+// Samples a row of her speech bubble, at its longest.
+fn colors_of_speech(tab: BrowserTab) -> List<TestColor> {
+  List.filled_by(60, index => color_at(tab, F64(770 + index * 6), -404.0))
+}
+
 test "Z puts him back in the basket, where he waits, and it does nothing in the gallery" {
   set_time_limit(120s)
   tab = open_game()
@@ -43,13 +55,6 @@ test "while he waits after Z, the advice says how to carry on, and at 0.0 s it s
   for _ in 0..3 { tab.press("z") }
   expect timer(tab) == "0.0 s"
   expect advice(tab) == "She never takes her eyes off that floor. Pour him into the wastebasket."
-}
-
-// Samples the corner of the room that has his chair and desk.
-fn colors_of_room(tab: BrowserTab) -> List<TestColor> {
-  List.filled_by(15 * 12, index => {
-    color_at(tab, F64(index % 15 * 24 + 20), F64(index / 15 * -24 - 12))
-  })
 }
 
 test "while he waits, he's drawn as he was then, and not as he is at the start" {
@@ -114,11 +119,6 @@ test "with keys held he goes on at once, and a notice is still on the bar" {
   tab.press("z")
   wait(500ms)
   expect timer(tab) == "3.0 s" and state(tab) == "Runny puddle" and notices(tab) == 1
-}
-
-// Samples a row of her speech bubble, at its longest.
-fn colors_of_speech(tab: BrowserTab) -> List<TestColor> {
-  List.filled_by(60, index => color_at(tab, F64(770 + index * 6), -404.0))
 }
 
 test "back in her first telling-off, she says what she said then, though he has two notices" {

@@ -8,6 +8,19 @@ import ./rules/timetable { circles }
 
 with test_tabs
 
+// Whether the leftmost line of his snap is drawn, 12 ticks after he froze.
+fn has_snap(tab: BrowserTab, model: Lesson) -> Bool {
+  bounds = Bounds.around(model.pupil.drops())
+  color_at(tab, bounds.left - 36.0, bounds.center().y) == ink
+}
+
+// Taps a point of the window, whatever is there.
+fn tap_at(tab: BrowserTab, x: F64, y: F64) {
+  sheet = tab.bounding_box(css(".gallery"))
+  tab.finger_down(css(".gallery"), x - sheet.x, y - sheet.y)
+  tab.finger_up()
+}
+
 test "the door opens a gallery of his shapes, which a stray Space doesn't close" {
   set_time_limit(120s)
   tab = open_game()
@@ -26,12 +39,6 @@ test "the door opens a gallery of his shapes, which a stray Space doesn't close"
   tab.press("enter")
   wait(500ms)
   expect tab.texts(css("h2")) == ["3. Parabolas"] and timer(tab) == "0.0 s"
-}
-
-// Whether the leftmost line of his snap is drawn, 12 ticks after he froze.
-fn has_snap(tab: BrowserTab, model: Lesson) -> Bool {
-  bounds = Bounds.around(model.pupil.drops())
-  color_at(tab, bounds.left - 36.0, bounds.center().y) == ink
 }
 
 test "every freeze has its snap, but only a used one has a figure in the gallery" {
@@ -58,13 +65,6 @@ test "every freeze has its snap, but only a used one has a figure in the gallery
   expect becomes_true(5s, () => tab.is_visible("Out of Circles!"))
   expect tab.texts(css(".gallery strong")) == ["Fig. 1: Model pupil", "Fig. 2: Roller"]
   expect tab.texts(css(".gallery li small")) == ["at 0.0 s", "at 9.1 s"]
-}
-
-// Taps a point of the window, whatever is there.
-fn tap_at(tab: BrowserTab, x: F64, y: F64) {
-  sheet = tab.bounding_box(css(".gallery"))
-  tab.finger_down(css(".gallery"), x - sheet.x, y - sheet.y)
-  tab.finger_up()
 }
 
 test "a last tap on a pad doesn't throw the gallery away" {

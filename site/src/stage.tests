@@ -8,6 +8,27 @@ import ./rules/timetable { circles }
 
 with test_tabs
 
+fn is_lit(tab: BrowserTab, x: F64, y: F64) -> Bool { color_at(tab, x, y).b < 150 }
+
+// The first and last pixel of her bubble's inside, in a row that's just above her words.
+fn bubble_span(tab: BrowserTab) -> (Int, Int)? {
+  picture = tab.bounding_box(css(".room"))
+  y = picture.height * (620.0 - 420.0) / 700.0
+  filled = TestColor { r: 255, g: 179, b: 163, a: 255 }
+  var inside = List<Int>()
+
+  // It's looked for from the right, since the wall has paper on it too.
+  for x in reverse 0..picture.width.to_int_clamped(0, 4096) {
+    if [paper, filled].has(tab.color_at(css(".room"), F64(x), y)) {
+      inside.push(x)
+    } else if not inside.is_empty() {
+      break
+    }
+  }
+
+  (try inside.last(), try inside.first())
+}
+
 test "he's drawn in his chair until he melts off it" {
   tab = open_game()
   wait(1s)
@@ -40,8 +61,6 @@ test "a frozen shape is drawn where it has rolled to, and turned with it" {
   expect Part.trousers.among(drops).count(drop => color_at(tab, drop.x, drop.y) == blue) >= 10
 }
 
-fn is_lit(tab: BrowserTab, x: F64, y: F64) -> Bool { color_at(tab, x, y).b < 150 }
-
 test "the teacher's view is lit on the side that she turns to, except behind the cart" {
   tab = open_game()
   tab.key_down("left")
@@ -60,25 +79,6 @@ test "a second before she turns, where she'll look is tinted" {
   wait(400ms)
   expect color_at(tab, 820.0, -190.0).b < ahead.b and not is_lit(tab, 820.0, -190.0)
   expect color_at(tab, 1080.0, -190.0) == behind
-}
-
-// The first and last pixel of her bubble's inside, in a row that's just above her words.
-fn bubble_span(tab: BrowserTab) -> (Int, Int)? {
-  picture = tab.bounding_box(css(".room"))
-  y = picture.height * (620.0 - 420.0) / 700.0
-  filled = TestColor { r: 255, g: 179, b: 163, a: 255 }
-  var inside = List<Int>()
-
-  // It's looked for from the right, since the wall has paper on it too.
-  for x in reverse 0..picture.width.to_int_clamped(0, 4096) {
-    if [paper, filled].has(tab.color_at(css(".room"), F64(x), y)) {
-      inside.push(x)
-    } else if not inside.is_empty() {
-      break
-    }
-  }
-
-  (try inside.last(), try inside.first())
 }
 
 // The picture is 374 pixels wide. Between its round corners, a whole "Hmm?" has over 52 of them in

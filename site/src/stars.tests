@@ -16,6 +16,35 @@ import ./rules/timetable { long_division, rooms }
 
 with test_tabs
 
+// The model says where on the page to look for him.
+fn play_both(tab: BrowserTab, edit model: Lesson, move: Move) {
+  play(tab, [move])
+  playing.play(edit model, [move])
+}
+
+fn wears_star(tab: BrowserTab, model: Lesson) -> Bool {
+  chest = model.pupil.drops()[anatomy.chest]
+  color_at(tab, chest.x, chest.y) == gold
+}
+
+// Whether there's a pointer at the left of the picture and at its right, at this height in the
+// room.
+fn pointers(tab: BrowserTab, y: F64) -> (Bool, Bool) {
+  picture = tab.bounding_box(css(".room"))
+  scale = picture.height / 700.0
+  row = (y + 620.0) * scale
+  (
+    tab.color_at(css(".room"), 22.0 * scale, row) == gold,
+    tab.color_at(css(".room"), picture.width - 22.0 * scale, row) == gold,
+  )
+}
+
+fn starred_rooms(tab: BrowserTab) -> List<Text> {
+  rooms
+    .map(room => room.title)
+    .filter(title => { tab.count(css(".rooms [aria-label='{title}'] .star")) == 1 })
+}
+
 // In the room
 
 test "each room shows its star, under a label, and the bar says what it needs" {
@@ -28,17 +57,6 @@ test "each room shows its star, under a label, and the bar says what it needs" {
     expect star_status(tab) == "Star: needs a {shape}" and color_at(tab, place.x, place.y) == gold
     expect color_at(tab, place.x + 20.0, place.y - 63.0) == paper
   }
-}
-
-// The model says where on the page to look for him.
-fn play_both(tab: BrowserTab, edit model: Lesson, move: Move) {
-  play(tab, [move])
-  playing.play(edit model, [move])
-}
-
-fn wears_star(tab: BrowserTab, model: Lesson) -> Bool {
-  chest = model.pupil.drops()[anatomy.chest]
-  color_at(tab, chest.x, chest.y) == gold
 }
 
 test "he wears the star, rigid or soft, until a notice puts it back" {
@@ -57,18 +75,6 @@ test "he wears the star, rigid or soft, until a notice puts it back" {
   expect star_status(tab) == "Star: needs a hook" and not wears_star(tab, model)
   expect color_at(tab, 50.0, -150.0) == gold
   expect tab.is_visible("She saw him ooze, and took his star! It's back in its place.")
-}
-
-// Whether there's a pointer at the left of the picture and at its right, at this height in the
-// room.
-fn pointers(tab: BrowserTab, y: F64) -> (Bool, Bool) {
-  picture = tab.bounding_box(css(".room"))
-  scale = picture.height / 700.0
-  row = (y + 620.0) * scale
-  (
-    tab.color_at(css(".room"), 22.0 * scale, row) == gold,
-    tab.color_at(css(".room"), picture.width - 22.0 * scale, row) == gold,
-  )
 }
 
 test "on a phone, a pointer shows the way to a star that's in its place but out of the picture" {
@@ -121,12 +127,6 @@ test "of two hooks that took the star, only the last one won it" {
 }
 
 // Once it has been won
-
-fn starred_rooms(tab: BrowserTab) -> List<Text> {
-  rooms
-    .map(room => room.title)
-    .filter(title => { tab.count(css(".rooms [aria-label='{title}'] .star")) == 1 })
-}
 
 test "a star is saved whatever the mark, and outlasts a better one and a reload" {
   set_time_limit(120s)

@@ -24,15 +24,6 @@ fn told_in(room: Room, last: Str) -> List<Text> {
   told
 }
 
-test "the tips follow him across the room, and give way to a telling-off" {
-  tips = long_division.tips.map(tip => tip.words)
-  seen = "She saw him ooze! She never notices him while he's rigid."
-  expect told_in(long_division, "He's out!")
-    == [tips[0], tips[1], tips[2], seen, tips[2], tips[3], seen, tips[3], "He's out!"]
-}
-
-// Tellings-off
-
 // Each new thing that's said about a notice in Long Division.
 fn scoldings(moves: [Move]) -> List<Text> {
   var now = Lesson(long_division), told = List<Text>()
@@ -47,6 +38,17 @@ fn scoldings(moves: [Move]) -> List<Text> {
 
 const took_it = "She saw him ooze, and took his star! It's back in its place."
 const saw_him = "She saw him ooze! She never notices him while he's rigid."
+
+const wrong_end_words =
+  "Wrong end! Melt him leftward into the lockers, so that his thin end points at the chart."
+
+test "the tips follow him across the room, and give way to a telling-off" {
+  tips = long_division.tips.map(tip => tip.words)
+  expect told_in(long_division, "He's out!")
+    == [tips[0], tips[1], tips[2], saw_him, tips[2], tips[3], saw_him, tips[3], "He's out!"]
+}
+
+// Tellings-off
 
 test "he's told that she took the star, but not at the next notice, or once he has it back" {
   expect scoldings(hook_and_barge) == [took_it, saw_him]
@@ -131,9 +133,6 @@ test "wherever a peg drops him, he's told to go back just if he can't go on" {
 }
 
 // The chart
-
-const wrong_end_words =
-  "Wrong end! Melt him leftward into the lockers, so that his thin end points at the chart."
 
 test "he's told when his thick end is against the chart, and no more once he follows the advice" {
   var now = played(Lesson(final_exam), to_the_exam_chart + [melt(:right, 120), roll(:right, 120)])

@@ -18,6 +18,36 @@ fn expect_no_rubbing_out(edit now: Attempt) {
   expect now.lesson == before
 }
 
+// Oozes for up to this many ticks, and gives the times at which he's noticed.
+fn noticed_in(edit now: Attempt, ticks: Int) -> List<Int> {
+  var times = List<Int>()
+  for _ in 0..ticks {
+    if now.lesson.phase is :caught(_) { break }
+    notices = now.lesson.attention.notices
+    now.advance(oozing(:right))
+    if now.lesson.attention.notices > notices { times.push(now.lesson.ticks) }
+  }
+
+  times
+}
+
+// All of her attention but the notices.
+fn mood(now: Lesson) -> (Int, Int, Int) {
+  (now.attention.suspicion, now.attention.telling_off_left, now.attention.telling_off_for)
+}
+
+// If the clock has stopped by itself on his way to the door, the player has to be told how to
+// start it. At any other time those words would be wrong.
+fn expect_no_silent_wait(now: Lesson) {
+  var idle = copy now
+  idle.advance(Controls {})
+  is_stopped = idle == now and not is_out(now)
+  expect (advice(now) == "Rubbed out. Lean or melt to carry on.") == (is_stopped and now.ticks > 0)
+  if now.ticks == 0 { expect advice(now) == now.room.tips[0].words }
+}
+
+// Where he goes back to
+
 test "he waits where he's put back, and the gallery has his roller just once" {
   var now = played(Attempt(circles), [melt(:right, 800), rest(360)])
   now.rub_out()
@@ -130,6 +160,8 @@ test "it stops at the start of the lesson" {
   }
 }
 
+// What she holds against him
+
 test "a notice still costs a grade and the star, however far back he goes" {
   var now = played(Attempt(long_division), lose_the_star)
   expect now.lesson.attention.notices == 1
@@ -173,19 +205,6 @@ test "a notice that she was about to give comes at the same time, if he makes th
   while now.lesson.attention.suspicion < 39 { now.advance(oozing(:right)) }
   now.rub_out()
   expect now.lesson.attention.suspicion == 0 and noticed_in(edit now, 361) == [639]
-}
-
-// Oozes for up to this many ticks, and gives the times at which he's noticed.
-fn noticed_in(edit now: Attempt, ticks: Int) -> List<Int> {
-  var times = List<Int>()
-  for _ in 0..ticks {
-    if now.lesson.phase is :caught(_) { break }
-    notices = now.lesson.attention.notices
-    now.advance(oozing(:right))
-    if now.lesson.attention.notices > notices { times.push(now.lesson.ticks) }
-  }
-
-  times
 }
 
 test "an ooze with every rest rubbed out is noticed like an unbroken one" {
@@ -234,6 +253,8 @@ test "a telling-off that was under way goes on from that point" {
   expect noticed_in(edit now, until_out) == [1359] and mark(now.lesson) == "B in 14.5 s"
 }
 
+// What he's told
+
 test "if that telling-off was for the star, the advice says so again" {
   // He has taken the star back by the time that he rubs out.
   var now = played(Attempt(long_division), hook_it_again + [rest(200)])
@@ -252,20 +273,7 @@ test "how to carry on comes ahead of the wrong end, until he moves" {
   expect advice(now.lesson).starts_with("Wrong end!")
 }
 
-// All of her attention but the notices.
-fn mood(now: Lesson) -> (Int, Int, Int) {
-  (now.attention.suspicion, now.attention.telling_off_left, now.attention.telling_off_for)
-}
-
-// If the clock has stopped by itself on his way to the door, the player has to be told how to
-// start it. At any other time those words would be wrong.
-fn expect_no_silent_wait(now: Lesson) {
-  var idle = copy now
-  idle.advance(Controls {})
-  is_stopped = idle == now and not is_out(now)
-  expect (advice(now) == "Rubbed out. Lean or melt to carry on.") == (is_stopped and now.ticks > 0)
-  if now.ticks == 0 { expect advice(now) == now.room.tips[0].words }
-}
+// All of that, in random play
 
 // This model keeps every tick, and the one in which he last took the star.
 test "however he's played and rubbed out, he goes back to just how things were, and is told" {

@@ -11,6 +11,15 @@ fn melted(lean: Lean, ticks: Int) -> Pupil {
   boy
 }
 
+fn notices_after(stretches: [(Glimpse, Int)]) -> Int {
+  var watch = Attention()
+  for (glimpse, ticks) in stretches {
+    for _ in 0..ticks { watch.observe(glimpse) }
+  }
+
+  watch.notices
+}
+
 test "she sees him ooze, unless her back is turned or he's hidden" {
   boy = melted(:right, 240)
   expect is_exposed(boy, everywhere)
@@ -53,15 +62,6 @@ test "as he slumps, she sees him until no drop goes faster than 25 units a secon
 
   // Otherwise another limit would pass too.
   expect just_under > 0 and just_over > 0
-}
-
-fn notices_after(stretches: [(Glimpse, Int)]) -> Int {
-  var watch = Attention()
-  for (glimpse, ticks) in stretches {
-    for _ in 0..ticks { watch.observe(glimpse) }
-  }
-
-  watch.notices
 }
 
 test "a third of a second in view is a notice, and the next takes nearly two seconds more" {

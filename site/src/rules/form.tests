@@ -17,6 +17,11 @@ fn named(picture: Str, height: F64 = 180.0) -> Form {
   Form.of_drops(drops)
 }
 
+fn is_over_a_chair_back(now: Lesson) -> Bool {
+  backs = now.room.pieces().filter(piece => piece.kind == :chair).map(seat => seat.back_top())
+  now.pupil.drops().any(drop => backs.any(top => (drop.x - top.x).abs() < 20.0 and drop.y < top.y))
+}
+
 test "a disc is a roller, and a square isn't" {
   expect named("""
     ..####..
@@ -68,11 +73,6 @@ test "a heap at the foot of a chair, or past the books, isn't a hook" {
   hold(edit now, oozing(:right), rightward)
   hold(edit now, oozing(:left), leftward)
   expect now.pupil.form() != :hook
-}
-
-fn is_over_a_chair_back(now: Lesson) -> Bool {
-  backs = now.room.pieces().filter(piece => piece.kind == :chair).map(seat => seat.back_top())
-  now.pupil.drops().any(drop => backs.any(top => (drop.x - top.x).abs() < 20.0 and drop.y < top.y))
 }
 
 test "however he sloshes about on the floor, he's a hook only when he's over a chair back too" {

@@ -7,6 +7,14 @@ import ./playing { become_wedge, go_rigid, hold, is_out, lift, oozing, shown }
 import ./samples { bare_room, unsupervised }
 import ./timetable { circles, long_division, triangles }
 
+// He's a rigid wedge, and is about to reach the chart.
+fn near_chart(take now: Lesson) -> Lesson {
+  become_wedge(edit now, 636.0)
+  go_rigid(edit now, :right, later => later.pupil.center().x > 1080.0)
+  expect lift(now) == 0.0
+  now
+}
+
 test "the gallery has the shape that he sat in, and then each one that he held for a second" {
   var lesson = Lesson(bare_room)
   var expected: List<List<Vector>> = [lesson.pupil.drops()]
@@ -54,14 +62,6 @@ test "the shape that he leaves in is in the gallery, unless he oozes out" {
   expect now.ticks < 1725 + 120 and shown(now) == [(:boy, 0), (:puddle, 1725)]
   hold(edit runny, oozing(:right), 120)
   expect is_out(runny) and shown(runny) == [(:boy, 0)]
-}
-
-// He's a rigid wedge, and is about to reach the chart.
-fn near_chart(take now: Lesson) -> Lesson {
-  become_wedge(edit now, 636.0)
-  go_rigid(edit now, :right, later => later.pupil.center().x > 1080.0)
-  expect lift(now) == 0.0
-  now
 }
 
 test "a wedge that prises the chart is in the gallery, though it's held for under a second" {

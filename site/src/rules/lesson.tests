@@ -8,6 +8,16 @@ import ./teacher { Look, Spell }
 const unwatched: Room = supervised(bare_room, [Spell { seconds: 1 }])
 const watched: Room = always_watched(bare_room)
 
+fn sees(room: Room, point: Vector) -> Bool {
+  Lesson(room).view() is some(gaze) and gaze.sees(point)
+}
+
+fn watched_past(piece: Piece) -> Room { Room { ..watched, obstacles: [piece] } }
+
+fn watched_past_chart(lift: F64) -> Room {
+  Room { ..watched, props: Props { chart: Chart { x: 600.0, lift } } }
+}
+
 test "nothing happens until the player moves" {
   var lesson = Lesson(watched)
   hold(edit lesson, Controls {}, 100)
@@ -24,12 +34,6 @@ test "three notices send him back to his desk, with the room reset" {
   expect lesson == Lesson(watched)
 }
 
-fn sees(room: Room, point: Vector) -> Bool {
-  Lesson(room).view() is some(gaze) and gaze.sees(point)
-}
-
-fn watched_past(piece: Piece) -> Room { Room { ..watched, obstacles: [piece] } }
-
 test "books, lockers and the television block her view, and other furniture doesn't" {
   behind = xy(390.0, -60.0)
   for piece in [books(400.0, 120.0), cupboard(400.0, 96.0, 120.0), cart(400.0)] {
@@ -44,10 +48,6 @@ test "books, lockers and the television block her view, and other furniture does
 
   // She can see between the television's wheels.
   expect sees(watched_past(cart(400.0)), xy(515.0, -8.0))
-}
-
-fn watched_past_chart(lift: F64) -> Room {
-  Room { ..watched, props: Props { chart: Chart { x: 600.0, lift } } }
 }
 
 test "he can ooze unnoticed behind the chart, but not once it's rolled up" {

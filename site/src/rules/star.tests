@@ -26,6 +26,17 @@ fn follow_star(classroom: Room, moves: [Move]) -> (Lesson, List<Int>) {
   (now, changes)
 }
 
+// He freezes out of the star's reach, and takes it without melting again.
+fn carry_to_star(edit now: Lesson, lean: Lean) {
+  hold(edit now, Controls {}, 1)
+  expect now.pupil.form() == now.room.star.wants and not now.wears_star()
+  go_rigid(edit now, lean, later => later.wears_star())
+}
+
+fn expect_won_unnoticed(now: Lesson) {
+  expect now.winner()?.form == now.room.star.wants and now.attention.notices == 0
+}
+
 // Taking it and losing it
 
 test "a hook that's held for ten ticks takes the star in Long Division, and is in the gallery" {
@@ -112,17 +123,6 @@ test "a wedge takes the star in Parabolas, and wins it though he leaves as a hoo
   (now, changes) = follow_star(parabolas, wedge_and_hang)
   expect changes == [1741] and mark(now) == "A in 28.0 s" and now.attention.notices == 0
   expect forms(now) == [:boy, :squiggle, :wedge, :hook] and now.winner() == now.gallery[2]
-}
-
-// He freezes out of the star's reach, and takes it without melting again.
-fn carry_to_star(edit now: Lesson, lean: Lean) {
-  hold(edit now, Controls {}, 1)
-  expect now.pupil.form() == now.room.star.wants and not now.wears_star()
-  go_rigid(edit now, lean, later => later.wears_star())
-}
-
-fn expect_won_unnoticed(now: Lesson) {
-  expect now.winner()?.form == now.room.star.wants and now.attention.notices == 0
 }
 
 test "the star in Triangles can be won by a long hook, in the last half second that he's one" {

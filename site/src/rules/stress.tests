@@ -41,6 +41,14 @@ fn fidget(classroom: Room, seed: Int, presses: Int) -> Lesson {
   now
 }
 
+// He stiffens, and no drop sinks in by even half its radius while two pegs go by.
+fn wait_for_pegs(take now: Lesson) {
+  for _ in 0..400 {
+    now.advance(Controls {})
+    expect_unharmed(now, clearance: 4.0)
+  }
+}
+
 test "random play never strains him to tearing, or pushes him into the furniture" {
   set_time_limit(120s)
   _ = fidget(rooms[each(0..rooms.size)], each(1, 2), 40)
@@ -54,14 +62,6 @@ test "nor does a short spell of it, from any seed" (seed: u32) {
 
 test "a shape that's jammed under his desk doesn't lever itself into the floor" {
   _ = fidget(triangles, 39, 25)
-}
-
-// He stiffens, and no drop sinks in by even half its radius while two pegs go by.
-fn wait_for_pegs(take now: Lesson) {
-  for _ in 0..400 {
-    now.advance(Controls {})
-    expect_unharmed(now, clearance: 4.0)
-  }
 }
 
 test "a peg that catches his tail doesn't lever him into the chair" {
